@@ -1,0 +1,17 @@
+# Notes
+
+## Open questions about the spec
+- **Does "replan from any confirmed batch" include going back to an older one?** We read it as: whichever batch the tablet confirmed last, the move can be replanned from there. A tablet that's restored from an older backup is refused, and has to start again from empty. Going back would mean keeping every tablet's history for ever.
+- **How does the server learn of an order that hasn't been sent?** The tablet names the records that its unsent orders need, in every request. The orders themselves go to some other system.
+- **Does a record that's kept only for an order still get revisions?** We say no. It has left the representative's territory, so it stays as the order saw it.
+- **Can links form chains or cycles, such as a price list that's based on another?** We say no. A link goes from a customer to a price list to a product to a picture, and may skip steps.
+- **Can a customer be in two territories?** We allow it, as for a shared account or a handover.
+
+## Rules that must always hold
+1. When a move ends, my tablet has exactly my territory's customers and what they need, all up to date, plus whatever my unsent orders still need.
+2. Nothing that a customer on my tablet needs is ever removed.
+3. Nothing that one of my unsent orders needs is ever removed.
+4. I never see a customer before everything that it requires has arrived.
+5. I'm never sent a record that I already hold unchanged.
+6. Whenever a move is interrupted, or my territory changes again, it goes on from the last batch that I confirmed.
+7. I'm never sent a record from outside my territory, and only the office can change the catalog or a territory.
