@@ -1,0 +1,25 @@
+// The wholesaler's catalog. Only this module can change it, and it never lets a link dangle.
+import server/store
+import ./records { Id, Version }
+import ./rejection { Rejection }
+
+pub type Catalog { pub readonly versions: store.Table<Id, Version> = store.Table() }
+
+pub Catalog is store.Tables
+
+pub fn Catalog.new() -> Catalog { Catalog {} }
+
+pub type PutOutcome = added | revised | unchanged
+
+pub fn Catalog.put(edit self, id: Id, version: Version) -> PutOutcome {
+  for link in version.links {
+    if not records.may_require(id, link) { fail Rejection.bad_link(link) }
+    if not @versions.has(link) { fail Rejection.missing(link) }
+  }
+
+  previous = @versions.get(id)
+  if previous == some(version) { return :unchanged }
+
+  @versions.put(id, version)
+  if previous is none { :added } else { :revised }
+}

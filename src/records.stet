@@ -1,0 +1,41 @@
+// What a record is: its id, its kind and the records that it requires.
+
+// A record may only require those of a lower level. So links never form a cycle, and a chain of
+// them has four records at most.
+pub table Kind | level: Int {
+  picture      | 0
+  product      | 1
+  price_list   | 2
+  customer     | 3
+}
+
+// An id is a kind and a name, as in "customer/acme".
+pub type Id = Text where is_id(it)
+
+// One state of a record.
+pub data Version { links: List<Id> }
+
+const max_name_size = 64
+
+fn is_id(text: Str) -> Bool {
+  (kind, rest) = text.cut('/')
+  Kind.from_name(kind) is not none and rest is some(name) and is_name(name)
+}
+
+fn is_name(text: Str) -> Bool {
+  1 <= text.size <= max_name_size
+    and text.bytes.all(c => c is 'a'..='z' | 'A'..='Z' | '0'..='9' | '-' | '_' | '.')
+}
+
+pub fn kind_of(id: Id) -> Kind {
+  Kind.from_name(id.cut('/').0) else panic("an id begins with its kind")
+}
+
+pub fn may_require(id: Id, link: Id) -> Bool { kind_of(link).level < kind_of(id).level }
+
+// The order of the links doesn't matter, and nor do repeats.
+pub fn Version.new(links: [Id]) -> Version {
+  var distinct = links.sorted()
+  distinct.dedup()
+  Version { links: distinct }
+}

@@ -1,0 +1,36 @@
+// The saved data, and the one way to change it.
+import server/rules
+import server/saved_state
+import server/store
+import ./catalog { Catalog }
+import ./rejection { Rejection }
+
+pub type State { pub catalog: Catalog = Catalog() }
+
+pub State is store.Tables
+
+pub const database = saved_state.Database<State>.new()
+
+pub State is saved_state.Stored {
+  fn rules(_before: State, _after: State, edit _tx: saved_state.Tx) {}
+}
+
+type Outcome<T: Copy + Owned> = saved(T) | refused(Rejection)
+
+// Returns once the edits are on disk. If `make_edits` fails, none of them is saved.
+pub fn change<T: Copy + Owned>(
+  make_edits: pure fn(edit State) -> T fails Rejection uses nothing,
+) -> T {
+  // The store only passes on its own type of failure, so a rejection leaves it as a value.
+  outcome = database.change(rules.no_caller(), (draft, tx) => {
+    Outcome<T>.saved(make_edits(edit draft)) catch rejection {
+      tx.rollback()
+      Outcome<T>.refused(rejection)
+    }
+  })
+
+  match outcome {
+    :saved(value) => value
+    :refused(rejection) => fail rejection
+  }
+}
