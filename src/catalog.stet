@@ -3,7 +3,12 @@ import server/store
 import ./records { Id, Version }
 import ./rejection { Rejection }
 
-pub type Catalog { pub readonly versions: store.Table<Id, Version> = store.Table() }
+data Body { bytes: List<u8> }
+
+pub type Catalog {
+  pub readonly versions: store.Table<Id, Version> = store.Table(),
+  bodies: store.Table<Id, Body, store.OnDisk> = store.Table(),  // Pictures would fill the memory.
+}
 
 pub Catalog is store.Tables
 
@@ -11,7 +16,7 @@ pub fn Catalog.new() -> Catalog { Catalog {} }
 
 pub type PutOutcome = added | revised | unchanged
 
-pub fn Catalog.put(edit self, id: Id, version: Version) -> PutOutcome {
+pub fn Catalog.put(edit self, id: Id, version: Version, body: [u8]) -> PutOutcome {
   for link in version.links {
     if not records.may_require(id, link) { fail Rejection.bad_link(link) }
     if not @versions.has(link) { fail Rejection.missing(link) }
@@ -21,5 +26,6 @@ pub fn Catalog.put(edit self, id: Id, version: Version) -> PutOutcome {
   if previous == some(version) { return :unchanged }
 
   @versions.put(id, version)
+  @bodies.put(id, Body { bytes: body })
   if previous is none { :added } else { :revised }
 }

@@ -1,15 +1,15 @@
 // Parses the lines that clients send. README.md describes the protocol.
-import ./records { Id }
+import ./records { BodySize, Id }
 import ./rejection { Rejection }
 
 pub const max_line_size = 4 << 20  // This has room for 50,000 of the longest ids.
 
-pub type OfficeRequest = put(id: Id, links: List<Id>)
+pub type OfficeRequest = put(id: Id, body_size: BodySize, links: List<Id>)
 
 pub fn parse_office_request(line: [u8]) -> OfficeRequest {
   words = split_words(line)
   match words[..] {
-    ["PUT", id, ..] => :put(parse_id(id), parse_ids(words[2..]))
+    ["PUT", id, size, ..] => :put(parse_id(id), parse_body_size(size), parse_ids(words[3..]))
     else => fail Rejection.malformed
   }
 }
@@ -22,3 +22,9 @@ fn split_words(line: [u8]) -> List<Str> {
 fn parse_id(word: Str) -> Id { Id.of(word) else fail Rejection.malformed }
 
 fn parse_ids(words: [Str]) -> List<Id> { words.map(word => parse_id(word)) }
+
+fn parse_number(word: Str) -> Int { word.parse_digits(10) else fail Rejection.malformed }
+
+fn parse_body_size(word: Str) -> BodySize {
+  BodySize.of(parse_number(word)) else fail Rejection.too_large
+}

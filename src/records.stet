@@ -1,4 +1,5 @@
-// What a record is: its id, its kind and the records that it requires.
+// What a record is: its id, its kind, the records that it requires, and a body of any bytes.
+import sha256
 
 // A record may only require those of a lower level. So links never form a cycle, and a chain of
 // them has four records at most.
@@ -12,10 +13,14 @@ pub table Kind | level: Int {
 // An id is a kind and a name, as in "customer/acme".
 pub type Id = Text where is_id(it)
 
-// One state of a record.
-pub data Version { links: List<Id> }
+// One state of a record. It's known by its contents and not by a counter, so a record that's
+// changed and then changed back is the same version as before.
+pub data Version { links: List<Id>, body_size: BodySize, body_hash: [u8; 32] }
+
+pub type BodySize = Int where 0 <= it <= max_body_size
 
 const max_name_size = 64
+pub const max_body_size = 4 << 20
 
 fn is_id(text: Str) -> Bool {
   (kind, rest) = text.cut('/')
@@ -34,8 +39,10 @@ pub fn kind_of(id: Id) -> Kind {
 pub fn may_require(id: Id, link: Id) -> Bool { kind_of(link).level < kind_of(id).level }
 
 // The order of the links doesn't matter, and nor do repeats.
-pub fn Version.new(links: [Id]) -> Version {
+pub fn Version.new(links: [Id], body: [u8]) -> Version {
+  require body.size <= max_body_size
+
   var distinct = links.sorted()
   distinct.dedup()
-  Version { links: distinct }
+  Version { links: distinct, body_size: body.size, body_hash: sha256.sha256(body) }
 }

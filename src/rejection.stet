@@ -3,16 +3,18 @@ import ./records { Id }
 
 pub type Rejection =
   | malformed     // The line isn't a command, or one of its arguments is invalid.
+  | too_large     // The body is over the limit.
   | missing(Id)   // The catalog has no such record.
   | bad_link(Id)  // A record of this kind can't be required here.
 
 pub fn Rejection.reply(self) -> Text {
   match self {
     :malformed => "ERR malformed"
+    :too_large => "ERR too-large"
     :missing(id) => "ERR missing {id}"
     :bad_link(id) => "ERR bad-link {id}"
   }
 }
 
-// After a malformed line, there's no telling where the next request begins.
-pub fn Rejection.ends_connection(self) -> Bool { self is :malformed }
+// After these, there's no telling where the next request begins.
+pub fn Rejection.ends_connection(self) -> Bool { self is :malformed | :too_large }

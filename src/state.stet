@@ -1,4 +1,5 @@
 // The saved data, and the one way to change it.
+import server/marks
 import server/rules
 import server/saved_state
 import server/store
@@ -19,7 +20,7 @@ type Outcome<T: Copy + Owned> = saved(T) | refused(Rejection)
 
 // Returns once the edits are on disk. If `make_edits` fails, none of them is saved.
 pub fn change<T: Copy + Owned>(
-  make_edits: pure fn(edit State) -> T fails Rejection uses nothing,
+  make_edits: pure fn(edit State) -> T fails Rejection allowing marks.Rows,
 ) -> T {
   // The store only passes on its own type of failure, so a rejection leaves it as a value.
   outcome = database.change(rules.no_caller(), (draft, tx) => {
