@@ -1,11 +1,8 @@
 import server/scenarios { close, power_loss, start, write_bytes }
-import ./main
 import ./records
-import ./scenes { put, send }
+import ./scenes { connect_office, put, send, with_server }
 
 with scenarios
-
-fn with_server(scene: fn()) { scenarios.run(main.main, settings: scenes.settings, scene) }
 
 test "a record is added, revised or left unchanged, and survives a power loss" {
   with_server(() => {
@@ -17,6 +14,7 @@ test "a record is added, revised or left unchanged, and survives a power loss" {
     power_loss()
     start([])
     close("office")
+    connect_office()
     expect put("product/tea", "picture/b picture/a picture/b") == "OK unchanged"
     expect put("product/tea", "picture/a picture/b", body: "v2") == "OK revised"
   })
@@ -49,6 +47,7 @@ test "a malformed line closes the connection, and the lines after it aren't run"
     expect reply.bytes() == "ERR malformed\n" and reply.is_closed()
 
     close("office")
+    connect_office()
     expect put("product/tea") == "OK added"
   })
 }

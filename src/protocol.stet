@@ -2,9 +2,19 @@
 import ./records { BodySize, Id }
 import ./rejection { Rejection }
 
+pub const max_greeting_size = 1_024
 pub const max_line_size = 4 << 20  // This has room for 50,000 of the longest ids.
 
+pub type Greeting = office(token: Text)
+
 pub type OfficeRequest = put(id: Id, body_size: BodySize, links: List<Id>)
+
+pub fn parse_greeting(line: [u8]) -> Greeting {
+  match split_words(line)[..] {
+    ["OFFICE", token] => :office(token)
+    else => fail Rejection.malformed
+  }
+}
 
 pub fn parse_office_request(line: [u8]) -> OfficeRequest {
   words = split_words(line)

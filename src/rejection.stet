@@ -4,6 +4,7 @@ import ./records { Id }
 pub type Rejection =
   | malformed     // The line isn't a command, or one of its arguments is invalid.
   | too_large     // The body is over the limit.
+  | denied        // The token is wrong.
   | missing(Id)   // The catalog has no such record.
   | bad_link(Id)  // A record of this kind can't be required here.
 
@@ -11,6 +12,7 @@ pub fn Rejection.reply(self) -> Text {
   match self {
     :malformed => "ERR malformed"
     :too_large => "ERR too-large"
+    :denied => "ERR denied"
     :missing(id) => "ERR missing {id}"
     :bad_link(id) => "ERR bad-link {id}"
   }

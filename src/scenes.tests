@@ -1,7 +1,23 @@
 // Helpers for the tests that run the real main on a simulated network, disk and clock.
 import server/scenarios { write_bytes }
+import ./main
 
-pub const settings: List<Str> = ["--listen", "127.0.0.1:8090"]
+pub const office_token = "office-token-0123456789"
+
+// Starts the server, and signs in on the connection named "office".
+pub fn with_server(scene: fn()) {
+  settings: List<Str> = [
+    "--listen", "127.0.0.1:8090", "OFFICE_TOKENS=head-office:office-token-0123456789",
+  ]
+  scenarios.run(main.main, settings: settings, () => {
+    connect_office()
+    scene()
+  })
+}
+
+pub fn connect_office(connection: Str = "office") {
+  expect send(connection, "OFFICE {office_token}") == "OK"
+}
 
 // Sends a line on the named connection, which stays open. Returns the reply without its last
 // newline, or "" if there wasn't one.

@@ -1,6 +1,9 @@
-// Handles one connection: it reads each request, and turns a failure into a reply.
+// Handles one connection: it signs the client in, reads each request, and turns a failure into a
+// reply.
 import error
 import net
+import server/auth_throttle
+import server/config
 import server/listener
 import ./office
 import ./protocol
@@ -8,22 +11,50 @@ import ./rejection { Rejection }
 
 pub const options: listener.Options = listener.Options { shutdown_timeout: 4s }
 
-pub fn handle_connection(edit connection: listener.Connection) {
+pub data Credentials { office: config.Tokens }
+
+pub fn handle_connection(edit connection: listener.Connection, credentials: Credentials) {
+  converse(edit connection, credentials) catch e {
+    match e {
+      Rejection(rejection) => connection.send("{rejection.reply()}\n")
+      error.Error(failure) => {
+        Log.line("the store failed: {failure}")
+        connection.send("ERR unavailable\n")
+      }
+      listener.EndReason(reason) => fail reason
+    }
+  }
+}
+
+// A failure that passes out of here ends the connection.
+fn converse(edit connection: listener.Connection, credentials: Credentials) {
+  connection.mark_idle()
+  match protocol.parse_greeting(connection.read_line(protocol.max_greeting_size)) {
+    :office(token) => {
+      _ = owner_of(token, credentials.office, connection.socket)
+      connection.send("OK\n")
+      answer_requests(edit connection, (client, line) => office.answer(edit client, line))
+    }
+  }
+}
+
+fn owner_of(token: Str, tokens: config.Tokens, socket: net.Conn) -> Text {
+  match auth_throttle.verify_token_text(socket, token, tokens) {
+    :valid(name) => name
+    :invalid | :try_later => fail Rejection.denied
+  }
+}
+
+fn answer_requests(
+  edit connection: listener.Connection,
+  answer: fn(edit listener.Connection, [u8]) fails Rejection | error.Error | listener.EndReason,
+) {
   loop {
     connection.mark_idle()
     line = connection.read_line(protocol.max_line_size)
-    office.answer(edit connection, line) catch e {
-      match e {
-        Rejection(rejection) => {
-          connection.send("{rejection.reply()}\n")
-          if rejection.ends_connection() { return }
-        }
-        error.Error(failure) => {
-          Log.line("the store failed: {failure}")
-          return connection.send("ERR unavailable\n")
-        }
-        listener.EndReason(reason) => fail reason
-      }
+    answer(edit connection, line) catch Rejection(rejection) {
+      if rejection.ends_connection() { fail rejection }
+      connection.send("{rejection.reply()}\n")
     }
   }
 }

@@ -1,0 +1,18 @@
+import server/scenarios { write_bytes }
+import ./scenes { office_token, put, with_server }
+
+with scenarios
+
+test "nothing is run for a client that hasn't signed in" {
+  with_server(() => {
+    (greeting, expected) = each(
+      ("", "ERR malformed\n"),
+      ("OFFICE\n", "ERR malformed\n"),
+      ("OFFICE {office_token}x\n", "ERR denied\n"),
+      ("OFFICE {"x".repeat(2_000)}\n", "ERR too-large\n"),
+    )
+    reply = write_bytes("stranger", "{greeting}PUT product/tea 0\n\n", 1s)
+    expect reply.bytes() == expected and reply.is_closed()
+    expect put("product/tea") == "OK added"
+  })
+}
