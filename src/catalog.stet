@@ -1,13 +1,32 @@
-// The wholesaler's catalog. Only this module can change it, and it never lets a link dangle.
+// The wholesaler's catalog and territories. Only this module can change them, and it never lets a
+// link dangle.
 import server/store
-import ./records { Id, Version }
+import ./records { Id, Name, Version }
 import ./rejection { Rejection }
 
 data Body { bytes: List<u8> }
+data Territory { customers: List<Id> }
+
+pub data VersionIndexes { link: store.Index<Id> }
+
+pub VersionIndexes is store.Indexes<Id, Version> {
+  fn add_keys(edit self, _id: Id, version: Version) {
+    for link in version.links { @link.add(link) }
+  }
+}
+
+data TerritoryIndexes { customer: store.Index<Id> }
+
+TerritoryIndexes is store.Indexes<Name, Territory> {
+  fn add_keys(edit self, _rep: Name, territory: Territory) {
+    for customer in territory.customers { @customer.add(customer) }
+  }
+}
 
 pub type Catalog {
-  pub readonly versions: store.Table<Id, Version> = store.Table(),
+  pub readonly versions: store.Table<Id, Version, store.InMemory, VersionIndexes> = store.Table(),
   bodies: store.Table<Id, Body, store.OnDisk> = store.Table(),  // Pictures would fill the memory.
+  territories: store.Table<Name, Territory, store.InMemory, TerritoryIndexes> = store.Table(),
 }
 
 pub Catalog is store.Tables
@@ -28,4 +47,30 @@ pub fn Catalog.put(edit self, id: Id, version: Version, body: [u8]) -> PutOutcom
   @versions.put(id, version)
   @bodies.put(id, Body { bytes: body })
   if previous is none { :added } else { :revised }
+}
+
+pub fn Catalog.delete(edit self, id: Id) {
+  if not @versions.has(id) { fail Rejection.missing(id) }
+  if @is_in_use(id) { fail Rejection.in_use(id) }
+
+  @versions.remove(id)
+  @bodies.remove(id)
+}
+
+fn Catalog.is_in_use(self, id: Id) -> Bool {
+  @versions.count_by(it => it.link, id) > 0 or @territories.count_by(it => it.customer, id) > 0
+}
+
+// Replaces a representative's whole territory.
+pub fn Catalog.set_territory(edit self, rep: Name, customers: [Id]) {
+  for id in customers {
+    if records.kind_of(id) is not :customer { fail Rejection.bad_link(id) }
+    if not @versions.has(id) { fail Rejection.missing(id) }
+  }
+
+  if customers.is_empty() {
+    @territories.remove(rep)
+  } else {
+    @territories.put(rep, Territory { customers: Set.of(customers).into_list() })
+  }
 }

@@ -1,4 +1,4 @@
-// Answers the office, which maintains the catalog.
+// Answers the office, which maintains the catalog and draws the territories.
 import server/listener
 import ./protocol
 import ./records { BodySize, Version }
@@ -12,6 +12,14 @@ pub fn answer(edit connection: listener.Connection, line: [u8]) {
       version = Version(links, body)
       outcome = state.change(draft => draft.catalog.put(id, version, body))
       connection.send("OK {outcome.name}\n")
+    }
+    :delete(id) => {
+      state.change(draft => draft.catalog.delete(id))
+      connection.send("OK\n")
+    }
+    :territory(rep, customers) => {
+      state.change(draft => draft.catalog.set_territory(rep, customers))
+      connection.send("OK\n")
     }
   }
 }

@@ -1,3 +1,4 @@
+import tasks
 import server/scenarios { close, power_loss, start, write_bytes }
 import ./records
 import ./scenes { connect_office, put, send, with_server }
@@ -55,5 +56,50 @@ test "a malformed line closes the connection, and the lines after it aren't run"
 test "a body that's too large is refused before it's read" {
   with_server(() => {
     expect send("office", "PUT picture/huge {records.max_body_size + 1}") == "ERR too-large"
+  })
+}
+
+test "a territory only has customers that exist" {
+  with_server(() => {
+    expect put("product/tea") == "OK added"
+    expect put("customer/cafe") == "OK added"
+    expect send("office", "TERRITORY ann customer/cafe customer/inn") == "ERR missing customer/inn"
+    expect send("office", "TERRITORY ann product/tea") == "ERR bad-link product/tea"
+    expect send("office", "DELETE customer/cafe") == "OK"
+  })
+}
+
+test "a record can't be deleted while a record or a territory requires it" {
+  with_server(() => {
+    expect put("product/tea") == "OK added"
+    expect put("customer/cafe", "product/tea") == "OK added"
+    expect send("office", "TERRITORY ann customer/cafe customer/cafe") == "OK"
+    expect send("office", "TERRITORY bo customer/cafe") == "OK"
+    expect send("office", "DELETE product/tea") == "ERR in-use product/tea"
+
+    expect put("customer/cafe") == "OK revised"
+    expect send("office", "DELETE product/tea") == "OK"
+    expect send("office", "DELETE product/tea") == "ERR missing product/tea"
+
+    expect send("office", "TERRITORY ann") == "OK"
+    expect send("office", "DELETE customer/cafe") == "ERR in-use customer/cafe"
+    expect send("office", "TERRITORY bo") == "OK"
+    expect send("office", "DELETE customer/cafe") == "OK"
+  })
+}
+
+test "when a record is deleted just as another links to it, only one of them succeeds" {
+  with_server(() => {
+    expect put("product/tea") == "OK added"
+    connect_office("branch")
+    replies = simulate(
+      only: [],
+      () => tasks.all(
+        () => put("customer/cafe", "product/tea"),
+        () => send("branch", "DELETE product/tea"),
+      ),
+    )
+    expect replies == ("OK added", "ERR in-use product/tea")
+      or replies == ("ERR missing product/tea", "OK")
   })
 }

@@ -1,5 +1,5 @@
 // Parses the lines that clients send. README.md describes the protocol.
-import ./records { BodySize, Id }
+import ./records { BodySize, Id, Name }
 import ./rejection { Rejection }
 
 pub const max_greeting_size = 1_024
@@ -7,7 +7,10 @@ pub const max_line_size = 4 << 20  // This has room for 50,000 of the longest id
 
 pub type Greeting = office(token: Text)
 
-pub type OfficeRequest = put(id: Id, body_size: BodySize, links: List<Id>)
+pub type OfficeRequest =
+  | put(id: Id, body_size: BodySize, links: List<Id>)
+  | delete(id: Id)
+  | territory(rep: Name, customers: List<Id>)
 
 pub fn parse_greeting(line: [u8]) -> Greeting {
   match split_words(line)[..] {
@@ -20,6 +23,8 @@ pub fn parse_office_request(line: [u8]) -> OfficeRequest {
   words = split_words(line)
   match words[..] {
     ["PUT", id, size, ..] => :put(parse_id(id), parse_body_size(size), parse_ids(words[3..]))
+    ["DELETE", id] => :delete(parse_id(id))
+    ["TERRITORY", rep, ..] => :territory(parse_name(rep), parse_ids(words[2..]))
     else => fail Rejection.malformed
   }
 }
@@ -28,6 +33,8 @@ fn split_words(line: [u8]) -> List<Str> {
   text = line.utf8() else fail Rejection.malformed
   text.words().list()
 }
+
+fn parse_name(word: Str) -> Name { Name.of(word) else fail Rejection.malformed }
 
 fn parse_id(word: Str) -> Id { Id.of(word) else fail Rejection.malformed }
 

@@ -13,6 +13,9 @@ pub table Kind | level: Int {
 // An id is a kind and a name, as in "customer/acme".
 pub type Id = Text where is_id(it)
 
+// The name of a record or a representative.
+pub type Name = Text where is_name(it)
+
 // One state of a record. It's known by its contents and not by a counter, so a record that's
 // changed and then changed back is the same version as before.
 pub data Version { links: List<Id>, body_size: BodySize, body_hash: [u8; 32] }

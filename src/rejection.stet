@@ -7,6 +7,7 @@ pub type Rejection =
   | denied        // The token is wrong.
   | missing(Id)   // The catalog has no such record.
   | bad_link(Id)  // A record of this kind can't be required here.
+  | in_use(Id)    // A record or a territory still requires it.
 
 pub fn Rejection.reply(self) -> Text {
   match self {
@@ -15,6 +16,7 @@ pub fn Rejection.reply(self) -> Text {
     :denied => "ERR denied"
     :missing(id) => "ERR missing {id}"
     :bad_link(id) => "ERR bad-link {id}"
+    :in_use(id) => "ERR in-use {id}"
   }
 }
 
