@@ -74,3 +74,7 @@ pub fn Catalog.set_territory(edit self, rep: Name, customers: [Id]) {
     @territories.put(rep, Territory { customers: Set.of(customers).into_list() })
   }
 }
+
+pub fn Catalog.customers_of(self, rep: Name) -> List<Id> {
+  @territories.get(rep)?.customers else []
+}

@@ -20,6 +20,9 @@ pub type Name = Text where is_name(it)
 // changed and then changed back is the same version as before.
 pub data Version { links: List<Id>, body_size: BodySize, body_hash: [u8; 32] }
 
+// Some records, each at one version, such as those on a tablet.
+pub type Versions = Map<Id, Version>
+
 pub type BodySize = Int where 0 <= it <= max_body_size
 
 const max_name_size = 64

@@ -1,0 +1,70 @@
+// Follows links through the catalog, to find the records that some customers need.
+import ./catalog { Catalog }
+import ./records { Id, Versions }
+
+// Returns the customers and all that they require, in the order to send them. Each customer comes
+// right after its own records, so on a slow line the first ones are usable early.
+pub fn of(catalog: Catalog, customers: [Id]) -> Versions {
+  claim every id in customers { result.has(id) }
+  claim is_current(result, catalog)
+  claim links_come_first(result)
+
+  // Nothing is here without a reason.
+  claim every id, _ in result { customers.has(id) or is_linked_to(result, id) }
+
+  var found = Versions()
+  for done, customer in customers {
+    invariant is_current(found, catalog) and links_come_first(found)
+    invariant every id in customers[..done] { found.has(id) }
+    invariant every id, _ in found { customers.has(id) or is_linked_to(found, id) }
+
+    add_with_links(edit found, catalog, customer)
+  }
+
+  found
+}
+
+fn add_with_links(edit found: Versions, catalog: Catalog, id: Id) {
+  proved require is_current(found, catalog) and links_come_first(found)
+  claim is_current(found, catalog) and links_come_first(found)
+  claim found.has(id)
+  claim every other, version in old found { found.get(other) == some(version) }
+  claim every other, _ in found {
+    (old found).has(other) or other == id or is_linked_to(found, other)
+  }
+
+  if found.has(id) { return }
+
+  version = catalog.versions.get(id) else panic("the catalog has no dangling links")
+  for done, link in version.links {
+    invariant is_current(found, catalog) and links_come_first(found)
+    invariant every earlier in version.links[..done] { found.has(earlier) }
+    invariant every other, was in old found { found.get(other) == some(was) }
+    invariant every other, _ in found {
+      (old found).has(other) or version.links.has(other) or is_linked_to(found, other)
+    }
+
+    add_with_links(edit found, catalog, link)
+  }
+
+  found[id] = version
+}
+
+pub spec fn is_current(found: Versions, catalog: Catalog) -> Bool {
+  every id, version in found { catalog.versions.row(id) == some(version) }
+}
+
+// Each record's links are present too, and come before it.
+pub spec fn links_come_first(found: Versions) -> Bool {
+  every id, version in found {
+    every link in version.links { comes_before(found, link, id) }
+  }
+}
+
+pub spec fn comes_before(found: Versions, first: Id, second: Id) -> Bool {
+  found.position(first) is some(a) and found.position(second) is some(b) and a < b
+}
+
+pub spec fn is_linked_to(found: Versions, id: Id) -> Bool {
+  any _, version in found { version.links.has(id) }
+}
