@@ -25,6 +25,8 @@ pub type Versions = Map<Id, Version>
 
 pub type BodySize = Int where 0 <= it <= max_body_size
 
+pub const level_count = Kind.all.size
+
 const max_name_size = 64
 pub const max_body_size = 4 << 20
 
@@ -42,7 +44,9 @@ pub fn kind_of(id: Id) -> Kind {
   Kind.from_name(id.cut('/').0) else panic("an id begins with its kind")
 }
 
-pub fn may_require(id: Id, link: Id) -> Bool { kind_of(link).level < kind_of(id).level }
+pub fn level_of(id: Id) -> Int { kind_of(id).level }
+
+pub fn may_require(id: Id, link: Id) -> Bool { level_of(link) < level_of(id) }
 
 // The order of the links doesn't matter, and nor do repeats.
 pub fn Version.new(links: [Id], body: [u8]) -> Version {
