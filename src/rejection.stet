@@ -2,12 +2,14 @@
 import ./records { Id }
 
 pub type Rejection =
-  | malformed     // The line isn't a command, or one of its arguments is invalid.
-  | too_large     // The body is over the limit.
-  | denied        // The token is wrong.
-  | missing(Id)   // The catalog has no such record.
-  | bad_link(Id)  // A record of this kind can't be required here.
-  | in_use(Id)    // A record or a territory still requires it.
+  | malformed      // The line isn't a command, or one of its arguments is invalid.
+  | too_large      // The body is over the limit.
+  | denied         // The token is wrong.
+  | missing(Id)    // The catalog has no such record.
+  | bad_link(Id)   // A record of this kind can't be required here.
+  | in_use(Id)     // A record or a territory still requires it.
+  | stale_session  // The tablet has signed in again since.
+  | unknown_batch  // The batch is neither the confirmed one nor the one that was sent after it.
 
 pub fn Rejection.reply(self) -> Text {
   match self {
@@ -17,8 +19,10 @@ pub fn Rejection.reply(self) -> Text {
     :missing(id) => "ERR missing {id}"
     :bad_link(id) => "ERR bad-link {id}"
     :in_use(id) => "ERR in-use {id}"
+    :stale_session => "ERR stale-session"
+    :unknown_batch => "ERR unknown-batch"
   }
 }
 
-// After these, there's no telling where the next request begins.
-pub fn Rejection.ends_connection(self) -> Bool { self is :malformed | :too_large }
+// After these, there's no telling where the next request begins, or no request could succeed.
+pub fn Rejection.ends_connection(self) -> Bool { self is :malformed | :too_large | :stale_session }

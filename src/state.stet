@@ -5,8 +5,9 @@ import server/saved_state
 import server/store
 import ./catalog { Catalog }
 import ./rejection { Rejection }
+import ./tablets { Tablets }
 
-pub type State { pub catalog: Catalog = Catalog() }
+pub type State { pub catalog: Catalog = Catalog(), pub tablets: Tablets = Tablets() }
 
 pub State is store.Tables
 

@@ -1,0 +1,84 @@
+// What the server knows of each tablet: the records that it has confirmed, and the batch that it
+// may have applied since.
+import server/store
+import ./plan { Step }
+import ./records { Id, Name, Version, Versions }
+import ./rejection { Rejection }
+
+// Batches count from 1, and 0 stands for the empty tablet before the first.
+pub type BatchNumber = Int
+
+// Only a tablet's latest sign-in may act for it. Otherwise a request that was delayed on an old
+// connection could replace a batch that the tablet has already applied.
+pub data Session { rep: Name, number: Int }
+
+data Progress { session: Int = 0, confirmed: BatchNumber = 0, last_offered: BatchNumber = 0 }
+
+// A batch that has been sent and not confirmed. Its number is its tablet's `last_offered`.
+data Offer { steps: List<Step> }
+
+pub type Tablets {
+  progress: store.Table<Name, Progress> = store.Table(),
+  offers: store.Table<Name, Offer> = store.Table(),
+
+  // These have their own links, since the catalog's may have changed since they were sent.
+  holdings: store.Table<(Name, Id), Version, store.OnDisk> = store.Table(),
+}
+
+pub Tablets is store.Tables
+
+pub fn Tablets.new() -> Tablets { Tablets {} }
+
+pub fn Tablets.sign_in(edit self, rep: Name) -> Session {
+  var progress = @progress.get(rep) else Progress {}
+  progress.session += 1
+  @progress.put(rep, progress)
+  Session { rep, number: progress.session }
+}
+
+fn Tablets.progress_in(self, session: Session) -> Progress {
+  progress = @progress.get(session.rep) else fail Rejection.stale_session
+  if progress.session != session.number { fail Rejection.stale_session }
+  progress
+}
+
+pub fn Tablets.check_is_current(self, session: Session) { _ = @progress_in(session) }
+
+// Returns what the tablet held after its last confirmed batch.
+pub fn Tablets.held_by(self, rep: Name) -> Versions {
+  var held = Versions()
+  for row in @holdings.all().under(rep) { held[row.key().1] = row.value() }
+
+  held
+}
+
+// Records that `applied` is the last batch that the tablet has applied. It's safe to repeat.
+pub fn Tablets.confirm(edit self, session: Session, applied: BatchNumber) {
+  progress = @progress_in(session)
+  if applied == progress.confirmed { return }
+  if applied != progress.last_offered { fail Rejection.unknown_batch }
+
+  offer = @offers.get(session.rep) else fail Rejection.unknown_batch
+  for step in offer.steps {
+    match step {
+      :put(id, version) => @holdings.put((session.rep, id), version)
+      :remove(id) => @holdings.remove((session.rep, id))
+    }
+  }
+
+  @offers.remove(session.rep)
+  @progress.put(session.rep, Progress { ..progress, confirmed: applied })
+}
+
+// Makes these steps the batch that follows the confirmed one, and returns its number. A batch
+// that's sent again keeps its number, and a different one never gets a number that was used.
+pub fn Tablets.offer(edit self, session: Session, steps: [Step]) -> BatchNumber {
+  progress = @progress_in(session)
+  offer = Offer { steps }
+  if @offers.get(session.rep) == some(offer) { return progress.last_offered }
+
+  number = progress.last_offered + 1
+  @offers.put(session.rep, offer)
+  @progress.put(session.rep, Progress { ..progress, last_offered: number })
+  number
+}

@@ -1,0 +1,44 @@
+const tea: Id = "product/tea"
+const jam: Id = "product/jam"
+
+fn adding(id: Id) -> List<Step> { [:put(id, Version([], ""))] }
+
+test "a batch counts as held once it's confirmed, however often that is" {
+  var tablets = Tablets()
+  ann = tablets.sign_in("ann")
+  expect tablets.offer(ann, adding(tea)) == 1
+  expect tablets.held_by("ann").is_empty()
+
+  for _ in 0..2 { tablets.confirm(ann, 1) }
+  expect tablets.held_by("ann").keys() == [tea]
+  expect tablets.held_by("an").is_empty()
+
+  expect tablets.offer(ann, [:remove(tea)]) == 2
+  tablets.confirm(ann, 2)
+  expect tablets.held_by("ann").is_empty()
+}
+
+test "a repeated batch keeps its number, and a replaced one can't be confirmed" {
+  var tablets = Tablets()
+  ann = tablets.sign_in("ann")
+  expect tablets.offer(ann, adding(tea)) == 1
+  expect tablets.offer(ann, adding(tea)) == 1
+  expect tablets.offer(ann, adding(jam)) == 2
+  expect tablets.confirm(ann, 1) fails :unknown_batch
+  expect tablets.confirm(ann, 3) fails :unknown_batch
+
+  tablets.confirm(ann, 2)
+  expect tablets.held_by("ann").keys() == [jam]
+}
+
+test "a new sign-in takes over from the old one, and can confirm its batch" {
+  var tablets = Tablets()
+  first = tablets.sign_in("ann")
+  expect tablets.offer(first, adding(tea)) == 1
+
+  second = tablets.sign_in("ann")
+  expect tablets.offer(first, adding(jam)) fails :stale_session
+  expect tablets.confirm(first, 1) fails :stale_session
+  tablets.confirm(second, 1)
+  expect tablets.held_by("ann").keys() == [tea]
+}
