@@ -78,3 +78,10 @@ pub fn Catalog.set_territory(edit self, rep: Name, customers: [Id]) {
 pub fn Catalog.customers_of(self, rep: Name) -> List<Id> {
   @territories.get(rep)?.customers else []
 }
+
+pub fn Catalog.body_of(self, id: Id, version: Version) -> List<u8> {
+  require @versions.get(id) == some(version)
+
+  body = @bodies.get(id) else panic("every record has a body")
+  body.bytes
+}

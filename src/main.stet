@@ -1,4 +1,4 @@
-// territory --listen HOST:PORT [--data DIR]
+// territory --listen HOST:PORT [--data DIR] [--batch-size N]
 //
 // Moves sales tablets from one slice of a catalog to another. README.md describes the protocol.
 import cli
@@ -9,21 +9,38 @@ import server/config
 import server/listener
 import server/saved_state
 import server/saved_state_disk
+import ./batches { MaxSteps }
+import ./records { Name }
 import ./state { database }
 import ./talk
 
 data Options is cli.Cli {
-  listen: net.Address,  // where clients connect
-  data: cli.File?,      // the folder that holds the saved data (data by default)
+  listen: net.Address,         // where clients connect
+  data: cli.File?,             // the folder that holds the saved data (data by default)
+  batch_size: MaxSteps = 500,  // the most records in one batch
 }
 
-fn serve(address: net.Address, credentials: talk.Credentials) {
+fn read_settings(options: Options) -> talk.Settings {
+  office_tokens = config.tokens_from_env("OFFICE_TOKENS")
+  tablet_tokens = config.tokens_from_env("TABLET_TOKENS")
+  if tablet_tokens.overlaps(office_tokens) {
+    fail config.exit_error(2, "a tablet can't have one of the office's tokens")
+  }
+
+  if tablet_tokens.names().any(name => Name.of(name) is none) {
+    fail config.exit_error(2, "a name in TABLET_TOKENS has to be 1 to 64 of A-Z a-z 0-9 - _ .")
+  }
+
+  talk.Settings { office_tokens, tablet_tokens, batch_size: options.batch_size }
+}
+
+fn serve(address: net.Address, settings: talk.Settings) {
   has_listened = listener.serve(
     address.host,
     address.port,
     talk.options,
     port => Console.line("listening on {address.line_with_port(port)}"),
-    connection => talk.handle_connection(edit connection, credentials),
+    connection => talk.handle_connection(edit connection, settings),
     talk.send_goodbye,
   )
   if not has_listened { tasks.quit(1) }
@@ -32,9 +49,9 @@ fn serve(address: net.Address, credentials: talk.Credentials) {
 fn main() {
   system.private_file_modes()
   options = cli.read<Options>("territory")
-  credentials = talk.Credentials { office: config.tokens_from_env("OFFICE_TOKENS") }
+  settings = read_settings(options)
   folder: Path = options.data?.path() else "data"
   with saved_state.Store = saved_state_disk.open_in(database, folder) {
-    database.upkeep().run(() => serve(options.listen, credentials))
+    database.upkeep().run(() => serve(options.listen, settings))
   }
 }

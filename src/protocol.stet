@@ -1,20 +1,28 @@
 // Parses the lines that clients send. README.md describes the protocol.
 import ./records { BodySize, Id, Name }
 import ./rejection { Rejection }
+import ./tablets { BatchNumber }
 
 pub const max_greeting_size = 1_024
 pub const max_line_size = 4 << 20  // This has room for 50,000 of the longest ids.
 
-pub type Greeting = office(token: Text)
+pub type Greeting = office(token: Text) | tablet(token: Text)
 
 pub type OfficeRequest =
   | put(id: Id, body_size: BodySize, links: List<Id>)
   | delete(id: Id)
   | territory(rep: Name, customers: List<Id>)
 
+pub data SyncRequest {
+  session: Int,
+  applied: BatchNumber,  // The last batch that the tablet applied.
+  ordered: List<Id>,     // The records that its unsent orders refer to.
+}
+
 pub fn parse_greeting(line: [u8]) -> Greeting {
   match split_words(line)[..] {
     ["OFFICE", token] => :office(token)
+    ["TABLET", token] => :tablet(token)
     else => fail Rejection.malformed
   }
 }
@@ -26,6 +34,16 @@ pub fn parse_office_request(line: [u8]) -> OfficeRequest {
     ["DELETE", id] => :delete(parse_id(id))
     ["TERRITORY", rep, ..] => :territory(parse_name(rep), parse_ids(words[2..]))
     else => fail Rejection.malformed
+  }
+}
+
+pub fn parse_sync(line: [u8]) -> SyncRequest {
+  words = split_words(line)
+  ["SYNC", session, applied, ..] = words[..] else fail Rejection.malformed
+  SyncRequest {
+    session: parse_number(session),
+    applied: parse_number(applied),
+    ordered: parse_ids(words[3..]),
   }
 }
 

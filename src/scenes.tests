@@ -7,7 +7,10 @@ pub const office_token = "office-token-0123456789"
 // Starts the server, and signs in on the connection named "office".
 pub fn with_server(scene: fn()) {
   settings: List<Str> = [
-    "--listen", "127.0.0.1:8090", "OFFICE_TOKENS=head-office:office-token-0123456789",
+    "--listen=127.0.0.1:8090",
+    "--batch-size=3",
+    "OFFICE_TOKENS=head-office:office-token-0123456789",
+    "TABLET_TOKENS=ann:tablet-token-of-ann,bo:tablet-token-of-bo",
   ]
   scenarios.run(main.main, settings: settings, () => {
     connect_office()
@@ -19,6 +22,13 @@ pub fn connect_office(connection: Str = "office") {
   expect send(connection, "OFFICE {office_token}") == "OK"
 }
 
+pub fn token_of(rep: Str) -> Text { "tablet-token-of-{rep}" }
+
+// Signs in on the connection that's named after the representative, and returns the session.
+pub fn connect_tablet(rep: Str) -> Int {
+  send(rep, "TABLET {token_of(rep)}").trim_prefix("OK ").to_int() else panic("{rep} didn't get in")
+}
+
 // Sends a line on the named connection, which stays open. Returns the reply without its last
 // newline, or "" if there wasn't one.
 pub fn send(connection: Str, line: Str) -> Text {
@@ -28,4 +38,8 @@ pub fn send(connection: Str, line: Str) -> Text {
 // Puts a record in the catalog, and returns the reply. `links` is ids with spaces between them.
 pub fn put(id: Str, links: Str = "", body: Str = "v1") -> Text {
   send("office", "PUT {id} {body.size} {links}\n{body}")
+}
+
+pub fn set_territory(rep: Str, customers: Str) {
+  expect send("office", "TERRITORY {rep} {customers}") == "OK"
 }

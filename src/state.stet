@@ -4,8 +4,11 @@ import server/rules
 import server/saved_state
 import server/store
 import ./catalog { Catalog }
+import ./plan { Plan }
+import ./records { Id, Name }
 import ./rejection { Rejection }
 import ./tablets { Tablets }
+import ./working_set
 
 pub type State { pub catalog: Catalog = Catalog(), pub tablets: Tablets = Tablets() }
 
@@ -15,6 +18,12 @@ pub const database = saved_state.Database<State>.new()
 
 pub State is saved_state.Stored {
   fn rules(_before: State, _after: State, edit _tx: saved_state.Tx) {}
+}
+
+// Plans what's left of a tablet's move, from its last confirmed batch.
+pub fn State.plan_for(self, rep: Name, ordered: [Id]) -> Plan {
+  wanted = working_set.of(@catalog, @catalog.customers_of(rep))
+  plan.make(@tablets.held_by(rep), wanted, ordered)
 }
 
 type Outcome<T: Copy + Owned> = saved(T) | refused(Rejection)

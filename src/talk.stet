@@ -5,16 +5,24 @@ import net
 import server/auth_throttle
 import server/config
 import server/listener
+import ./batches { MaxSteps }
 import ./office
 import ./protocol
+import ./records { Name }
 import ./rejection { Rejection }
+import ./state
+import ./sync
 
 pub const options: listener.Options = listener.Options { shutdown_timeout: 4s }
 
-pub data Credentials { office: config.Tokens }
+pub data Settings {
+  office_tokens: config.Tokens,
+  tablet_tokens: config.Tokens,
+  batch_size: MaxSteps,
+}
 
-pub fn handle_connection(edit connection: listener.Connection, credentials: Credentials) {
-  converse(edit connection, credentials) catch e {
+pub fn handle_connection(edit connection: listener.Connection, settings: Settings) {
+  converse(edit connection, settings) catch e {
     match e {
       Rejection(rejection) => connection.send("{rejection.reply()}\n")
       error.Error(failure) => {
@@ -27,13 +35,23 @@ pub fn handle_connection(edit connection: listener.Connection, credentials: Cred
 }
 
 // A failure that passes out of here ends the connection.
-fn converse(edit connection: listener.Connection, credentials: Credentials) {
+fn converse(edit connection: listener.Connection, settings: Settings) {
   connection.mark_idle()
   match protocol.parse_greeting(connection.read_line(protocol.max_greeting_size)) {
     :office(token) => {
-      _ = owner_of(token, credentials.office, connection.socket)
+      _ = owner_of(token, settings.office_tokens, connection.socket)
       connection.send("OK\n")
       answer_requests(edit connection, (client, line) => office.answer(edit client, line))
+    }
+    :tablet(token) => {
+      rep = Name.of(owner_of(token, settings.tablet_tokens, connection.socket))
+        else panic("main has checked the names")
+      session = state.change(draft => draft.tablets.sign_in(rep))
+      connection.send("OK {session.number}\n")
+      answer_requests(
+        edit connection,
+        (client, line) => sync.answer(edit client, session, settings.batch_size, line),
+      )
     }
   }
 }

@@ -1,0 +1,132 @@
+import server/scenarios { write_bytes }
+import ./scenes { connect_tablet, put, send, set_territory, with_server }
+
+with scenarios
+
+// The cafe and the inn share the tea. A batch has three steps at most.
+fn with_catalog(scene: fn()) {
+  with_server(() => {
+    for (id, links) in [
+      ("picture/tea", ""),
+      ("product/tea", "picture/tea"),
+      ("product/jam", ""),
+      ("price_list/basic", "product/tea"),
+      ("price_list/full", "product/jam product/tea"),
+      ("customer/cafe", "price_list/basic"),
+      ("customer/inn", "price_list/full"),
+    ] {
+      expect put(id, links) == "OK added"
+    }
+
+    scene()
+  })
+}
+
+// Ann is in session 1, and has confirmed batch 2, which completed the cafe.
+fn with_ann_at_cafe(scene: fn()) {
+  with_catalog(() => {
+    set_territory("ann", "customer/cafe")
+    expect connect_tablet("ann") == 1
+    expect sync("1 0") == "BATCH 1: +picture/tea +product/tea +price_list/basic"
+    expect sync("1 1") == "BATCH 2: +customer/cafe"
+    expect sync("1 2") == "DONE"
+    scene()
+  })
+}
+
+// Sends Ann's request, and puts the reply on one line.
+fn sync(arguments: Str) -> Text {
+  var summary = ""
+  for line in send("ann", "SYNC {arguments}").lines() {
+    match line.words().list() {
+      ["BATCH", number, _] => summary.add("BATCH {number}:")
+      ["PUT", id, ..] => summary.add(" +{id}")
+      ["REMOVE", id] => summary.add(" -{id}")
+      ["DONE", ..] | ["ERR", ..] => summary.add(line)
+      else => {}  // This is a body.
+    }
+  }
+
+  summary
+}
+
+test "a batch has each record's links and exact bytes" {
+  with_server(() => {
+    picture: List<u8> = [0, 255, '\r', '\n', '\r']
+    expect write_bytes("office", concat(["PUT picture/a 5\n", picture, "\n"]), 1s).bytes()
+      == "OK added\n"
+    expect put("customer/cafe", "picture/a", body: "") == "OK added"
+    set_territory("ann", "customer/cafe")
+
+    expect connect_tablet("ann") == 1
+    expect write_bytes("ann", "SYNC 1 0\n", 1s).bytes()
+      == concat(["BATCH 1 2\nPUT picture/a 5\n", picture, "\nPUT customer/cafe 0 picture/a\n\n"])
+  })
+}
+
+test "a move keeps shared records, and sends its removals last" {
+  with_ann_at_cafe(() => {
+    set_territory("ann", "customer/inn")
+    expect sync("1 2") == "BATCH 3: +product/jam +price_list/full +customer/inn"
+    expect sync("1 3") == "BATCH 4: -customer/cafe -price_list/basic"
+    expect sync("1 4") == "DONE"
+  })
+}
+
+test "only what has changed is sent again" {
+  with_ann_at_cafe(() => {
+    expect put("picture/tea", body: "v2") == "OK revised"
+    expect put("product/jam", body: "v2") == "OK revised"
+    expect put("product/tea", "picture/tea", body: "v2") == "OK revised"
+    expect put("product/tea", "picture/tea", body: "v1") == "OK revised"
+    expect sync("1 2") == "BATCH 3: +picture/tea"
+    expect sync("1 3") == "DONE"
+  })
+}
+
+test "if the territory changes again, the move is replanned from the batch that was applied" {
+  with_ann_at_cafe(() => {
+    set_territory("ann", "customer/inn")
+    expect sync("1 2") == "BATCH 3: +product/jam +price_list/full +customer/inn"
+
+    set_territory("ann", "customer/cafe")
+    if each(true, false) {
+      expect sync("1 2") == "DONE"
+    } else {
+      expect sync("1 3") == "BATCH 4: -customer/inn -price_list/full -product/jam"
+      expect sync("1 4") == "DONE"
+    }
+  })
+}
+
+test "an unsent order keeps its records as they were, even once the catalog has dropped them" {
+  with_ann_at_cafe(() => {
+    set_territory("ann", "")
+    expect send("office", "DELETE customer/cafe") == "OK"
+    expect put("price_list/basic", "product/jam") == "OK revised"
+    expect sync("1 2 customer/cafe")
+      == "DONE picture/tea product/tea price_list/basic customer/cafe"
+
+    expect sync("1 2 product/tea") == "BATCH 3: -customer/cafe -price_list/basic"
+    expect sync("1 3") == "BATCH 4: -product/tea -picture/tea"
+    expect sync("1 4") == "DONE"
+  })
+}
+
+test "an order that's taken while removals are on their way replaces them" {
+  with_ann_at_cafe(() => {
+    set_territory("ann", "")
+    expect sync("1 2") == "BATCH 3: -customer/cafe -price_list/basic -product/tea"
+    expect sync("1 2 product/tea") == "BATCH 4: -customer/cafe -price_list/basic"
+    expect sync("1 3 product/tea") == "ERR unknown-batch"
+    expect sync("1 4 product/tea") == "DONE picture/tea product/tea"
+  })
+}
+
+test "a request from an old connection, or one that was sent before signing in, is refused" {
+  with_ann_at_cafe(() => {
+    delayed = write_bytes("delayed", "TABLET {scenes.token_of("ann")}\nSYNC 1 2\n", 1s)
+    expect delayed.bytes() == "OK 2\nERR stale-session\n" and delayed.is_closed()
+    expect sync("1 2") == "ERR stale-session"
+  })
+}
