@@ -7,7 +7,7 @@ import ./protocol
 import ./records { Id }
 import ./rejection { Rejection }
 import ./state { database, State }
-import ./tablets { Session }
+import ./tablets { BatchNumber, Session }
 
 pub fn answer(
   edit connection: listener.Connection,
@@ -19,7 +19,7 @@ pub fn answer(
 
   // A tablet that quotes the session has read it, so it hadn't given up on this connection.
   if request.session != session.number { fail Rejection.stale_session }
-  state.change(draft => draft.tablets.confirm(session, request.applied))
+  record_progress(session, request.applied)
 
   // The plan and the bodies come from one snapshot, whatever the office does meanwhile.
   snapshot = database.state()
@@ -30,6 +30,14 @@ pub fn answer(
   number = state.change(draft => draft.tablets.offer(session, steps))
   connection.reserve_memory(2 * steps.sum(step => batches.encoded_size(step)))
   connection.send(store.read_state(snapshot, saved => batches.encode(saved.catalog, number, steps)))
+}
+
+fn record_progress(session: Session, applied: BatchNumber) {
+  if applied == 0 {
+    while not state.change(draft => draft.tablets.start_over(session)) {}
+  } else {
+    state.change(draft => draft.tablets.confirm(session, applied))
+  }
 }
 
 fn plan_move(saved: State, session: Session, ordered: [Id]) -> Plan {

@@ -130,3 +130,14 @@ test "a request from an old connection, or one that was sent before signing in, 
     expect sync("1 2") == "ERR stale-session"
   })
 }
+
+test "a tablet that's restored from a backup is refused, and one that's empty starts over" {
+  with_ann_at_cafe(() => {
+    expect sync("1 1") == "ERR unknown-batch"
+    for _ in 0..2 {
+      expect sync("1 0") == "BATCH 3: +picture/tea +product/tea +price_list/basic"
+    }
+
+    expect sync("1 3") == "BATCH 4: +customer/cafe"
+  })
+}

@@ -44,9 +44,13 @@ fn Tablets.progress_in(self, session: Session) -> Progress {
 
 pub fn Tablets.check_is_current(self, session: Session) { _ = @progress_in(session) }
 
+pub fn Tablets.confirmed_by(self, rep: Name) -> BatchNumber { @progress.get(rep)?.confirmed else 0 }
+
 // Returns what the tablet held after its last confirmed batch.
 pub fn Tablets.held_by(self, rep: Name) -> Versions {
   var held = Versions()
+  if @confirmed_by(rep) == 0 { return held }  // Any rows are left from an unfinished `start_over`.
+
   for row in @holdings.all().under(rep) { held[row.key().1] = row.value() }
 
   held
@@ -68,6 +72,18 @@ pub fn Tablets.confirm(edit self, session: Session, applied: BatchNumber) {
 
   @offers.remove(session.rep)
   @progress.put(session.rep, Progress { ..progress, confirmed: applied })
+}
+
+// Records that the tablet is empty, as it is when it's new or has been wiped. This forgets
+// `max_rows` of its records at most, so call it until it returns true, before making an offer.
+pub fn Tablets.start_over(edit self, session: Session, max_rows: Size = 10_000) -> Bool {
+  progress = @progress_in(session)
+  if progress.confirmed != 0 {
+    @offers.remove(session.rep)
+    @progress.put(session.rep, Progress { ..progress, confirmed: 0 })
+  }
+
+  @holdings.remove_range(:under(session.rep), max_rows).size < max_rows
 }
 
 // Makes these steps the batch that follows the confirmed one, and returns its number. A batch

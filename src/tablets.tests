@@ -42,3 +42,22 @@ test "a new sign-in takes over from the old one, and can confirm its batch" {
   tablets.confirm(second, 1)
   expect tablets.held_by("ann").keys() == [tea]
 }
+
+test "a tablet is empty from the first step of starting over, and its old batches are void" {
+  var tablets = Tablets()
+  (ann, bo) = (tablets.sign_in("ann"), tablets.sign_in("bo"))
+  for session in [copy ann, bo] {
+    tablets.confirm(session, tablets.offer(session, adding(tea) + adding(jam)))
+  }
+
+  expect tablets.offer(ann, [:remove(tea)]) == 2
+
+  expect not tablets.start_over(ann, max_rows: 1)
+  expect tablets.held_by("ann").is_empty()
+  expect tablets.confirm(ann, each(1, 2)) fails :unknown_batch
+
+  while not tablets.start_over(ann, max_rows: 1) {}
+  tablets.confirm(ann, tablets.offer(ann, adding(jam)))
+  expect tablets.held_by("ann").keys() == [jam]
+  expect tablets.held_by("bo").size == 2
+}
