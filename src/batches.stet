@@ -14,13 +14,11 @@ pub fn next_size(steps: [Step], max_steps: MaxSteps) -> Size {
   for count, step in steps {
     total += encoded_size(step)
     is_full = count == max_steps or (count > 0 and total > max_bytes)
-    if is_full or is_removal(step) != is_removal(steps[0]) { return count }
+    if is_full or step.is_removal() != steps[0].is_removal() { return count }
   }
 
   steps.size
 }
-
-fn is_removal(step: Step) -> Bool { step is :remove(_) }
 
 pub fn encoded_size(step: Step) -> Int {
   match step {

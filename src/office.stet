@@ -1,9 +1,10 @@
 // Answers the office, which maintains the catalog and draws the territories.
 import server/listener
+import server/store
 import ./protocol
-import ./records { BodySize, Version }
+import ./records { BodySize, Name, Version }
 import ./rejection { Rejection }
-import ./state
+import ./state { database, State }
 
 pub fn answer(edit connection: listener.Connection, line: [u8]) {
   match protocol.parse_office_request(line) {
@@ -21,7 +22,15 @@ pub fn answer(edit connection: listener.Connection, line: [u8]) {
       state.change(draft => draft.catalog.set_territory(rep, customers))
       connection.send("OK\n")
     }
+    :status(rep) => connection.send(store.read_state(database.state(), saved => status(saved, rep)))
   }
+}
+
+// The server doesn't store unsent orders, so the removals include any that they're holding up.
+fn status(saved: State, rep: Name) -> Text {
+  steps = saved.plan_for(rep, ordered: []).steps
+  removals = steps.count(step => step.is_removal())
+  "OK {saved.tablets.confirmed_by(rep)} {steps.size - removals} {removals}\n"
 }
 
 // A line ending follows the body, which catches most wrong sizes.

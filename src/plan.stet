@@ -3,6 +3,8 @@ import ./records { Id, Version, Versions }
 
 pub type Step = put(id: Id, version: Version) | remove(id: Id)
 
+pub fn Step.is_removal(self) -> Bool { self is :remove(_) }
+
 pub data Plan {
   steps: List<Step>,
   kept: Set<Id>,  // The records that stay only because an unsent order needs them.

@@ -12,6 +12,7 @@ pub type OfficeRequest =
   | put(id: Id, body_size: BodySize, links: List<Id>)
   | delete(id: Id)
   | territory(rep: Name, customers: List<Id>)
+  | status(rep: Name)
 
 pub data SyncRequest {
   session: Int,
@@ -33,6 +34,7 @@ pub fn parse_office_request(line: [u8]) -> OfficeRequest {
     ["PUT", id, size, ..] => :put(parse_id(id), parse_body_size(size), parse_ids(words[3..]))
     ["DELETE", id] => :delete(parse_id(id))
     ["TERRITORY", rep, ..] => :territory(parse_name(rep), parse_ids(words[2..]))
+    ["STATUS", rep] => :status(parse_name(rep))
     else => fail Rejection.malformed
   }
 }

@@ -141,3 +141,16 @@ test "a tablet that's restored from a backup is refused, and one that's empty st
     expect sync("1 3") == "BATCH 4: +customer/cafe"
   })
 }
+
+test "the office can see the last confirmed batch, and what's left to send and to remove" {
+  with_ann_at_cafe(() => {
+    expect send("office", "STATUS bo") == "OK 0 0 0"
+    expect send("office", "STATUS ann") == "OK 2 0 0"
+
+    set_territory("ann", "customer/inn")
+    expect sync("1 2").starts_with("BATCH 3:")
+    expect send("office", "STATUS ann") == "OK 2 3 2"
+    expect sync("1 3").starts_with("BATCH 4:")
+    expect send("office", "STATUS ann") == "OK 3 0 2"
+  })
+}
