@@ -1,0 +1,104 @@
+// Whole moves, against the tablet and the office in model.tests.
+import random { Rng }
+import server/scenarios { close, power_loss, start }
+import ./model { Office, Record, Tablet }
+import ./scenes { connect_office, with_server }
+
+with scenarios
+
+// Each record may link to those in the rows above its own.
+const layers: List<List<Text>> = [
+  ["picture/a", "picture/b"],
+  ["product/a", "product/b", "product/c"],
+  ["price_list/a", "price_list/b"],
+  ["customer/a", "customer/b", "customer/c"],
+]
+
+type World { office: Office = Office {}, tablets: List<Tablet>, rng: Rng }
+
+// Fills the catalog, and signs both tablets in.
+fn World.new(seed: u32) -> World {
+  var world = World {
+    tablets: [Tablet { rep: "ann" }, Tablet { rep: "bo" }],
+    rng: random.new(seed),
+  }
+
+  for level, ids in layers {
+    for id in ids { world.office.put(id, random_record(edit world.rng, level)) }
+  }
+
+  for edit tablet in world.tablets { tablet.connect() }
+  world
+}
+
+fn some_of(edit rng: Rng, ids: [Text]) -> List<Text> { ids.filter(_ => rng.below(3) == 0) }
+
+fn one_of(edit rng: Rng, ids: [Text]) -> Text { ids[rng.below(ids.size)] }
+
+fn random_record(edit rng: Rng, level: Size) -> Record {
+  links = some_of(edit rng, layers[..level].flat_map(ids => copy ids))
+  Record { links: links.sorted(), body: "v{rng.below(2)}" }
+}
+
+fn World.act_as_office(edit self) {
+  level = @rng.below(layers.size)
+  id = one_of(edit @rng, layers[level])
+  match @rng.below(4) {
+    0 => @office.put(id, random_record(edit @rng, level))
+    1 => @office.delete(id)
+    else => {
+      customers = some_of(edit @rng, layers[3]).filter(customer => @office.catalog.has(customer))
+      @office.assign(@tablets[@rng.below(2)].rep, customers)
+    }
+  }
+}
+
+fn World.act_as_tablet(edit self) {
+  edit tablet = @tablets[@rng.below(2)]
+  match @rng.below(20) {
+    0 => tablet.connect()
+    1 => tablet = Tablet { rep: tablet.rep, session: tablet.session }  // It's wiped.
+    2..=3 => tablet.ordered = some_of(edit @rng, tablet.ordered)  // It sends most of its orders.
+    4..=6 => tablet.ordered.append(some_of(edit @rng, tablet.held.keys()))
+    7..=9 => _ = tablet.ask()  // The batch is lost, or discarded because of a new order.
+    10..=11 => tablet.finish_move(@office)
+    else => tablet.receive(tablet.ask(), @office)
+  }
+}
+
+fn World.reconnect(edit self) {
+  close("office")
+  connect_office()
+  for edit tablet in @tablets { tablet.connect() }
+}
+
+// Each tablet ends its move, sends its orders, and is then left with exactly its working set.
+fn World.settle(edit self) {
+  for edit tablet in @tablets {
+    tablet.finish_move(@office)
+    tablet.ordered.clear()
+    tablet.finish_move(@office)
+    expect tablet.held == @office.working_set(tablet.rep)
+  }
+}
+
+test "the rules hold through any mix of edits, redraws, orders, lost batches and restarts" (
+  seed: u32,
+) {
+  with_server(() => {
+    var world = World(seed)
+    for _ in 0..80 {
+      match world.rng.below(60) {
+        0 => {
+          power_loss()
+          start([])
+          world.reconnect()
+        }
+        1..=20 => world.act_as_office()
+        else => world.act_as_tablet()
+      }
+    }
+
+    world.settle()
+  })
+}

@@ -1,0 +1,132 @@
+// A tablet and an office, written from the spec and README.md. They only speak the protocol, and
+// share no code with the server.
+import server/scenarios { close }
+import ./scenes { connect_tablet, put, send, set_territory }
+
+pub data Record { links: List<Text>, body: Text }
+pub type Records = Map<Text, Record>
+
+// ## The office
+
+pub data Office { catalog: Records = Map(), territories: Map<Text, List<Text>> = Map() }
+
+pub fn Office.put(edit self, id: Str, record: Record) {
+  reply = put(id, record.links.join(" "), record.body)
+  if record.links.first_where(link => not @catalog.has(link)) is some(link) {
+    expect reply == "ERR missing {link}"
+    return
+  }
+
+  expect reply.starts_with("OK ")
+  @catalog[id] = record
+}
+
+pub fn Office.delete(edit self, id: Str) {
+  is_required = @catalog.any((_, record) => record.links.has(id))
+    or @territories.any((_, customers) => customers.has(id))
+  can_delete = @catalog.has(id) and not is_required
+  expect (send("office", "DELETE {id}") == "OK") == can_delete
+  if can_delete { @catalog.swap_remove(id) }
+}
+
+pub fn Office.assign(edit self, rep: Str, customers: List<Text>) {
+  set_territory(rep, customers.join(" "))
+  @territories[rep] = customers
+}
+
+pub fn Office.working_set(self, rep: Str) -> Records {
+  reachable(@catalog, @territories.get(rep) else [])
+}
+
+fn reachable(records: Records, roots: [Text]) -> Records {
+  var found = Records(), waiting = copy roots
+  while waiting.pop() is some(id) {
+    found[id] = records[id]
+    waiting.extend(records[id].links)
+  }
+
+  found
+}
+
+// ## The tablet
+
+pub data Tablet {
+  rep: Text,
+  session: Int = 0,
+  applied: Int = 0,
+  held: Records = Map(),
+  ordered: List<Text> = [],  // What its unsent orders refer to.
+}
+
+pub fn Tablet.connect(edit self) {
+  if @session != 0 { close(@rep) }
+  @session = connect_tablet(@rep)
+}
+
+pub fn Tablet.ask(self) -> Text {
+  send(@rep, "SYNC {@session} {@applied} {@ordered.join(" ")}")
+}
+
+// Applies a batch, checks the rules after each step, and returns the records that it put.
+pub fn Tablet.apply(edit self, batch: Str) -> Records {
+  var lines = batch.split('\n').list().reversed(), received = Records()
+  ["BATCH", number, count] = next_line(edit lines).words().list() else panic("not a batch: {batch}")
+  for _ in 0..to_number(count) {
+    words: List<Text> = next_line(edit lines).words().map(word => copy word)
+    id = words[1]
+    if words[0] == "PUT" {
+      record = Record { links: words[3..], body: next_line(edit lines) }
+      expect record.body.size == to_number(words[2])
+      expect @held.get(id) != some(record)
+      @held[id] = record
+      received[id] = record
+    } else {
+      expect words[0] == "REMOVE" and @held.swap_remove(id) is not none
+    }
+
+    expect @held.all((_, record) => record.links.all(link => @held.has(link)))
+    expect @ordered.all(needed => @held.has(needed))
+  }
+
+  expect lines.is_empty() and to_number(number) > @applied
+  @applied = to_number(number)
+  received
+}
+
+fn next_line(edit lines: List<Str>) -> Text { lines.pop() else panic("the batch is cut short") }
+
+fn to_number(word: Str) -> Int { word.to_int() else panic("not a number: {word}") }
+
+// Handles a reply that was made while the office was as it is now.
+pub fn Tablet.receive(edit self, reply: Str, office: Office) {
+  wanted = office.working_set(@rep)
+  if reply.strip_prefix("DONE") is some(kept) { return @check_done(wanted, kept) }
+
+  for id, record in @apply(reply) {
+    expect wanted.get(id) == some(record)
+    expect reachable(@held, [copy id]) == reachable(wanted, [copy id])
+  }
+
+  if reply.contains("\nREMOVE ") {
+    expect wanted.all((id, record) => @held.get(id) == some(record))
+  }
+}
+
+fn Tablet.check_done(self, wanted: Records, kept: Str) {
+  var expected = reachable(@held, @ordered)
+  expect Set.of(kept.words().map(word => copy word))
+    == Set.of(expected.keys().filter(id => not wanted.has(id)))
+
+  for id, record in wanted { expected[id] = record }
+  expect @held == expected
+}
+
+pub fn Tablet.finish_move(edit self, office: Office) {
+  for _ in 0..20 {
+    reply = @ask()
+    @receive(reply, office)
+    if reply.starts_with("DONE") { return }
+  }
+
+  panic("the move doesn't end")
+}
