@@ -1,3 +1,4 @@
+import tasks
 import server/scenarios { write_bytes }
 import ./scenes { connect_tablet, put, send, set_territory, with_server }
 
@@ -152,5 +153,24 @@ test "the office can see the last confirmed batch, and what's left to send and t
     expect send("office", "STATUS ann") == "OK 2 3 2"
     expect sync("1 3").starts_with("BATCH 4:")
     expect send("office", "STATUS ann") == "OK 3 0 2"
+  })
+}
+
+test "a request that races with a new sign-in can't replace the batch that the new one is sent" {
+  with_ann_at_cafe(() => {
+    set_territory("ann", "")
+    (_, batch) = simulate(
+      only: [],
+      () => tasks.all(
+        () => sync("1 2 product/tea"),
+        () => {
+          expect send("new", "TABLET {scenes.token_of("ann")}") == "OK 2"
+          send("new", "SYNC 2 2")
+        },
+      ),
+    )
+
+    ["BATCH", number, "3", ..] = batch.words().list()[..] else panic("not the batch: {batch}")
+    expect send("new", "SYNC 2 {number}").ends_with(" 1\nREMOVE picture/tea")
   })
 }
