@@ -24,6 +24,7 @@ TerritoryIndexes is store.Indexes<Name, Territory> {
 }
 
 pub type Catalog {
+  pub readonly edition: Int = 0,  // This goes up with each change, which makes older plans void.
   pub readonly versions: store.Table<Id, Version, store.InMemory, VersionIndexes> = store.Table(),
   bodies: store.Table<Id, Body, store.OnDisk> = store.Table(),  // Pictures would fill the memory.
   territories: store.Table<Name, Territory, store.InMemory, TerritoryIndexes> = store.Table(),
@@ -46,6 +47,7 @@ pub fn Catalog.put(edit self, id: Id, version: Version, body: [u8]) -> PutOutcom
 
   @versions.put(id, version)
   @bodies.put(id, Body { bytes: body })
+  @edition += 1
   if previous is none { :added } else { :revised }
 }
 
@@ -55,6 +57,7 @@ pub fn Catalog.delete(edit self, id: Id) {
 
   @versions.remove(id)
   @bodies.remove(id)
+  @edition += 1
 }
 
 fn Catalog.is_in_use(self, id: Id) -> Bool {
@@ -73,6 +76,8 @@ pub fn Catalog.set_territory(edit self, rep: Name, customers: [Id]) {
   } else {
     @territories.put(rep, Territory { customers: Set.of(customers).into_list() })
   }
+
+  @edition += 1
 }
 
 pub fn Catalog.customers_of(self, rep: Name) -> List<Id> {

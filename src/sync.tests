@@ -174,3 +174,17 @@ test "a request that races with a new sign-in can't replace the batch that the n
     expect send("new", "SYNC 2 {number}").ends_with(" 1\nREMOVE picture/tea")
   })
 }
+
+test "a plan that's under way is dropped when a record is revised or an order is taken" {
+  with_catalog(() => {
+    set_territory("ann", "customer/cafe")
+    expect connect_tablet("ann") == 1
+    expect sync("1 0") == "BATCH 1: +picture/tea +product/tea +price_list/basic"
+    expect put("picture/tea", body: "v2") == "OK revised"
+    expect sync("1 1") == "BATCH 2: +picture/tea +customer/cafe"
+
+    set_territory("ann", "")
+    expect sync("1 2") == "BATCH 3: -customer/cafe -price_list/basic -product/tea"
+    expect sync("1 3 picture/tea") == "DONE picture/tea"
+  })
+}

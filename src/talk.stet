@@ -13,7 +13,10 @@ import ./rejection { Rejection }
 import ./state
 import ./sync
 
-pub const options: listener.Options = listener.Options { shutdown_timeout: 4s }
+pub const options: listener.Options = listener.Options {
+  shutdown_timeout: 4s,
+  memory_per_connection: 8 << 20,  // A batch, and the plan for a territory of ordinary size.
+}
 
 pub data Settings {
   office_tokens: config.Tokens,
@@ -48,10 +51,8 @@ fn converse(edit connection: listener.Connection, settings: Settings) {
         else panic("main has checked the names")
       session = state.change(draft => draft.tablets.sign_in(rep))
       connection.send("OK {session.number}\n")
-      answer_requests(
-        edit connection,
-        (client, line) => sync.answer(edit client, session, settings.batch_size, line),
-      )
+      var syncer = sync.Syncer(session, settings.batch_size)
+      answer_requests(edit connection, (client, line) => syncer.answer(edit client, line))
     }
   }
 }
