@@ -3,7 +3,7 @@ import ./catalog { Catalog }
 import ./plan { Step }
 import ./tablets { BatchNumber }
 
-pub type MaxSteps = Int where 1 <= it <= 10_000  // One change to the store saves them all.
+pub type MaxSteps = Int where 1 <= it <= 5_000  // One change to the store saves them all.
 
 const max_bytes = 1 << 20  // A larger record gets a batch to itself.
 

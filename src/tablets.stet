@@ -76,7 +76,7 @@ pub fn Tablets.confirm(edit self, session: Session, applied: BatchNumber) {
 
 // Records that the tablet is empty, as it is when it's new or has been wiped. This forgets
 // `max_rows` of its records at most, so call it until it returns true, before making an offer.
-pub fn Tablets.start_over(edit self, session: Session, max_rows: Size = 10_000) -> Bool {
+pub fn Tablets.start_over(edit self, session: Session, max_rows: Size = 5_000) -> Bool {
   progress = @progress_in(session)
   if progress.confirmed != 0 {
     @offers.remove(session.rep)
