@@ -44,6 +44,7 @@ fn add_with_links(edit found: Versions, catalog: Catalog, id: Id) {
       (old found).has(other) or version.links.has(other) or is_linked_to(found, other)
     }
 
+    // allow(may-not-terminate): each link leads to a lower kind, and there are four kinds.
     add_with_links(edit found, catalog, link)
   }
 

@@ -1,0 +1,56 @@
+// What it means for a list of steps to be safe for a tablet. Only proofs use this.
+import ./plan { Step }
+import ./records { Id, Version, Versions }
+import ./working_set
+
+// The version of a record that the tablet has after these steps, if it began with `held`.
+pub spec fn after(held: Versions, steps: [Step], id: Id) -> Version? {
+  last = steps.last() else return held.get(id)
+  match last {
+    :put(changed, version) if changed == id => some(version)
+    :remove(changed) if changed == id => none
+    else => after(held, steps[..steps.size - 1], id)
+  }
+}
+
+// Each step is due when it's taken, and the move could stop after any of them with no harm done.
+pub spec fn is_safe(steps: [Step], held: Versions, wanted: Versions, ordered: [Id]) -> Bool {
+  last = steps.last() else return true
+  earlier = steps[..steps.size - 1]
+  is_safe(earlier, held, wanted, ordered)
+    and is_due(last, earlier, held, wanted)
+    and no_link_dangles(steps, held)
+    and no_order_is_broken(steps, held, ordered)
+}
+
+pub spec fn is_due(step: Step, earlier: [Step], held: Versions, wanted: Versions) -> Bool {
+  match step {
+    // It's wanted, the tablet doesn't have it yet, and all that precedes it is up to date.
+    :put(id, version) => wanted.get(id) == some(version)
+      and after(held, earlier, id) != some(version)
+      and every other, current in wanted {
+        if working_set.comes_before(wanted, other, id) {
+          after(held, earlier, other) == some(current)
+        }
+      }
+
+    // The tablet has it, it isn't wanted, and every addition and revision has arrived.
+    :remove(id) => after(held, earlier, id) is not none
+      and not wanted.has(id)
+      and every other, current in wanted { after(held, earlier, other) == some(current) }
+  }
+}
+
+pub spec fn no_link_dangles(steps: [Step], held: Versions) -> Bool {
+  every id: Id {
+    if after(held, steps, id) is some(version) {
+      every link in version.links { after(held, steps, link) is not none }
+    }
+  }
+}
+
+pub spec fn no_order_is_broken(steps: [Step], held: Versions, ordered: [Id]) -> Bool {
+  every id in ordered {
+    if held.has(id) { after(held, steps, id) is not none }
+  }
+}
