@@ -10,6 +10,9 @@ const max_bytes = 1 << 20  // A larger record gets a batch to itself.
 // Returns how many of these steps go in the next batch. Removals never share one with puts, so
 // none is sent until the tablet has confirmed every addition and revision.
 pub fn next_size(steps: [Step], max_steps: MaxSteps) -> Size {
+  claim result <= min(steps.size, max_steps) and (result > 0 or steps.is_empty())
+  claim every step in steps[..result] { step.is_removal() == steps[0].is_removal() }
+
   var total = 0
   for count, step in steps {
     total += encoded_size(step)

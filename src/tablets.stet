@@ -30,10 +30,16 @@ pub Tablets is store.Tables
 pub fn Tablets.new() -> Tablets { Tablets {} }
 
 pub fn Tablets.sign_in(edit self, rep: Name) -> Session {
+  claim @is_latest(result) and not (old self).is_latest(result)
+
   var progress = @progress.get(rep) else Progress {}
   progress.session += 1
   @progress.put(rep, progress)
   Session { rep, number: progress.session }
+}
+
+spec fn Tablets.is_latest(self, session: Session) -> Bool {
+  @progress.row(session.rep)?.session == some(session.number)
 }
 
 fn Tablets.progress_in(self, session: Session) -> Progress {
@@ -58,6 +64,10 @@ pub fn Tablets.held_by(self, rep: Name) -> Versions {
 
 // Records that `applied` is the last batch that the tablet has applied. It's safe to repeat.
 pub fn Tablets.confirm(edit self, session: Session, applied: BatchNumber) {
+  claim if succeeds {
+    (old self).is_latest(session) and @confirmed_by(session.rep) == applied
+  }
+
   progress = @progress_in(session)
   if applied == progress.confirmed { return }
   if applied != progress.last_offered { fail Rejection.unknown_batch }
@@ -77,6 +87,8 @@ pub fn Tablets.confirm(edit self, session: Session, applied: BatchNumber) {
 // Records that the tablet is empty, as it is when it's new or has been wiped. This forgets
 // `max_rows` of its records at most, so call it until it returns true, before making an offer.
 pub fn Tablets.start_over(edit self, session: Session, max_rows: Size = 5_000) -> Bool {
+  claim succeeds == (old self).is_latest(session)
+
   progress = @progress_in(session)
   if progress.confirmed != 0 {
     @offers.remove(session.rep)
@@ -89,6 +101,8 @@ pub fn Tablets.start_over(edit self, session: Session, max_rows: Size = 5_000) -
 // Makes these steps the batch that follows the confirmed one, and returns its number. A batch
 // that's sent again keeps its number, and a different one never gets a number that was used.
 pub fn Tablets.offer(edit self, session: Session, steps: [Step]) -> BatchNumber {
+  claim succeeds == (old self).is_latest(session)
+
   progress = @progress_in(session)
   offer = Offer { steps }
   if @offers.get(session.rep) == some(offer) { return progress.last_offered }
