@@ -1,0 +1,179 @@
+// Moves a tablet across a large catalog on the built server, with the largest body and a very long
+// line among its records, and kills the server partway.
+import exec
+import net
+import settings
+import tasks
+import server/listener { Connection }
+
+// Each region has 2,000 products with a picture each, a price list and 400 customers. Its price
+// list has the next region's products too, so neighboring territories share records.
+const regions = 25
+const products_per_region = 2_000
+const customers_per_region = 400
+const max_size = 4 << 20
+
+const office_token = "office-token-0123456789"
+const tablet_token = "tablet-token-0123456789"
+
+type Client { socket: net.Conn, connection: Connection }
+
+fn Client.connect(port: net.Port) -> Client {
+  socket = net.connect("127.0.0.1", port)
+  connection = listener.wrap_outgoing(socket.id(), 60s)
+  Client { socket, connection }
+}
+
+fn Client.read_line(edit self) -> Text { @connection.read_line(2 * max_size).utf8_lossy() }
+
+fn Client.ask(edit self, line: Str) -> Text {
+  @connection.send("{line}\n")
+  @read_line()
+}
+
+fn Client.expect_ok(edit self, line: Str) {
+  reply = @ask(line)
+  if not reply.starts_with("OK") { panic("{line.first_bytes(40)} got {reply}") }
+}
+
+fn Client.put(edit self, id: Str, links: [Text], body_size: Size) {
+  @expect_ok("PUT {id} {body_size} {links.join(" ")}\n{"x".repeat(body_size)}")
+}
+
+// The names are as long as they may be.
+fn products_in(region: Int) -> List<Text> {
+  List.filled_by(
+    products_per_region,
+    i => "product/{(region * products_per_region + i).zero_pad(64)}",
+  )
+}
+
+fn customers_in(region: Int) -> List<Text> {
+  List.filled_by(customers_per_region, i => "customer/{region}-{i}")
+}
+
+fn add_products(port: net.Port, region: Int) {
+  var office = connect_office(port)
+  for product in products_in(region) {
+    picture = product.replace("product", "picture")
+    office.put(picture, [], 500)
+    office.put(product, [picture], 50)
+  }
+}
+
+fn add_customers(edit office: Client) {
+  var all_products = List<Text>()
+  for region in 0..regions {
+    all_products.append(products_in(region))
+    listed = products_in(region) + products_in(min(region + 1, regions - 1))
+    office.put("price_list/{region}", listed, 10_000)
+    for customer in customers_in(region) { office.put(customer, ["price_list/{region}"], 50) }
+  }
+
+  office.put("picture/largest", [], max_size)
+  office.put("price_list/everything", all_products, max_size)
+  office.put("customer/chain", ["price_list/everything", "picture/largest"], 0)
+}
+
+fn assign_regions(edit office: Client, first: Int, end: Int) {
+  var customers = List<Text>()
+  for region in first..end { customers.append(customers_in(region)) }
+  office.expect_ok("TERRITORY ann {customers.join(" ")}")
+}
+
+type Tablet { applied: Int = 0, held: Set<Text> = Set() }
+
+// Signs in, and applies batches until the move is done or `max_batches` have come.
+fn Tablet.sync(edit self, port: net.Port, max_batches: Int = Int.max_value()) {
+  var client = Client.connect(port)
+  session: Text = client.ask("TABLET {tablet_token}").trim_prefix("OK ")
+  for _ in 0..max_batches {
+    reply = client.ask("SYNC {session} {@applied}")
+    if reply == "DONE" { return }
+
+    ["BATCH", number, count] = reply.words().list()[..] else panic("not a batch: {reply}")
+    for _ in 0..to_size(count) { @apply_step(edit client) }
+    @applied = to_size(number)
+  }
+}
+
+fn Tablet.apply_step(edit self, edit client: Client) {
+  line = client.read_line()
+  words = line.words().list()
+  match words[..] {
+    ["PUT", id, size, ..] => {
+      if client.connection.read_line(max_size).size != to_size(size) { panic("{id} is cut short") }
+      if not words[3..].all(link => @held.has(link)) { panic("{id} came before its links") }
+      if not @held.add(id) { panic("{id} was sent again") }
+    }
+    ["REMOVE", id] => if not @held.swap_remove(id) { panic("{id} wasn't held") }
+    else => panic("not a step: {line}")
+  }
+}
+
+fn to_size(word: Str) -> Size {
+  Size.of(word.to_int() else -1) else panic("not a size: {word}")
+}
+
+fn Tablet.expect_size(self, expected: Int) {
+  if @held.size != expected {
+    panic("the tablet holds {@held.size} records, not {expected}")
+  }
+}
+
+fn start_server(port: net.Port) -> exec.Child {
+  program = Env.get("PROGRAM") else panic("PROGRAM isn't set")
+  command = exec.any_program(program, ["--listen", "127.0.0.1:{port}"])
+  :started(server) = exec.start(command, exec.Start {
+    output: :pipe,
+    error: :inherit,
+    settings: [
+      exec.EnvVar { name: "OFFICE_TOKENS", value: "office:office-token-0123456789" },
+      exec.EnvVar { name: "TABLET_TOKENS", value: "ann:tablet-token-0123456789" },
+    ],
+  }) else panic("the server didn't start")
+
+  if Exec.stream(server, :output)?.next() is none { panic("the server didn't start") }
+  server
+}
+
+fn connect_office(port: net.Port) -> Client {
+  var office = Client.connect(port)
+  office.expect_ok("OFFICE {office_token}")
+  office
+}
+
+fn main() {
+  port = settings.port("PORT") else panic("PORT isn't set")
+  ten_regions = 10 * (customers_per_region + 1) + 11 * 2 * products_per_region
+  var tablet = Tablet {}
+
+  first_run = start_server(port)
+  _ = tasks.map_index(regions, region => add_products(port, region))
+  var office = connect_office(port)
+  add_customers(edit office)
+  assign_regions(edit office, 0, 10)
+  tablet.sync(port)
+  tablet.expect_size(ten_regions)
+
+  assign_regions(edit office, 5, 15)
+  tablet.sync(port, max_batches: 20)
+  _ = exec.stop(first_run, :kill, 10s)
+
+  second_run = start_server(port)
+  office = connect_office(port)
+  assign_regions(edit office, 8, 18)
+  tablet.sync(port)
+  tablet.expect_size(ten_regions)
+
+  office.expect_ok("TERRITORY ann customer/chain")
+  tablet.sync(port)
+  tablet.expect_size(3 + regions * 2 * products_per_region)
+
+  tablet = Tablet {}
+  assign_regions(edit office, 0, 10)
+  tablet.sync(port)
+  tablet.expect_size(ten_regions)
+
+  if exec.stop(second_run, :term, 10s) is not :exited(0) { panic("the server didn't stop cleanly") }
+}
