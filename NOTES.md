@@ -15,3 +15,14 @@
 5. I'm never sent a record that I already hold unchanged.
 6. Whenever a move is interrupted, or my territory changes again, it goes on from the last batch that I confirmed.
 7. I'm never sent a record from outside my territory, and only the office can change the catalog or a territory.
+
+## Other rules that a user would notice
+- A record is unchanged if its body and its set of links are. One that's edited and put back, or deleted and made again, isn't resent.
+- Customers are sent in the order that the territory lists them, each right after the records that it needs.
+- A batch has 1 MiB at most, unless it's a single record.
+- A batch that's sent again with the same steps keeps its number. A replanned one gets a new number.
+- A record that an order names still gets revisions while it's in the territory.
+- An order can't fetch a record. An id that the tablet doesn't hold is ignored.
+- A record that an order keeps stays on the tablet even if the office deletes it.
+- A representative has one tablet. Their territory can be set before they have a token, and cleared after they've lost it.
+- The server doesn't start if a tablet and the office share a token, or if a tablet's name isn't a valid name.

@@ -1,3 +1,117 @@
 # territory
 
-A TCP server that moves a sales tablet from one slice of a large catalog to another. SPEC.md says what it's for.
+A TCP server that moves a sales tablet from one slice of a large catalog to another. The office edits the catalog and draws the territories. The server follows the links from each territory's customers, and sends its tablet the difference in numbered batches: additions and revisions first, and removals last. Shared records stay where they are, and so does whatever an unsent order needs.
+
+## Run it
+
+    stet build
+    export OFFICE_TOKENS=office:an-example-office-token TABLET_TOKENS=ann:an-example-tablet-token
+    tmp/main --listen 127.0.0.1:7400
+
+Each variable is a comma-separated list of `name:token`, and a tablet's name is its representative's. Use random tokens. The protocol isn't encrypted, so put a TLS proxy in front of a server that's reached from outside. `--data` names the folder for saved data (`data`), and `--batch-size` is the most records in a batch (500, and up to 5,000).
+
+To try it, paste the lines marked `>` into `nc 127.0.0.1 7400`, without the mark. First be the office:
+
+    > OFFICE an-example-office-token
+    OK
+    > PUT product/tea 5
+    > Assam
+    OK added
+    > PUT customer/cafe 11 product/tea
+    > Corner Cafe
+    OK added
+    > PUT customer/inn 7 product/tea
+    > Old Inn
+    OK added
+    > TERRITORY ann customer/cafe
+    OK
+
+On a second connection, be Ann's tablet:
+
+    > TABLET an-example-tablet-token
+    OK 1
+    > SYNC 1 0
+    BATCH 1 2
+    PUT product/tea 5
+    Assam
+    PUT customer/cafe 11 product/tea
+    Corner Cafe
+    > SYNC 1 1
+    DONE
+
+Now the office sends `TERRITORY ann customer/inn`, while Ann has an unsent order for the cafe. The tea isn't sent again, and the cafe stays until she stops naming it:
+
+    > SYNC 1 1 customer/cafe
+    BATCH 2 1
+    PUT customer/inn 7 product/tea
+    Old Inn
+    > SYNC 1 2 customer/cafe
+    DONE customer/cafe
+    > SYNC 1 2
+    BATCH 3 1
+    REMOVE customer/cafe
+    > SYNC 1 3
+    DONE
+
+## The protocol
+
+A request is a line of words, of up to 4 MiB. A connection that's silent for a minute is closed. Whatever a reply acknowledges is already on disk.
+
+A record has an id, links to the records that it requires, and a body of up to 4 MiB that the server doesn't read. An id is `KIND/NAME`, and a name is 1 to 64 of `A-Z a-z 0-9 - _ .`. The kinds are `customer`, `price_list`, `product` and `picture`, and a record can only link to kinds that come later in that list.
+
+### The office
+
+| Request | Reply | What it does |
+|-|-|-|
+| `OFFICE token` | `OK` | Signs in. |
+| `PUT id size link…`, then `size` bytes and a newline | `OK added`, `OK revised` or `OK unchanged` | Saves a record. Its links have to exist. |
+| `DELETE id` | `OK` | Deletes a record that no record or territory requires. |
+| `TERRITORY rep customer…` | `OK` | Replaces a representative's whole territory. |
+| `STATUS rep` | `OK batch puts removals` | Gives the last confirmed batch, and how many steps are left. The removals include those that orders are holding up. |
+
+### A tablet
+
+| Request | Reply | What it does |
+|-|-|-|
+| `TABLET token` | `OK session` | Signs in, and takes over from any older connection. |
+| `SYNC session batch id…` | `BATCH number count` and that many steps, or `DONE id…` | Confirms `batch`, the last that the tablet applied, and asks for the next. The ids are the records that its unsent orders refer to. |
+
+A step is a `PUT`, written as the office writes it, or `REMOVE id`. `DONE` lists the records that are kept only for orders. The server doesn't push, so a tablet sends `SYNC` until it gets `DONE`, and again whenever it wants news.
+
+The server's promises depend on the tablet's keeping these rules:
+
+1. Apply a batch and save its number in one transaction. After any failure, sign in again and send the saved number. Numbers go up, but may skip.
+2. In every `SYNC`, name each record that an unsent order refers to: its customer, its products and the price list that priced it. The server follows their links.
+3. If an order was begun or changed since the `SYNC`, discard a batch of removals and ask again. Take no order between that check and applying the batch.
+4. Wait for each reply before sending the next request. Once a batch is discarded, never apply it.
+5. Send batch 0 only if the tablet is empty. That's how a new or wiped one starts over.
+
+### Errors
+
+| Reply | Meaning | Closes the connection |
+|-|-|-|
+| `ERR missing id` | The catalog has no such record. | |
+| `ERR bad-link id` | A record of that kind can't be required here. | |
+| `ERR in-use id` | A record or a territory still requires it. | |
+| `ERR unknown-batch` | It's neither the confirmed batch nor the latest one sent, as after a restore from a backup. Send the orders, wipe the tablet and start over. | |
+| `ERR malformed`, `ERR too-large`, `ERR denied` | The request is invalid or over a limit, or the token is wrong. | yes |
+| `ERR stale-session` | The session isn't this connection's, or the tablet has signed in again since. | yes |
+| `ERR unavailable` | The server is full or its disk failed. The request may have been saved, and is safe to repeat. | yes |
+
+## What's proved
+
+- **The working set** of a list of customers is those customers and all that they require, at the catalog's versions, and nothing else. Each record comes after those that it requires (src/working_set.stet).
+- **A plan** (src/plan.stet, in the terms of src/safety.stet), from any holdings whose links are all present and lead to lower kinds, which is checked on every call:
+  - ends with exactly the working set, plus the held records outside it that the named orders need
+  - never leaves a record without one that it requires, or an order without a held record that it names, at whichever step it stops
+  - sends a customer only when all that it requires is there and up to date
+  - sends nothing from outside the working set, and no version that's already held
+  - removes nothing until every addition and revision has been made.
+- **A batch** is within its limit of records, isn't empty while steps remain, and doesn't mix removals with puts.
+- Only a tablet's latest session can confirm a batch, be offered one or start over.
+
+The rest is only tested. That includes that the saved holdings match the tablet's, that a plan is made again when it's out of date, the bytes on the wire, signing in, that the catalog's links never dangle, and recovery from crashes and disk faults. Most of that is tested against a model tablet (src/model.tests), which checks the rules after each step. Two bodies count as the same if their SHA-256 hashes are.
+
+## Size
+
+Bodies and tablets' holdings are on disk, and the catalog's ids and links are in memory. With a catalog of 220,000 records, a move of 90,000 took about a second on loopback, in under 200 MB. Any edit by the office makes a move under way plan again before its next batch, which took 60 ms at that size. test/run.stet moves a tablet across 110,000 records.
