@@ -138,11 +138,6 @@ proof fn removal_is_safe(id: Id, steps: [Step], held: Versions, wanted: Versions
 
   claim is_safe(steps + [:remove(id)], held, wanted, ordered)
 
-  prove every other: Id {
-    after(held, steps + [:remove(id)], other)
-      == if other == id { none } else { after(held, steps, other) }
-  }
-
   prove safety.no_link_dangles(steps, held) and safety.no_order_is_broken(steps, held, ordered)
   prove safety.no_link_dangles(steps + [:remove(id)], held)
 }

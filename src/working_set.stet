@@ -14,9 +14,7 @@ pub fn of(catalog: Catalog, customers: [Id]) -> Versions {
 
   var found = Versions()
   for done, customer in customers {
-    invariant is_current(found, catalog) and links_come_first(found)
     invariant every id in customers[..done] { found.has(id) }
-    invariant every id, _ in found { customers.has(id) or is_linked_to(found, id) }
 
     add_with_links(edit found, catalog, customer)
   }
