@@ -110,7 +110,7 @@ The server's promises depend on the tablet's keeping these rules:
 - **A batch** is within its limit of records, isn't empty while steps remain, and doesn't mix removals with puts.
 - Only a tablet's latest session can confirm a batch, be offered one or start over.
 
-The rest is only tested. That includes that the saved holdings match the tablet's, that a plan is made again when it's out of date, the bytes on the wire, signing in, that the catalog's links never dangle, and recovery from crashes and disk faults. Most of that is tested against a model tablet (src/model.tests), which checks the rules after each step. Two bodies count as the same if their SHA-256 hashes are.
+These are claims about the functions that decide, and they assume that the store works. The rest is only tested. That includes that each request calls those functions with the right data, that the saved holdings match the tablet's, that a plan is made again when it's out of date, the bytes on the wire, signing in, that the catalog's links never dangle, and recovery from crashes and disk faults. Most of that is tested against a model tablet (src/model.tests), which checks the rules after each step. Two bodies count as the same if their SHA-256 hashes are.
 
 ## Size
 
