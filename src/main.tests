@@ -1,11 +1,31 @@
-// Whole moves, against the tablet and the office in model.tests.
+// Starting up, and whole moves against the tablet and the office in model.tests.
 import random { Rng }
 import tasks
-import server/scenarios { close, power_loss, start }
+import server/scenarios { close, power_loss, run_command, start }
 import ./model { Office, Record, Tablet }
 import ./scenes { connect_office, with_server }
 
 with scenarios
+
+// ## Starting up
+
+test "the server doesn't start if a token is shared, or a tablet's name is invalid" {
+  (tablet_tokens, reason) = each(
+    ("ann:tablet-token-of-ann,bo:{scenes.office_token}", "one of the office's tokens"),
+    ("ann:tablet-token-of-ann,bo:tablet-token-of-ann", "no token can be repeated"),
+    ("ann:tablet-token-of-ann,b/o:tablet-token-of-bo", "a name in TABLET_TOKENS"),
+    ("{"a".repeat(65)}:tablet-token-of-ann", "a name in TABLET_TOKENS"),
+  )
+  scenarios.run(main, autostart: false, () => {
+    run = run_command(
+      "OFFICE_TOKENS=office:{scenes.office_token} TABLET_TOKENS={tablet_tokens} --listen=127.0.0.1:8090"
+    )
+    expect run.exit_code == 2 and run.stdout == ""
+    expect run.stderr.contains(reason)
+  })
+}
+
+// ## Moves
 
 // Each record may link to those in the rows above its own.
 const layers: List<List<Text>> = [

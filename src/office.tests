@@ -59,6 +59,25 @@ test "a body that's too large is refused before it's read" {
   })
 }
 
+test "the body of a refused record is never run as commands" {
+  with_server(() => {
+    expect put("product/tea") == "OK added"
+    body = "DELETE product/tea"
+    (line, expected, is_closed) = each(
+      ("PUT picture/a {4 * 1_024 * 1_024 + 1}", "ERR too-large\n", true),
+      ("PUT picture/a 99999999999999999999", "ERR malformed\n", true),
+      ("PUT picture/a {body.size} product/tea", "ERR bad-link product/tea\n", false),
+      ("PUT product/jam {body.size} picture/a", "ERR missing picture/a\n", false),
+    )
+    reply = write_bytes("office", "{line}\n{body}\n", 1s)
+    expect reply.bytes() == expected and reply.is_closed() == is_closed
+
+    close("office")
+    connect_office()
+    expect put("product/tea") == "OK unchanged"
+  })
+}
+
 test "a territory only has customers that exist" {
   with_server(() => {
     expect put("product/tea") == "OK added"

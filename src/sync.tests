@@ -74,6 +74,18 @@ test "a move keeps shared records, and sends its removals last" {
   })
 }
 
+test "customers come in the order that the office listed them, and a repeat keeps the first place" {
+  with_server(() => {
+    for name in ["a", "b", "c"] { expect put("customer/{name}") == "OK added" }
+    set_territory("ann", "customer/c customer/a customer/c customer/b")
+    expect connect_tablet("ann") == 1
+    expect sync("1 0") == "BATCH 1: +customer/c +customer/a +customer/b"
+
+    set_territory("ann", "customer/b customer/c customer/a")
+    expect sync("1 0") == "BATCH 2: +customer/b +customer/c +customer/a"
+  })
+}
+
 test "only what has changed is sent again" {
   with_ann_at_cafe(() => {
     expect put("picture/tea", body: "v2") == "OK revised"
