@@ -1,7 +1,7 @@
 // The wholesaler's catalog and territories. Only this module can change them, and it never lets a
 // link dangle.
 import server/store
-import ./records { Id, Name, Version }
+import ./records { Contents, Id, Name, Version }
 import ./rejection { Rejection }
 
 data Body { bytes: List<u8> }
@@ -11,6 +11,10 @@ pub data VersionIndexes { link: store.Index<Id> }
 
 pub VersionIndexes is store.Indexes<Id, Version> {
   fn add_keys(edit self, _id: Id, version: Version) {
+    claim every link: Id {
+      @link.has(link) == ((old @link).has(link) or version.links.has(link))
+    }
+
     for link in version.links { @link.add(link) }
   }
 }
@@ -19,6 +23,10 @@ data TerritoryIndexes { customer: store.Index<Id> }
 
 TerritoryIndexes is store.Indexes<Name, Territory> {
   fn add_keys(edit self, _rep: Name, territory: Territory) {
+    claim every id: Id {
+      @customer.has(id) == ((old @customer).has(id) or territory.customers.has(id))
+    }
+
     for customer in territory.customers { @customer.add(customer) }
   }
 }
@@ -34,9 +42,58 @@ pub Catalog is store.Tables
 
 pub fn Catalog.new() -> Catalog { Catalog {} }
 
+// Every change is proved to keep this true (`State.rules`).
+pub spec fn Catalog.is_valid(self) -> Bool {
+  @links_are_whole() and @territories_are_whole() and @bodies_match()
+}
+
+spec fn Catalog.links_are_whole(self) -> Bool {
+  every id: Id {
+    if @versions.row(id) is some(version) {
+      every link in version.links { @has(link) and records.may_require(id, link) }
+    }
+  }
+}
+
+spec fn Catalog.territories_are_whole(self) -> Bool {
+  every rep: Name {
+    every id in @territory(rep) { @has(id) and records.kind_of(id) is :customer }
+  }
+}
+
+spec fn Catalog.bodies_match(self) -> Bool {
+  every id: Id {
+    if @versions.row(id) is some(version) {
+      @bodies.row(id) is some(body) and version.describes(body.bytes)
+    } else {
+      @bodies.row(id) is none
+    }
+  }
+}
+
+// A later catalog has a higher edition, unless it's the very same.
+pub spec fn Catalog.follows(self, earlier: Catalog) -> Bool {
+  @edition > earlier.edition or identical(self, earlier)
+}
+
+pub spec fn Catalog.has(self, id: Id) -> Bool { @versions.row(id) is not none }
+
+pub spec fn Catalog.territory(self, rep: Name) -> [Id] {
+  if @territories.row(rep) is some(territory) { territory.customers } else { [] }
+}
+
 pub type PutOutcome = added | revised | unchanged
 
-pub fn Catalog.put(edit self, id: Id, version: Version, body: [u8]) -> PutOutcome {
+pub fn Catalog.put(edit self, id: Id, contents: Contents) -> PutOutcome {
+  claim if (old self).is_valid() { @is_valid() }
+  claim succeeds == every link in contents.version.links {
+    (old self).has(link) and records.may_require(id, link)
+  }
+
+  claim if succeeds { @versions.row(id) == some(contents.version) }
+  claim @changes_only_record(id, old self)
+
+  Contents { version, body } = contents
   for link in version.links {
     if not records.may_require(id, link) { fail Rejection.bad_link(link) }
     if not @versions.has(link) { fail Rejection.missing(link) }
@@ -52,6 +109,11 @@ pub fn Catalog.put(edit self, id: Id, version: Version, body: [u8]) -> PutOutcom
 }
 
 pub fn Catalog.delete(edit self, id: Id) {
+  claim if (old self).is_valid() { @is_valid() }
+  claim succeeds == ((old self).has(id) and not (old self).is_required(id))
+  claim if succeeds { not @has(id) }
+  claim @changes_only_record(id, old self)
+
   if not @versions.has(id) { fail Rejection.missing(id) }
   if @is_in_use(id) { fail Rejection.in_use(id) }
 
@@ -60,12 +122,37 @@ pub fn Catalog.delete(edit self, id: Id) {
   @edition += 1
 }
 
+spec fn Catalog.changes_only_record(self, id: Id, before: Catalog) -> Bool {
+  identical(@territories, before.territories) and every other: Id {
+    other == id or @versions.row(other) == before.versions.row(other)
+  }
+}
+
+spec fn Catalog.is_required(self, id: Id) -> Bool {
+  (any other: Id {
+    @versions.row(other) is some(version) and version.links.has(id)
+  }) or (any rep: Name { @territory(rep).has(id) })
+}
+
 fn Catalog.is_in_use(self, id: Id) -> Bool {
+  claim result == @is_required(id)
+
   @versions.count_by(it => it.link, id) > 0 or @territories.count_by(it => it.customer, id) > 0
 }
 
 // Replaces a representative's whole territory.
 pub fn Catalog.set_territory(edit self, rep: Name, customers: [Id]) {
+  claim if (old self).is_valid() { @is_valid() }
+  claim succeeds == every id in customers { @has(id) and records.kind_of(id) is :customer }
+  claim if succeeds {
+    every id: Id { @territory(rep).has(id) == customers.has(id) }
+  }
+
+  claim identical(@versions, old @versions)
+  claim every other: Name {
+    other == rep or @territory(other) == (old self).territory(other)
+  }
+
   for id in customers {
     if records.kind_of(id) is not :customer { fail Rejection.bad_link(id) }
     if not @versions.has(id) { fail Rejection.missing(id) }
@@ -81,12 +168,28 @@ pub fn Catalog.set_territory(edit self, rep: Name, customers: [Id]) {
 }
 
 pub fn Catalog.customers_of(self, rep: Name) -> List<Id> {
+  claim result == @territory(rep)
+
   @territories.get(rep)?.customers else []
 }
 
 pub fn Catalog.body_of(self, id: Id, version: Version) -> List<u8> {
   require @versions.get(id) == some(version)
+  claim if @is_valid() { version.describes(result) }
 
-  body = @bodies.get(id) else panic("every record has a body")
+  body = @bodies.get(id) else @is_damaged("every record has a body")
   body.bytes
+}
+
+pub fn Catalog.version_of(self, id: Id) -> Version {
+  proved require if @is_valid() { @has(id) }
+
+  @versions.get(id) else @is_damaged("the catalog has no dangling links")
+}
+
+// Each caller has to prove that it can't get here with a valid catalog.
+fn Catalog.is_damaged(self, broken_rule: Str) -> never {
+  proved require not @is_valid()
+
+  panic("this doesn't hold: {broken_rule}")
 }

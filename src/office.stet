@@ -2,16 +2,15 @@
 import server/listener
 import server/store
 import ./protocol
-import ./records { BodySize, Name, Version }
+import ./records { BodySize, Contents, Name }
 import ./rejection { Rejection }
 import ./state { database, State }
 
 pub fn answer(edit connection: listener.Connection, line: [u8]) {
   match protocol.parse_office_request(line) {
     :put(id, body_size, links) => {
-      body = read_body(edit connection, body_size)
-      version = Version(links, body)
-      outcome = state.change(draft => draft.catalog.put(id, version, body))
+      contents = Contents(links, read_body(edit connection, body_size))
+      outcome = state.change(draft => draft.catalog.put(id, contents))
       connection.send("OK {outcome.name}\n")
     }
     :delete(id) => {

@@ -20,6 +20,10 @@ pub type Name = Text where is_name(it)
 // changed and then changed back is the same version as before.
 pub data Version { links: List<Id>, body_size: BodySize, body_hash: [u8; 32] }
 
+// A body, and the version that goes with it.
+pub type Contents { pub readonly version: Version, pub readonly body: List<u8> }
+  claim @version.describes(@body)
+
 // Some records, each at one version, such as those on a tablet.
 pub type Versions = Map<Id, Version>
 
@@ -48,11 +52,25 @@ pub fn level_of(id: Id) -> Int { kind_of(id).level }
 
 pub fn may_require(id: Id, link: Id) -> Bool { level_of(link) < level_of(id) }
 
+pub spec fn Version.describes(self, body: [u8]) -> Bool {
+  @body_size == body.size and @body_hash == sha256.sha256(body)
+}
+
 // The order of the links doesn't matter, and nor do repeats.
 pub fn Version.new(links: [Id], body: [u8]) -> Version {
   require body.size <= max_body_size
+  claim result.describes(body)
+  claim every id: Id { result.links.has(id) == links.has(id) }
 
   var distinct = links.sorted()
   distinct.dedup()
   Version { links: distinct, body_size: body.size, body_hash: sha256.sha256(body) }
+}
+
+pub fn Contents.new(links: [Id], take body: List<u8>) -> Contents {
+  require body.size <= max_body_size
+  claim result.body == body
+  claim every id: Id { result.version.links.has(id) == links.has(id) }
+
+  Contents { version: Version(links, body), body }
 }

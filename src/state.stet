@@ -17,8 +17,14 @@ pub State is store.Tables
 pub const database = saved_state.Database<State>.new()
 
 pub State is saved_state.Stored {
-  fn rules(_before: State, _after: State, edit _tx: saved_state.Tx) {}
+  // These are proved for every change, including any that's added later. They never run.
+  fn rules(before: State, after: State, edit _tx: saved_state.Tx) {
+    proved require if before.catalog.is_valid() { after.catalog.is_valid() }
+    proved require after.catalog.follows(before.catalog)
+  }
 }
+
+pub proof fn new_state_is_valid() { claim State {}.catalog.is_valid() }
 
 // Plans what's left of a tablet's move, from its last confirmed batch.
 pub fn State.plan_for(self, rep: Name, ordered: [Id]) -> Plan {

@@ -5,6 +5,10 @@ import ./records { Id, Versions }
 // Returns the customers and all that they require, in the order to send them. Each customer comes
 // right after its own records, so on a slow line the first ones are usable early.
 pub fn of(catalog: Catalog, customers: [Id]) -> Versions {
+  proved require if catalog.is_valid() {
+    every id in customers { catalog.has(id) }
+  }
+
   claim every id in customers { result.has(id) }
   claim is_current(result, catalog)
   claim links_come_first(result)
@@ -23,6 +27,7 @@ pub fn of(catalog: Catalog, customers: [Id]) -> Versions {
 }
 
 fn add_with_links(edit found: Versions, catalog: Catalog, id: Id) {
+  proved require if catalog.is_valid() { catalog.has(id) }
   proved require is_current(found, catalog) and links_come_first(found)
   claim is_current(found, catalog) and links_come_first(found)
   claim found.has(id)
@@ -33,7 +38,7 @@ fn add_with_links(edit found: Versions, catalog: Catalog, id: Id) {
 
   if found.has(id) { return }
 
-  version = catalog.versions.get(id) else panic("the catalog has no dangling links")
+  version = catalog.version_of(id)
   for done, link in version.links {
     invariant is_current(found, catalog) and links_come_first(found)
     invariant every earlier in version.links[..done] { found.has(earlier) }

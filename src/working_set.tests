@@ -1,4 +1,4 @@
-import ./records { Version }
+import ./records { Contents }
 
 fn sample_catalog() -> Catalog {
   var sample = Catalog()
@@ -13,7 +13,7 @@ fn sample_catalog() -> Catalog {
     "customer/inn price_list/full",
   ] {
     words = ids(line)
-    _ = sample.put(words[0], Version(words[1..], ""), "")
+    _ = sample.put(words[0], Contents(words[1..], []))
   }
 
   sample
