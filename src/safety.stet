@@ -5,11 +5,16 @@ import ./working_set
 
 // The version of a record that the tablet has after these steps, if it began with `held`.
 pub spec fn after(held: Versions, steps: [Step], id: Id) -> Version? {
-  last = steps.last() else return held.get(id)
+  version_after(held.get(id), steps, id)
+}
+
+// The same, from the version of just that record.
+pub spec fn version_after(start: Version?, steps: [Step], id: Id) -> Version? {
+  last = steps.last() else return start
   match last {
     :put(changed, version) if changed == id => some(version)
     :remove(changed) if changed == id => none
-    else => after(held, steps[..steps.size - 1], id)
+    else => version_after(start, steps[..steps.size - 1], id)
   }
 }
 

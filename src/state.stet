@@ -19,12 +19,23 @@ pub const database = saved_state.Database<State>.new()
 pub State is saved_state.Stored {
   // These are proved for every change, including any that's added later. They never run.
   fn rules(before: State, after: State, edit _tx: saved_state.Tx) {
-    proved require if before.catalog.is_valid() { after.catalog.is_valid() }
-    proved require after.catalog.follows(before.catalog)
+    proved require if before.is_valid() { after.is_valid() and after.follows(before) }
   }
 }
 
-pub proof fn new_state_is_valid() { claim State {}.catalog.is_valid() }
+pub spec fn State.is_valid(self) -> Bool { @catalog.is_valid() and @tablets.is_valid() }
+
+pub spec fn State.follows(self, earlier: State) -> Bool {
+  @catalog.follows(earlier.catalog) and @tablets.follows(earlier.tablets)
+}
+
+pub proof fn new_state_is_valid() { claim State {}.is_valid() }
+
+// So what the rules say of one change holds across any number of them.
+pub proof fn following_is_transitive(first: State, second: State, third: State) {
+  require second.follows(first) and third.follows(second)
+  claim third.follows(first)
+}
 
 // Plans what's left of a tablet's move, from its last confirmed batch.
 pub fn State.plan_for(self, rep: Name, ordered: [Id]) -> Plan {

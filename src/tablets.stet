@@ -1,9 +1,12 @@
 // What the server knows of each tablet: the records that it has confirmed, and the batch that it
 // may have applied since.
+part ledger
+
 import server/store
 import ./plan { Step }
 import ./records { Id, Name, Version, Versions }
 import ./rejection { Rejection }
+import ./safety { version_after }
 
 // Batches count from 1, and 0 stands for the empty tablet before the first.
 pub type BatchNumber = Int
@@ -31,15 +34,13 @@ pub fn Tablets.new() -> Tablets { Tablets {} }
 
 pub fn Tablets.sign_in(edit self, rep: Name) -> Session {
   claim @is_latest(result) and not (old self).is_latest(result)
+  claim result.rep == rep and @is_fair_change(rep, old self)
+  claim every batch: BatchNumber { @knows(rep, batch) == (old self).knows(rep, batch) }
 
   var progress = @progress.get(rep) else Progress {}
   progress.session += 1
   @progress.put(rep, progress)
   Session { rep, number: progress.session }
-}
-
-spec fn Tablets.is_latest(self, session: Session) -> Bool {
-  @progress.row(session.rep)?.session == some(session.number)
 }
 
 fn Tablets.progress_in(self, session: Session) -> Progress {
@@ -48,24 +49,56 @@ fn Tablets.progress_in(self, session: Session) -> Progress {
   progress
 }
 
-pub fn Tablets.check_is_current(self, session: Session) { _ = @progress_in(session) }
+pub fn Tablets.check_is_current(self, session: Session) {
+  claim succeeds == @is_latest(session)
 
-pub fn Tablets.confirmed_by(self, rep: Name) -> BatchNumber { @progress.get(rep)?.confirmed else 0 }
+  _ = @progress_in(session)
+}
+
+pub fn Tablets.confirmed_by(self, rep: Name) -> BatchNumber {
+  claim result == @confirmed(rep)
+
+  @progress.get(rep)?.confirmed else 0
+}
 
 // Returns what the tablet held after its last confirmed batch.
 pub fn Tablets.held_by(self, rep: Name) -> Versions {
+  claim every id: Id { result.get(id) == @held(rep, id) }
+
   var held = Versions()
   if @confirmed_by(rep) == 0 { return held }  // Any rows are left from an unfinished `start_over`.
 
-  for row in @holdings.all().under(rep) { held[row.key().1] = row.value() }
+  for row in @holdings.all().under(rep) {
+    invariant every id: Id {
+      if _rest.rows_left().has((rep, id)) {
+        held.get(id) is none
+          and identical(_rest.rows_left().get((rep, id)), @holdings.row((rep, id)))
+      } else {
+        identical(held.get(id), @holdings.row((rep, id)))
+      }
+    }
+
+    invariant every key: (Name, Id) {
+      if _rest.rows_left().has(key) { key.0 == rep }
+    }
+
+    held[row.key().1] = row.value()
+  }
 
   held
 }
 
 // Records that `applied` is the last batch that the tablet has applied. It's safe to repeat.
 pub fn Tablets.confirm(edit self, session: Session, applied: BatchNumber) {
-  claim if succeeds {
-    (old self).is_latest(session) and @confirmed_by(session.rep) == applied
+  claim succeeds == ((old self).is_latest(session) and (old self).knows(session.rep, applied))
+  claim if succeeds { @confirmed(session.rep) == applied }
+  claim @is_fair_change(session.rep, old self)
+
+  // The holdings become the old ones, with just the steps that were offered under that number.
+  claim if succeeds and (old self).is_valid() {
+    every id: Id {
+      @held(session.rep, id) == (old self).held_at(session.rep, applied, id)
+    }
   }
 
   progress = @progress_in(session)
@@ -73,7 +106,20 @@ pub fn Tablets.confirm(edit self, session: Session, applied: BatchNumber) {
   if applied != progress.last_offered { fail Rejection.unknown_batch }
 
   offer = @offers.get(session.rep) else fail Rejection.unknown_batch
-  for step in offer.steps {
+  for done, step in offer.steps {
+    invariant every rep: Name {
+      every id: Id {
+        identical(
+          @holdings.row((rep, id)),
+          if rep == session.rep {
+            version_after((old @holdings).row((rep, id)), offer.steps[..done], id)
+          } else {
+            (old @holdings).row((rep, id))
+          },
+        )
+      }
+    }
+
     match step {
       :put(id, version) => @holdings.put((session.rep, id), version)
       :remove(id) => @holdings.remove((session.rep, id))
@@ -88,6 +134,9 @@ pub fn Tablets.confirm(edit self, session: Session, applied: BatchNumber) {
 // `max_rows` of its records at most, so call it until it returns true, before making an offer.
 pub fn Tablets.start_over(edit self, session: Session, max_rows: Size = 5_000) -> Bool {
   claim succeeds == (old self).is_latest(session)
+  claim if succeeds { @confirmed(session.rep) == 0 }
+  claim if succeeds and result { not @has_leftovers(session.rep) }
+  claim @is_fair_change(session.rep, old self)
 
   progress = @progress_in(session)
   if progress.confirmed != 0 {
@@ -102,8 +151,28 @@ pub fn Tablets.start_over(edit self, session: Session, max_rows: Size = 5_000) -
 // that's sent again keeps its number, and a different one never gets a number that was used.
 pub fn Tablets.offer(edit self, session: Session, steps: [Step]) -> BatchNumber {
   claim succeeds == (old self).is_latest(session)
+  claim @confirmed(session.rep) == (old self).confirmed(session.rep)
+  claim @is_fair_change(session.rep, old self)
+  claim if succeeds {
+    @has_offered(session.rep, steps)
+      and result == @last_offered(session.rep)
+      and (result > (old self).last_offered(session.rep))
+        == not (old self).has_offered(session.rep, steps)
+  }
+
+  // The number stands for the confirmed holdings, with just these steps.
+  claim if succeeds and (old self).is_valid() {
+    every id: Id {
+      @held_at(session.rep, result, id)
+        == version_after((old self).held(session.rep, id), steps, id)
+    }
+  }
 
   progress = @progress_in(session)
+  if progress.confirmed == 0 and @holdings.count_under(session.rep) > 0 {
+    panic("starting over has to finish before an offer")
+  }
+
   offer = Offer { steps }
   if @offers.get(session.rep) == some(offer) { return progress.last_offered }
 

@@ -1,3 +1,6 @@
+import sim
+import tasks
+
 const tea: Id = "product/tea"
 const jam: Id = "product/jam"
 
@@ -60,4 +63,17 @@ test "a tablet is empty from the first step of starting over, and its old batche
   tablets.confirm(ann, tablets.offer(ann, adding(jam)))
   expect tablets.held_by("ann").keys() == [jam]
   expect tablets.held_by("bo").size == 2
+}
+
+test "no batch can be offered while rows are left from before starting over" {
+  var tablets = Tablets()
+  ann = tablets.sign_in("ann")
+  tablets.confirm(ann, tablets.offer(ann, adding(tea) + adding(jam)))
+
+  expect not tablets.start_over(ann, max_rows: 1)
+  sim.allow_panics(1)
+  expect tasks.isolated(() => {
+    var draft = copy tablets
+    draft.offer(ann, adding(jam))
+  }) fails tasks.StopReport { .. }
 }
