@@ -1,0 +1,76 @@
+import random { Rng }
+import ./records { Contents }
+
+fn state_with_cafe() -> State {
+  var saved = State {}
+  _ = saved.catalog.put("customer/cafe", Contents([], []))
+  saved.catalog.set_territory("ann", ["customer/cafe"])
+  saved
+}
+
+test "a session that has been taken over can't plan a move, or go on with one" {
+  var saved = state_with_cafe()
+  first = saved.tablets.sign_in("ann")
+  move = Move(saved, first, [], 3)
+  expect move.can_go_on(saved, [])
+
+  // The first would otherwise be told that it's done, on the strength of the second's batch.
+  second = saved.tablets.sign_in("ann")
+  saved.tablets.confirm(second, Move(saved, second, [], 3).offer(edit saved))
+  expect Move(saved, first, [], 3) fails :stale_session
+  expect move.can_go_on(saved, []) fails :stale_session
+  expect move.offer(edit saved) fails :stale_session
+}
+
+// Each record may link to those before it that are of a lower kind.
+const ids: List<Id> = [
+  "picture/a",
+  "picture/b",
+  "product/a",
+  "product/b",
+  "price_list/a",
+  "price_list/b",
+  "customer/a",
+  "customer/b",
+  "customer/c",
+]
+
+fn some_of(edit rng: Rng, choices: [Id]) -> List<Id> {
+  var chosen = choices.filter(_ => rng.below(2) == 0)
+  rng.shuffle(edit chosen)
+  chosen
+}
+
+fn revise(edit saved: State, edit rng: Rng, id: Id) {
+  links = some_of(edit rng, ids.filter(link => records.may_require(id, link)))
+  _ = saved.catalog.put(id, Contents(links, List.filled(rng.below(2), u8(0))))
+}
+
+test "a plan that's kept has the same steps left, and the same next batch, as a fresh one" (
+  seed: u32,
+) {
+  var saved = State {}, rng = random.new(seed), ordered = List<Id>()
+  for id in ids { revise(edit saved, edit rng, id) }
+  ann = saved.tablets.sign_in("ann")
+  var move = Move(saved, ann, ordered, 2)
+  for _ in 0..100 {
+    match rng.below(16) {
+      0 => revise(edit saved, edit rng, ids[rng.below(ids.size)])
+      1..=2 => saved.catalog.set_territory("ann", some_of(edit rng, ids[6..]))
+      3 => ordered = some_of(edit rng, some_of(edit rng, ids))
+      4 => while not saved.tablets.start_over(ann) {}
+      else => {}
+    }
+
+    fresh = Move(saved, ann, ordered, 2)
+    if not move.can_go_on(saved, ordered) { move = copy fresh }
+    expect move.plan.steps[move.sent..] == fresh.plan.steps and move.batch() == fresh.batch()
+    expect move.plan.kept.keys() == fresh.plan.kept.keys()
+    if move.batch().is_empty() { continue }
+
+    number = move.offer(edit saved)
+    move.advance(number)
+    is_lost = rng.below(8) == 0
+    if not is_lost { saved.tablets.confirm(ann, number) }
+  }
+}
