@@ -2,9 +2,11 @@
 // planning each batch afresh would make a large move quadratic.
 import ./batches { MaxSteps }
 import ./plan { Plan, Step }
-import ./records { Id }
+import ./records { Id, Version }
+import ./safety { after }
 import ./state { State }
 import ./tablets { BatchNumber, Session }
+import ./working_set
 
 pub type Move {
   session: Session,
@@ -18,10 +20,60 @@ pub type Move {
 }
   claim @sent <= @batch_end <= @plan.steps.size
   claim @sent < @batch_end or @sent == @plan.steps.size
+  claim @ordered == @plan.ordered
+
+// The plan is for the territory and the catalog as they are, and the tablet has confirmed just the
+// steps that have been sent. So all that a Plan promises is true of the rest of this move.
+pub spec fn Move.is_up_to_date(self, saved: State) -> Bool {
+  @has_working_set(saved)
+    and @last_batch == saved.tablets.confirmed(@session.rep)
+    and every id: Id {
+      saved.tablets.held(@session.rep, id) == @version_at(@sent, id)
+    }
+}
+
+// The move is up to date, apart from what `can_go_on` would notice. Unlike being up to date, that
+// stays true whatever else is saved.
+pub spec fn Move.agrees_with(self, saved: State) -> Bool { @would_agree(saved, @last_batch, @sent) }
+
+spec fn Move.would_agree(self, saved: State, batch: BatchNumber, count: Int) -> Bool {
+  rep = @session.rep
+  @edition <= saved.catalog.edition
+    and (@edition < saved.catalog.edition or @has_working_set(saved))
+    and 0 <= batch <= saved.tablets.last_offered(rep)
+    and every id: Id {
+      if batch == 0 {
+        @version_at(count, id) is none
+      } else if saved.tablets.knows(rep, batch) {
+        @version_at(count, id) == saved.tablets.held_at(rep, batch, id)
+      } else {
+        true
+      }
+    }
+}
+
+spec fn Move.has_working_set(self, saved: State) -> Bool {
+  working_set.is_for(saved.catalog.territory(@session.rep), @plan.wanted, saved.catalog)
+}
+
+// The version that the tablet has after the first `count` steps.
+spec fn Move.version_at(self, count: Int, id: Id) -> Version? {
+  after(@plan.held, @plan.steps[..count.clamp(0, @plan.steps.size)], id)
+}
+
+pub proof fn agreement_lasts(move: Move, saved: State, later: State) {
+  require move.agrees_with(saved) and later.is_valid() and later.follows(saved)
+  claim move.agrees_with(later)
+}
 
 // Plans a move from the tablet's confirmed batch.
 pub fn Move.new(saved: State, session: Session, ordered: [Id], max_steps: MaxSteps) -> Move {
   claim succeeds == saved.tablets.is_latest(session)
+  claim if succeeds {
+    result.session == session and result.plan.ordered == ordered and result.is_up_to_date(saved)
+  }
+
+  claim if succeeds and saved.is_valid() { result.agrees_with(saved) }
 
   // A newer session may have changed the holdings since this one confirmed its batch.
   saved.tablets.check_is_current(session)
@@ -41,6 +93,9 @@ pub fn Move.new(saved: State, session: Session, ordered: [Id], max_steps: MaxSte
 // Returns false if anything that the plan rests on has changed.
 pub fn Move.can_go_on(self, saved: State, ordered: [Id]) -> Bool {
   claim succeeds == saved.tablets.is_latest(@session)
+  claim if succeeds and result and @agrees_with(saved) {
+    @plan.ordered == ordered and @is_up_to_date(saved)
+  }
 
   saved.tablets.check_is_current(@session)
   @last_batch == saved.tablets.confirmed_by(@session.rep)
@@ -53,11 +108,29 @@ pub fn Move.batch(self) -> [Step] { @plan.steps[@sent..@batch_end] }
 
 // Saves the next batch as the tablet's offer, and returns its number.
 pub fn Move.offer(self, edit saved: State) -> BatchNumber {
+  claim succeeds == (old saved).tablets.is_latest(@session)
+  claim if succeeds { saved.tablets.has_offered(@session.rep, @batch()) }
+  claim if succeeds and (old saved).is_valid() and @agrees_with(old saved) {
+    @would_agree(saved, result, @batch_end)
+  }
+
+  // The office may have made an edit since the snapshot, but only this session can confirm a batch.
+  saved.tablets.check_is_current(@session)
+  if saved.tablets.confirmed_by(@session.rep) != @last_batch {
+    panic("an offer has to follow the confirmed batch")
+  }
+
+  proof safety.steps_add_up(@plan.held, @plan.steps, @sent, @batch_end)
   saved.tablets.offer(@session, @batch())
 }
 
 // Records that the next batch was sent under this number.
 pub fn Move.advance(edit self, number: BatchNumber) {
+  claim @session == old @session and @sent == old @batch_end
+  claim every saved: State {
+    if (old self).would_agree(saved, number, old @batch_end) { @agrees_with(saved) }
+  }
+
   @last_batch = number
   @sent = @batch_end
   @batch_end += batches.next_size(@plan.steps[@sent..], @max_steps)

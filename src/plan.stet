@@ -7,28 +7,41 @@ pub type Step = put(id: Id, version: Version) | remove(id: Id)
 
 pub fn Step.is_removal(self) -> Bool { self is :remove(_) }
 
-pub data Plan {
-  steps: List<Step>,
-  kept: Set<Id>,  // The records that stay only because an unsent order needs them.
+pub type Plan {
+  pub readonly steps: List<Step>,
+  pub readonly kept: Set<Id>,  // The records that stay only because an unsent order needs them.
+
+  // What it was made from.
+  pub readonly held: ProofOnly<Versions>,
+  pub readonly wanted: ProofOnly<Versions>,
+  pub readonly ordered: ProofOnly<List<Id>>,
 }
+  claim is_safe(@steps, @held, @wanted, @ordered)
+
+  // The tablet ends with exactly its working set, and what its orders need as it was.
+  claim every id: Id {
+    after(@held, @steps, id) == if @kept.has(id) { @held.get(id) } else { @wanted.get(id) }
+  }
+
+  claim is_kept_for(@ordered, @kept, @held, @wanted)
 
 // `wanted` is the working set, and `ordered` is the records that unsent orders refer to.
 pub fn make(held: Versions, wanted: Versions, ordered: [Id]) -> Plan {
   require is_whole(held)
   proved require links_come_first(wanted)
-  claim is_safe(result.steps, held, wanted, ordered)
-
-  // The tablet ends with exactly its working set, and what its orders need as it was.
-  claim every id: Id {
-    after(held, result.steps, id) == if result.kept.has(id) { held.get(id) } else { wanted.get(id) }
-  }
-
-  claim is_kept_for(ordered, result.kept, held, wanted)
+  claim identical(result.held, held) and identical(result.wanted, wanted)
+  claim result.ordered == ordered
 
   kept = kept_for_orders(held, wanted, ordered)
   var steps = puts(held, wanted, proof_only(ordered))
   add_removals(edit steps, held, wanted, kept, proof_only(ordered))
-  Plan { steps, kept }
+  Plan {
+    steps,
+    kept,
+    held: proof_only(held),
+    wanted: proof_only(wanted),
+    ordered: proof_only(ordered),
+  }
 }
 
 // Every link leads to a record that's present, and is of a lower kind.

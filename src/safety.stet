@@ -59,3 +59,18 @@ pub spec fn no_order_is_broken(steps: [Step], held: Versions, ordered: [Id]) -> 
     if held.has(id) { after(held, steps, id) is not none }
   }
 }
+
+// ## Part of a plan
+
+// Applying a batch to what the earlier steps left is the same as applying them all.
+pub proof fn steps_add_up(held: Versions, steps: [Step], start: Int, end: Int) {
+  require 0 <= start <= end <= steps.size
+  claim every id: Id {
+    version_after(after(held, steps[..start], id), steps[start..end], id)
+      == after(held, steps[..end], id)
+  }
+
+  decreases end
+
+  if start < end { steps_add_up(held, steps, start, end - 1) }
+}

@@ -39,6 +39,10 @@ pub proof fn following_is_transitive(first: State, second: State, third: State) 
 
 // Plans what's left of a tablet's move, from its last confirmed batch.
 pub fn State.plan_for(self, rep: Name, ordered: [Id]) -> Plan {
+  claim every id: Id { result.held.get(id) == @tablets.held(rep, id) }
+  claim working_set.is_for(@catalog.territory(rep), result.wanted, @catalog)
+  claim result.ordered == ordered
+
   wanted = working_set.of(@catalog, @catalog.customers_of(rep))
   plan.make(@tablets.held_by(rep), wanted, ordered)
 }

@@ -9,12 +9,7 @@ pub fn of(catalog: Catalog, customers: [Id]) -> Versions {
     every id in customers { catalog.has(id) }
   }
 
-  claim every id in customers { result.has(id) }
-  claim is_current(result, catalog)
-  claim links_come_first(result)
-
-  // Nothing is here without a reason.
-  claim every id, _ in result { customers.has(id) or is_linked_to(result, id) }
+  claim is_for(customers, result, catalog)
 
   var found = Versions()
   for done, customer in customers {
@@ -52,6 +47,14 @@ fn add_with_links(edit found: Versions, catalog: Catalog, id: Id) {
   }
 
   found[id] = version
+}
+
+pub spec fn is_for(customers: [Id], found: Versions, catalog: Catalog) -> Bool {
+  (every id in customers { found.has(id) })
+    and is_current(found, catalog)
+    and links_come_first(found)
+    // Nothing is here without a reason.
+    and (every id, _ in found { customers.has(id) or is_linked_to(found, id) })
 }
 
 pub spec fn is_current(found: Versions, catalog: Catalog) -> Bool {
