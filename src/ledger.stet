@@ -75,6 +75,48 @@ spec fn Tablets.keeps_holdings(self, rep: Name, earlier: Tablets) -> Bool {
   }
 }
 
+// After any batch that the server knows, each link leads to a held record of a lower kind.
+pub spec fn Tablets.are_whole(self) -> Bool {
+  every rep: Name {
+    every batch: BatchNumber {
+      if @knows(rep, batch) { @is_whole_at(rep, batch) }
+    }
+  }
+}
+
+pub spec fn Tablets.is_whole_at(self, rep: Name, batch: BatchNumber) -> Bool {
+  every id: Id {
+    if @held_at(rep, batch, id) is some(version) {
+      every link in version.links {
+        @held_at(rep, batch, link) is not none and records.may_require(id, link)
+      }
+    }
+  }
+}
+
+// No change can break a tablet's holdings, except by offering it a new batch that would.
+// `Move.offer` proves that its batches don't.
+pub proof fn stay_whole(earlier: Tablets, later: Tablets) {
+  require earlier.are_whole() and later.is_valid() and later.follows(earlier)
+  require every rep: Name {
+    every batch: BatchNumber {
+      if later.knows(rep, batch) and batch > earlier.last_offered(rep) {
+        later.is_whole_at(rep, batch)
+      }
+    }
+  }
+
+  claim later.are_whole()
+}
+
+// So the check in `plan.make` passes.
+pub proof fn can_be_planned_from(tablets: Tablets, rep: Name, held: Versions) {
+  require tablets.are_whole() and every id: Id { held.get(id) == tablets.held(rep, id) }
+  claim plan.is_whole(held)
+
+  prove tablets.is_whole_at(rep, tablets.confirmed(rep))
+}
+
 // What each method promises: it keeps the rules above, and leaves every other tablet alone.
 pub spec fn Tablets.is_fair_change(self, rep: Name, before: Tablets) -> Bool {
   @changes_only(rep, before) and if before.is_valid() { @is_valid() and @follows(before) }

@@ -38,7 +38,9 @@ pub spec fn Move.agrees_with(self, saved: State) -> Bool { @would_agree(saved, @
 
 spec fn Move.would_agree(self, saved: State, batch: BatchNumber, count: Int) -> Bool {
   rep = @session.rep
-  @edition <= saved.catalog.edition
+  safety.links_lead_down(@plan.held)
+    and safety.links_lead_down(@plan.wanted)
+    and @edition <= saved.catalog.edition
     and (@edition < saved.catalog.edition or @has_working_set(saved))
     and 0 <= batch <= saved.tablets.last_offered(rep)
     and every id: Id {
@@ -112,6 +114,7 @@ pub fn Move.offer(self, edit saved: State) -> BatchNumber {
   claim if succeeds { saved.tablets.has_offered(@session.rep, @batch()) }
   claim if succeeds and (old saved).is_valid() and @agrees_with(old saved) {
     @would_agree(saved, result, @batch_end)
+      and if (old saved).tablets.are_whole() { saved.tablets.are_whole() }
   }
 
   // The office may have made an edit since the snapshot, but only this session can confirm a batch.
@@ -121,7 +124,20 @@ pub fn Move.offer(self, edit saved: State) -> BatchNumber {
   }
 
   proof safety.steps_add_up(@plan.held, @plan.steps, @sent, @batch_end)
-  saved.tablets.offer(@session, @batch())
+  proof safety.can_stop_anywhere(@plan.steps, @batch_end, @plan.held, @plan.wanted, @plan.ordered)
+  number = saved.tablets.offer(@session, @batch())
+  prove if (old saved).is_valid() and @agrees_with(old saved) and (old saved).tablets.are_whole() {
+    saved.tablets.are_whole()
+  } by {
+    prove every id: Id {
+      saved.tablets.held_at(@session.rep, number, id) == @version_at(@batch_end, id)
+    }
+
+    prove saved.tablets.is_whole_at(@session.rep, number)
+    tablets.stay_whole((old saved).tablets, saved.tablets)
+  }
+
+  number
 }
 
 // Records that the next batch was sent under this number.

@@ -45,7 +45,7 @@ pub fn make(held: Versions, wanted: Versions, ordered: [Id]) -> Plan {
 }
 
 // Every link leads to a record that's present, and is of a lower kind.
-fn is_whole(held: Versions) -> Bool {
+pub fn is_whole(held: Versions) -> Bool {
   every id, version in held {
     version.links.all(link => held.has(link) and records.may_require(id, link))
   }

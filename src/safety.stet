@@ -74,3 +74,31 @@ pub proof fn steps_add_up(held: Versions, steps: [Step], start: Int, end: Int) {
 
   if start < end { steps_add_up(held, steps, start, end - 1) }
 }
+
+pub spec fn links_lead_down(versions: Versions) -> Bool {
+  every id, version in versions {
+    every link in version.links { records.may_require(id, link) }
+  }
+}
+
+// The first steps of a safe plan are safe too, and leave no version but an old or a wanted one.
+pub proof fn can_stop_anywhere(
+  steps: [Step],
+  count: Int,
+  held: Versions,
+  wanted: Versions,
+  ordered: [Id],
+) {
+  require is_safe(steps, held, wanted, ordered) and 0 <= count <= steps.size
+  claim is_safe(steps[..count], held, wanted, ordered)
+  claim count == 0 or no_link_dangles(steps[..count], held)
+  claim every id: Id {
+    if after(held, steps[..count], id) is some(version) {
+      held.get(id) == some(version) or wanted.get(id) == some(version)
+    }
+  }
+
+  if steps.size > 0 {
+    can_stop_anywhere(steps[..steps.size - 1], min(count, steps.size - 1), held, wanted, ordered)
+  }
+}

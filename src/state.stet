@@ -29,7 +29,7 @@ pub spec fn State.follows(self, earlier: State) -> Bool {
   @catalog.follows(earlier.catalog) and @tablets.follows(earlier.tablets)
 }
 
-pub proof fn new_state_is_valid() { claim State {}.is_valid() }
+pub proof fn new_state_is_valid() { claim State {}.is_valid() and State {}.tablets.are_whole() }
 
 // So what the rules say of one change holds across any number of them.
 pub proof fn following_is_transitive(first: State, second: State, third: State) {
@@ -42,9 +42,14 @@ pub fn State.plan_for(self, rep: Name, ordered: [Id]) -> Plan {
   claim every id: Id { result.held.get(id) == @tablets.held(rep, id) }
   claim working_set.is_for(@catalog.territory(rep), result.wanted, @catalog)
   claim result.ordered == ordered
+  claim before plan.make(start, _, _) {
+    if @tablets.are_whole() { plan.is_whole(start) }
+  }
 
   wanted = working_set.of(@catalog, @catalog.customers_of(rep))
-  plan.make(@tablets.held_by(rep), wanted, ordered)
+  held = @tablets.held_by(rep)
+  proof if @tablets.are_whole() { tablets.can_be_planned_from(@tablets, rep, held) }
+  plan.make(held, wanted, ordered)
 }
 
 type Outcome<T: Copy + Owned> = saved(T) | refused(Rejection)
