@@ -78,6 +78,15 @@ pub spec fn Catalog.follows(self, earlier: Catalog) -> Bool {
 
 pub spec fn Catalog.has(self, id: Id) -> Bool { @versions.row(id) is not none }
 
+// No link leads out of `slice`.
+pub spec fn Catalog.is_closed(self, slice: Set<Id>) -> Bool {
+  every id in slice {
+    if @versions.row(id) is some(version) {
+      every link in version.links { slice.has(link) }
+    }
+  }
+}
+
 pub spec fn Catalog.territory(self, rep: Name) -> [Id] {
   if @territories.row(rep) is some(territory) { territory.customers } else { [] }
 }

@@ -1,8 +1,10 @@
 // A tablet's move: a plan, and how much of it has been sent. It's kept between requests, since
 // planning each batch afresh would make a large move quadratic.
+part promises
+
 import ./batches { MaxSteps }
 import ./plan { Plan, Step }
-import ./records { Id, Version }
+import ./records { Id, Name, Version }
 import ./safety { after }
 import ./state { State }
 import ./tablets { BatchNumber, Session }

@@ -102,3 +102,27 @@ pub proof fn can_stop_anywhere(
     can_stop_anywhere(steps[..steps.size - 1], min(count, steps.size - 1), held, wanted, ordered)
   }
 }
+
+// A record that has its wanted version keeps it, and one that isn't wanted never arrives.
+pub proof fn nothing_is_undone(
+  steps: [Step],
+  start: Int,
+  end: Int,
+  held: Versions,
+  wanted: Versions,
+  ordered: [Id],
+) {
+  require is_safe(steps, held, wanted, ordered) and 0 <= start <= end <= steps.size
+  claim every id: Id {
+    if after(held, steps[..start], id) == wanted.get(id) {
+      after(held, steps[..end], id) == wanted.get(id)
+    }
+  }
+
+  decreases end
+
+  if start < end {
+    nothing_is_undone(steps, start, end - 1, held, wanted, ordered)
+    can_stop_anywhere(steps, end, held, wanted, ordered)
+  }
+}

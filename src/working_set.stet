@@ -75,3 +75,27 @@ pub spec fn comes_before(found: Versions, first: Id, second: Id) -> Bool {
 pub spec fn is_linked_to(found: Versions, id: Id) -> Bool {
   any _, version in found { version.links.has(id) }
 }
+
+// A set that has the customers, and the links of each of its records, has the whole working set.
+pub proof fn is_least(customers: [Id], found: Versions, catalog: Catalog, slice: Set<Id>) {
+  require is_for(customers, found, catalog) and every id in customers { slice.has(id) }
+  require catalog.is_closed(slice)
+  claim every id, _ in found { slice.has(id) }
+
+  prove every id, _ in found { slice.has(id) } by {
+    is_in_slice(id, customers, found, catalog, slice)
+  }
+}
+
+proof fn is_in_slice(id: Id, customers: [Id], found: Versions, catalog: Catalog, slice: Set<Id>) {
+  require is_for(customers, found, catalog) and every customer in customers { slice.has(customer) }
+  require catalog.is_closed(slice) and found.has(id)
+  claim slice.has(id)
+  decreases found.size - (found.position(id) else 0)
+
+  prove every other, version in found {
+    if version.links.has(id) { slice.has(id) }
+  } by {
+    is_in_slice(other, customers, found, catalog, slice)
+  }
+}
