@@ -1,9 +1,9 @@
-// Starting up, and whole moves against the tablet and the office in model.tests.
+// Starting up, whole moves against the tablet and the office in model.tests, and privacy.
 import random { Rng }
 import tasks
 import server/scenarios { close, power_loss, run_command, start }
 import ./model { Office, Record, Tablet }
-import ./scenes { connect_office, with_server }
+import ./scenes { connect_office, send, with_server }
 
 with scenarios
 
@@ -187,4 +187,73 @@ test "whatever fails during a move, it goes on from the last batch that the tabl
     world.reconnect()
     world.settle()
   })
+}
+
+// ## What a tablet can learn
+
+// Ann's side of this is the same with secrets and without. Returns each reply that she got.
+fn replies_to_ann(seed: u32, has_secrets: Bool) -> List<Text> {
+  var replies = List<Text>()
+  with_server(() => {
+    var world = World(seed), secrets_rng = random.new(seed +% 1)
+    for _ in 0..20 {
+      world.change_what_ann_needs()
+      open = copy world.office.catalog
+      if has_secrets { world.make_secrets(edit secrets_rng) }
+      replies.push(world.probe_as_ann())
+
+      // Her territory may take in these records next, so they're put back.
+      for id, record in open {
+        if world.office.catalog[id] != record { world.office.put(id, record) }
+      }
+    }
+
+    replies.push(send("ann", "SYNC 1 999"))
+    replies.push(send("again", "TABLET {scenes.token_of("ann")}"))
+  })
+
+  replies
+}
+
+fn World.change_what_ann_needs(edit self) {
+  level = @rng.below(layers.size)
+  match @rng.below(6) {
+    0 => @office.put(one_of(edit @rng, layers[level]), random_record(edit @rng, level))
+    1..=2 => @office.assign("ann", some_of(edit @rng, layers[3]))
+    3 => @tablets[0].ordered = some_of(edit @rng, @tablets[0].held.keys())
+    else => {}
+  }
+}
+
+// Revises records outside Ann's territory, even those that she still holds. Bo has a customer of
+// his own, which may share her records.
+fn World.make_secrets(edit self, edit rng: Rng) {
+  visible = @office.working_set("ann")
+  for level, ids in layers {
+    for id in some_of(edit rng, ids) {
+      if not visible.has(id) {
+        @office.put(id, Record { ..random_record(edit rng, level), body: "a secret" })
+      }
+    }
+  }
+
+  @office.put("customer/secret", random_record(edit rng, 3))
+  @office.assign("bo", some_of(edit rng, layers[3]) + ["customer/secret"])
+  @tablets[1].connect()
+  @tablets[1].finish_move(@office)
+}
+
+// Ann also claims to have orders for records that she doesn't hold.
+fn World.probe_as_ann(edit self) -> Text {
+  edit ann = @tablets[0]
+  guesses = layers.flat_map(ids => some_of(edit @rng, ids)).filter(id => not ann.held.has(id))
+  reply = Tablet { ..ann, ordered: ann.ordered + guesses + ["customer/secret"] }.ask()
+  if reply.starts_with("BATCH ") and @rng.below(5) > 0 { _ = ann.apply(reply) }
+  reply
+}
+
+test "a tablet's replies are the same whatever lies outside its territory, or other tablets do" (
+  seed: u32,
+) {
+  expect replies_to_ann(seed, has_secrets: true) == replies_to_ann(seed, has_secrets: false)
 }
