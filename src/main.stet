@@ -10,9 +10,22 @@ import server/listener
 import server/saved_state
 import server/saved_state_disk
 import ./batches { MaxSteps }
+import ./catalog { Catalog }
+import ./moves { Move }
+import ./office
 import ./records { Name }
 import ./state { database }
+import ./tablets { Tablets }
 import ./talk
+
+// Only the office's requests edit the catalog, and only a client that has signed in makes those.
+claim never uses Catalog.put except [office.answer]
+claim never uses Catalog.delete except [office.answer]
+claim never uses Catalog.set_territory except [office.answer]
+claim never uses office.answer except [talk.converse]
+
+// Every batch comes from a plan.
+claim never uses Tablets.offer except [Move.offer]
 
 data Options is cli.Cli {
   listen: net.Address,         // where clients connect

@@ -12,6 +12,7 @@ import ./records { Name }
 import ./rejection { Rejection }
 import ./state
 import ./sync
+import ./tablets { Tablets }
 
 pub const options: listener.Options = listener.Options {
   shutdown_timeout: 4s,
@@ -39,6 +40,18 @@ pub fn handle_connection(edit connection: listener.Connection, settings: Setting
 
 // A failure that passes out of here ends the connection.
 fn converse(edit connection: listener.Connection, settings: Settings) {
+  claim before office.answer(_, _) {
+    any auth_throttle.verify_token_text(_, _, tokens) returned :valid(_) {
+      identical(tokens, settings.office_tokens)
+    }
+  }
+
+  claim before Tablets.sign_in(_, rep) {
+    any auth_throttle.verify_token_text(_, _, tokens) returned :valid(name) {
+      identical(tokens, settings.tablet_tokens) and name == rep
+    }
+  }
+
   connection.mark_idle()
   match protocol.parse_greeting(connection.read_line(protocol.max_greeting_size)) {
     :office(token) => {
