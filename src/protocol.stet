@@ -29,6 +29,14 @@ pub fn parse_greeting(line: [u8]) -> Greeting {
 }
 
 pub fn parse_office_request(line: [u8]) -> OfficeRequest {
+  claim if succeeds {
+    match result {
+      :put(_, _, links) => ends_with_ids(line, 3, links)
+      :territory(_, customers) => ends_with_ids(line, 2, customers)
+      :delete(_) | :status(_) => true
+    }
+  }
+
   words = split_words(line)
   match words[..] {
     ["PUT", id, size, ..] => :put(parse_id(id), parse_body_size(size), parse_ids(words[3..]))
@@ -40,6 +48,8 @@ pub fn parse_office_request(line: [u8]) -> OfficeRequest {
 }
 
 pub fn parse_sync(line: [u8]) -> SyncRequest {
+  claim if succeeds { ends_with_ids(line, 3, result.ordered) }
+
   words = split_words(line)
   ["SYNC", session, applied, ..] = words[..] else fail Rejection.malformed
   SyncRequest {
@@ -47,6 +57,15 @@ pub fn parse_sync(line: [u8]) -> SyncRequest {
     applied: parse_number(applied),
     ordered: parse_ids(words[3..]),
   }
+}
+
+// `ids` is every word of the line from `start` on, in order. One that was dropped could cost an
+// order or a customer a record that it needs.
+spec fn ends_with_ids(line: [u8], start: Int, ids: [Id]) -> Bool {
+  words = line.word_list()
+  start >= 0
+    and start + ids.size == words.size
+    and every i, id in ids { id.bytes == words[start + i] }
 }
 
 fn split_words(line: [u8]) -> List<Str> {

@@ -1,5 +1,6 @@
 import tasks
 import server/scenarios { write_bytes }
+import ./model { Tablet }
 import ./scenes { connect_tablet, put, send, set_territory, with_server }
 
 with scenarios
@@ -198,5 +199,24 @@ test "a plan that's under way is dropped when a record is revised or an order is
     set_territory("ann", "")
     expect sync("1 2") == "BATCH 3: -customer/cafe -price_list/basic -product/tea"
     expect sync("1 3 picture/tea") == "DONE picture/tea"
+  })
+}
+
+test "long lists of links and of ordered records are kept whole" {
+  with_server(() => {
+    products = List.filled_by(60, i => "product/{i.zero_pad(2)}")
+    for id in products { expect put(id) == "OK added" }
+    expect put("customer/chain", products.join(" ")) == "OK added"
+    set_territory("ann", "customer/chain")
+
+    var ann = Tablet { rep: "ann" }
+    ann.connect()
+    for _ in 0..=20 { _ = ann.apply(ann.ask()) }
+    expect ann.held["customer/chain"].links == products
+
+    set_territory("ann", "")
+    ann.ordered = copy products
+    expect ann.ask() == "BATCH 22 1\nREMOVE customer/chain"
+    expect sync("1 22 {products.join(" ")}") == "DONE {products.join(" ")}"
   })
 }
