@@ -6,15 +6,20 @@ import ./tablets { BatchNumber }
 pub type MaxSteps = Int where 1 <= it <= 5_000  // One change to the store saves them all.
 
 const max_bytes = 1 << 20  // A larger record gets a batch to itself.
+const max_header_size = "BATCH {Int.max_value()} 5000\n".size
 
 // Returns how many of these steps go in the next batch. Removals never share one with puts, so
 // none is sent until the tablet has confirmed every addition and revision.
 pub fn next_size(steps: [Step], max_steps: MaxSteps) -> Size {
   claim result <= min(steps.size, max_steps) and (result > 0 or steps.is_empty())
   claim every step in steps[..result] { step.is_removal() == steps[0].is_removal() }
+  claim result <= 1 or max_header_size + steps[..result].sum(step => encoded_size(step)) <= 1 << 20
 
-  var total = 0
+  var total: Int = max_header_size
   for count, step in steps {
+    invariant total == max_header_size + steps[..count].sum(earlier => encoded_size(earlier))
+    invariant count <= 1 or total <= max_bytes
+
     total += encoded_size(step)
     is_full = count == max_steps or (count > 0 and total > max_bytes)
     if is_full or step.is_removal() != steps[0].is_removal() { return count }
