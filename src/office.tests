@@ -1,7 +1,7 @@
 import tasks
-import server/scenarios { close, power_loss, start, write_bytes }
+import server/scenarios { close, power_loss, set_disk_fault, start, write_bytes }
 import ./records
-import ./scenes { connect_office, put, send, with_server }
+import ./scenes { connect_office, connect_tablet, put, send, set_territory, with_server }
 
 with scenarios
 
@@ -120,5 +120,32 @@ test "when a record is deleted just as another links to it, only one of them suc
     )
     expect replies == ("OK added", "ERR in-use product/tea")
       or replies == ("ERR missing product/tea", "OK")
+  })
+}
+
+test "an edit that the disk doesn't take isn't acknowledged" {
+  with_server(() => {
+    expect put("customer/cafe") == "OK added"
+    set_disk_fault(each(:full, :error))
+    request = each("PUT product/tea 0\n", "DELETE customer/cafe", "TERRITORY ann customer/cafe")
+    reply = write_bytes("office", "{request}\n", 60s)
+    expect reply.bytes() == "ERR unavailable\n" and reply.is_closed()
+    set_disk_fault(:ok)
+  })
+}
+
+test "whatever fails, a revision is saved whole or not at all, and always if it was acknowledged" {
+  with_server(() => {
+    expect put("product/tea") == "OK added"
+    expect put("customer/cafe", body: "old") == "OK added"
+    set_territory("ann", "customer/cafe")
+    reply = simulate(() => put("customer/cafe", "product/tea", body: "new"))
+
+    power_loss()
+    start([])
+    expect connect_tablet("ann") == 1
+    batch = send("ann", "SYNC 1 0")
+    expect batch == "BATCH 1 2\nPUT product/tea 2\nv1\nPUT customer/cafe 3 product/tea\nnew"
+      or (batch == "BATCH 1 1\nPUT customer/cafe 3\nold" and not reply.starts_with("OK"))
   })
 }
