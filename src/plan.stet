@@ -152,7 +152,6 @@ proof fn removal_is_safe(id: Id, steps: [Step], held: Versions, wanted: Versions
   claim is_safe(steps + [:remove(id)], held, wanted, ordered)
 
   prove safety.no_link_dangles(steps, held) and safety.no_order_is_broken(steps, held, ordered)
-  prove safety.no_link_dangles(steps + [:remove(id)], held)
 }
 
 // ## Unsent orders

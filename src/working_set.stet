@@ -12,11 +12,7 @@ pub fn of(catalog: Catalog, customers: [Id]) -> Versions {
   claim is_for(customers, result, catalog)
 
   var found = Versions()
-  for done, customer in customers {
-    invariant every id in customers[..done] { found.has(id) }
-
-    add_with_links(edit found, catalog, customer)
-  }
+  for customer in customers { add_with_links(edit found, catalog, customer) }
 
   found
 }
