@@ -24,6 +24,12 @@ pub type Move {
   claim @sent < @batch_end or @sent == @plan.steps.size
   claim @ordered == @plan.ordered
 
+  // The next batch is within its limit of records, and doesn't mix removals with puts.
+  claim @batch_end - @sent <= @max_steps
+  claim every at in @sent..@batch_end {
+    @plan.steps[at].is_removal() == @plan.steps[@sent].is_removal()
+  }
+
 // The plan is for the territory and the catalog as they are, and the tablet has confirmed just the
 // steps that have been sent. So all that a Plan promises is true of the rest of this move.
 pub spec fn Move.is_up_to_date(self, saved: State) -> Bool {
