@@ -25,4 +25,4 @@
 - An order can't fetch a record. An id that the tablet doesn't hold is ignored.
 - A record that an order keeps stays on the tablet even if the office deletes it.
 - A representative has one tablet. Their territory can be set before they have a token, and cleared after they've lost it.
-- The server doesn't start if a tablet and the office share a token, or if a tablet's name isn't a valid name.
+- The server doesn't start if a tablet shares a token with the office or another tablet, or if a tablet's name isn't a valid name.

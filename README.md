@@ -100,17 +100,44 @@ The server's promises depend on the tablet's keeping these rules:
 
 ## What's proved
 
+The proofs assume that the store works, and that two bodies are the same if their SHA-256 hashes are.
+
+**For every change to the saved data,** including any that's added later (`State.rules` in src/state.stet):
+
+- No link in the catalog dangles, and each leads to a lower kind. A territory has only customers that exist. Every record has the body that its version describes. So the two panics in src/catalog.stet can't be reached.
+- Any change to the catalog or a territory raises the edition.
+- A batch's number stands for the same steps and the same holdings for ever (src/ledger.stet).
+
+These hold from an empty store onward. Nothing checks them of data that an earlier build saved.
+
+**For the functions that decide:**
+
+- **The office's edits** are accepted exactly when the protocol says, and leave the other records and territories alone (src/catalog.stet).
 - **The working set** of a list of customers is those customers and all that they require, at the catalog's versions, and nothing else. Each record comes after those that it requires (src/working_set.stet).
-- **A plan** (src/plan.stet, in the terms of src/safety.stet), from any holdings whose links are all present and lead to lower kinds, which is checked on every call:
+- **A plan** (src/plan.stet, in the terms of src/safety.stet):
   - ends with exactly the working set, plus the held records outside it that the named orders need
   - never leaves a record without one that it requires, or an order without a held record that it names, at whichever step it stops
   - sends a customer only when all that it requires is there and up to date
   - sends nothing from outside the working set, and no version that's already held
   - removes nothing until every addition and revision has been made.
-- **A batch** is within its limit of records, isn't empty while steps remain, and doesn't mix removals with puts.
-- Only a tablet's latest session can confirm a batch, be offered one or start over.
+- **A batch** is within its limit of records, isn't empty while steps remain, and doesn't mix removals with puts. One with several records is at most 1 MiB as `encoded_size` counts it, and that count is only tested.
+- **Confirming a batch** makes the saved holdings the old ones plus exactly the steps that were offered under that number. It succeeds exactly when the session is the latest, and the batch is the confirmed one or the one on offer. Only the latest session can plan a move, be offered a batch or start over. None of these changes another representative's rows (src/tablets.stet).
+- **A move** is planned from the saved holdings and territory. One that's kept between batches only goes on while it's still right for them, so it keeps all of a plan's promises (src/moves.stet).
+- **A tablet is told** only of records that its territory needs, or that it holds. When its move is done, its saved holdings are the working set and the records that are listed as kept (src/promises.stet).
+- **The saved holdings stay whole:** each link leads to a held record of a lower kind. Only a new batch could break that, and a move's batches don't.
+- **Signing in.** The office's requests are only answered after one of its tokens was verified, and no other code calls the catalog's three edits. A tablet is signed in as its token's owner (src/talk.stet and src/main.stet).
+- **Parsing** drops no link, customer or ordered id from a request's line.
 
-These are claims about the functions that decide, and they assume that the store works. The rest is only tested. That includes that each request calls those functions with the right data, that the saved holdings match the tablet's, that a plan is made again when it's out of date, the bytes on the wire, signing in, that the catalog's links never dangle, and recovery from crashes and disk faults. Most of that is tested against a model tablet (src/model.tests), which checks the rules after each step. Two bodies count as the same if their SHA-256 hashes are.
+**Where the proofs stop.** One `SYNC` makes several calls to the store, and no proof follows `Syncer.answer` from one to the next. So the claims about a move, what a tablet is told and whole holdings suppose that it makes those calls in order, and that each sees a state no older than the last one did. They do allow for any other changes in between.
+
+**Checked at run time:** that the holdings are whole each time that a plan is made, that an offer follows the confirmed batch and a finished start-over, and that a body is sent only for the catalog's version. A failure there ends that connection.
+
+**Only tested:**
+
+- That each request calls those functions with the right data, and that the saved holdings match the tablet's. Most of that is tested against a model tablet (src/model.tests), which checks the rules after each step.
+- That a kept plan has the very same steps as a fresh one, in the same order, and that customers come in the territory's order.
+- That a tablet's replies, with their counts, numbers and order, don't depend on records outside its territory or on other tablets. A test compares them with and without such records. It doesn't compare how long they take.
+- The bytes on the wire, which errors close the connection, the checks of tokens at startup, and recovery from crashes and disk faults.
 
 ## Size
 
