@@ -1,5 +1,6 @@
 // Moves a tablet across a large catalog on the built server, with the largest body and a very long
-// line among its records, and kills the server partway.
+// line among its records, and kills the server partway. It also checks what a scene can't see, such
+// as the limit on connections.
 import exec
 import net
 import settings
@@ -130,6 +131,7 @@ fn start_server(port: net.Port) -> exec.Child {
     settings: [
       exec.EnvVar { name: "OFFICE_TOKENS", value: "office:office-token-0123456789" },
       exec.EnvVar { name: "TABLET_TOKENS", value: "ann:tablet-token-0123456789" },
+      exec.EnvVar { name: "STET_MEMORY", value: "1G" },  // This has room for 64 connections.
     ],
   }) else panic("the server didn't start")
 
@@ -143,12 +145,25 @@ fn connect_office(port: net.Port) -> Client {
   office
 }
 
+// A tablet on a bad line signs in again and again, and the server never sees it hang up.
+fn check_abandoned_connections(port: net.Port) {
+  var abandoned = List<Client>()
+  for _ in 0..150 {
+    var client = Client.connect(port)
+    client.expect_ok("TABLET {tablet_token}")
+    abandoned.push(client)
+  }
+
+  _ = connect_office(port)
+}
+
 fn main() {
   port = settings.port("PORT") else panic("PORT isn't set")
   ten_regions = 10 * (customers_per_region + 1) + 11 * 2 * products_per_region
   var tablet = Tablet {}
 
   first_run = start_server(port)
+  check_abandoned_connections(port)
   _ = tasks.map_index(regions, region => add_products(port, region))
   var office = connect_office(port)
   add_customers(edit office)
