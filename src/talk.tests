@@ -1,5 +1,5 @@
-import server/scenarios { write_bytes }
-import ./scenes { connect_tablet, office_token, put, send, token_of, with_server }
+import server/scenarios { wait, write_bytes }
+import ./scenes { connect_tablet, office_token, put, send, set_territory, token_of, with_server }
 
 with scenarios
 
@@ -24,5 +24,30 @@ test "a tablet can't send the office's commands" {
     _ = connect_tablet("ann")
     expect send("ann", each("TERRITORY ann", "DELETE product/tea", "PUT product/tea 0\n"))
       == "ERR malformed"
+  })
+}
+
+test "signing in ends the tablet's older connection, whatever that's doing, and no other" {
+  with_server(() => {
+    picture = "x".repeat(300_000)  // The network holds 64 KB of a reply that isn't being read.
+    expect put("picture/large", body: picture) == "OK added"
+    expect put("customer/cafe", "picture/large") == "OK added"
+    set_territory("ann", "customer/cafe")
+    expect connect_tablet("ann") == 1 and connect_tablet("bo") == 1
+
+    // It's silent, partway through a request, not reading a batch, or not reading its errors.
+    last_words = each("", "SYNC 1", "SYNC 1 0\n", "SYNC 1 9\n".repeat(4_000))
+    _ = write_bytes("ann", last_words, 0s)
+    wait(each(0s, 30s))
+    expect send("new", "TABLET {token_of("ann")}") == "OK 2"
+
+    wait(5s)
+    unread = write_bytes("ann", "", 1s)
+    expect unread.is_closed() and unread.bytes().size < picture.size
+    if not last_words.ends_with("\n") { expect unread.bytes() == "ERR stale-session\n" }
+
+    expect send("new", "SYNC 2 0").starts_with("BATCH 1 2\n")
+    expect send("bo", "SYNC 1 0") == "DONE"
+    expect put("product/tea") == "OK added"
   })
 }
