@@ -73,7 +73,7 @@ A record has an id, links to the records that it requires, and a body of up to 4
 
 | Request | Reply | What it does |
 |-|-|-|
-| `TABLET token` | `OK session` | Signs in, and takes over from any older connection. |
+| `TABLET token` | `OK session` | Signs in, and ends any older connection of that tablet. |
 | `SYNC session batch id…` | `BATCH number count` and that many steps, or `DONE id…` | Confirms `batch`, the last that the tablet applied, and asks for the next. The ids are the records that its unsent orders refer to. |
 
 A step is a `PUT`, written as the office writes it, or `REMOVE id`. `DONE` lists the records that are kept only for orders. The server doesn't push, so a tablet sends `SYNC` until it gets `DONE`, and again whenever it wants news.
@@ -95,7 +95,7 @@ The server's promises depend on the tablet's keeping these rules:
 | `ERR in-use id` | A record or a territory still requires it. | |
 | `ERR unknown-batch` | It's neither the confirmed batch nor the latest one sent, as after a restore from a backup. Send the orders, wipe the tablet and start over. | |
 | `ERR malformed`, `ERR too-large`, `ERR denied` | The request is invalid or over a limit, or the token is wrong. | yes |
-| `ERR stale-session` | The session isn't this connection's, or the tablet has signed in again since. | yes |
+| `ERR stale-session` | The session isn't this connection's, or the tablet has signed in again since. In that case it's sent without waiting for a request, unless a reply was cut off. | yes |
 | `ERR unavailable` | The server is full or its disk failed. The request may have been saved, and is safe to repeat. | yes |
 
 ## What's proved

@@ -44,7 +44,12 @@ fn read_settings(options: Options) -> talk.Settings {
     fail config.exit_error(2, "a name in TABLET_TOKENS has to be 1 to 64 of A-Z a-z 0-9 - _ .")
   }
 
-  talk.Settings { office_tokens, tablet_tokens, batch_size: options.batch_size }
+  talk.Settings {
+    office_tokens,
+    tablet_tokens,
+    batch_size: options.batch_size,
+    sign_ins: tasks.Notify(),
+  }
 }
 
 fn serve(address: net.Address, settings: talk.Settings) {

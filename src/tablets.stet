@@ -49,6 +49,12 @@ fn Tablets.progress_in(self, session: Session) -> Progress {
   progress
 }
 
+pub fn Tablets.is_current(self, session: Session) -> Bool {
+  claim result == @is_latest(session)
+
+  @progress.get(session.rep)?.session == some(session.number)
+}
+
 pub fn Tablets.check_is_current(self, session: Session) {
   claim succeeds == @is_latest(session)
 

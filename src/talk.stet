@@ -2,6 +2,7 @@
 // reply.
 import error
 import net
+import tasks
 import server/auth_throttle
 import server/config
 import server/listener
@@ -10,9 +11,9 @@ import ./office
 import ./protocol
 import ./records { Name }
 import ./rejection { Rejection }
-import ./state
+import ./state { database }
 import ./sync
-import ./tablets { Tablets }
+import ./tablets { Session, Tablets }
 
 pub const options: listener.Options = listener.Options {
   shutdown_timeout: 4s,
@@ -23,6 +24,7 @@ pub data Settings {
   office_tokens: config.Tokens,
   tablet_tokens: config.Tokens,
   batch_size: MaxSteps,
+  sign_ins: tasks.Notify,  // This is woken each time that a tablet signs in.
 }
 
 pub fn handle_connection(edit connection: listener.Connection, settings: Settings) {
@@ -63,12 +65,33 @@ fn converse(edit connection: listener.Connection, settings: Settings) {
       rep = Name.of(owner_of(token, settings.tablet_tokens, connection.socket))
         else panic("main has checked the names")
       session = state.change(draft => draft.tablets.sign_in(rep))
+      settings.sign_ins.wake_all()
       connection.send("OK {session.number}\n")
       var syncer = sync.Syncer(session, settings.batch_size)
-      answer_requests(edit connection, (client, line) => syncer.answer(edit client, line))
+      until_taken_over(session, settings.sign_ins, () => {
+        answer_requests(edit connection, (client, line) => syncer.answer(edit client, line))
+      })
     }
   }
 }
+
+// A tablet that loses its line signs in again, and may never close the old connection. That would
+// keep its place at the listener and its plan, so `work` is ended wherever it's waiting.
+fn until_taken_over(
+  session: Session,
+  sign_ins: tasks.Notify,
+  work: fn() fails Rejection | error.Error | listener.EndReason,
+) {
+  tasks.cancel_when(
+    work,
+    () => _ = sign_ins.wait_until(test: () => is_taken_over(session)),
+  ) catch e {
+    if is_taken_over(session) { fail Rejection.stale_session }
+    fail e
+  }
+}
+
+fn is_taken_over(session: Session) -> Bool { not database.state().tablets.is_current(session) }
 
 fn owner_of(token: Str, tokens: config.Tokens, socket: net.Conn) -> Text {
   match auth_throttle.verify_token_text(socket, token, tokens) {
