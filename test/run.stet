@@ -1,6 +1,6 @@
 // Moves a tablet across a large catalog on the built server, with the largest body and a very long
 // line among its records, and kills the server partway. It also checks what a scene can't see, such
-// as the limit on connections.
+// as the limit on connections and how long a reply takes.
 import exec
 import net
 import settings
@@ -36,6 +36,8 @@ fn Client.expect_ok(edit self, line: Str) {
   reply = @ask(line)
   if not reply.starts_with("OK") { panic("{line.first_bytes(40)} got {reply}") }
 }
+
+fn Client.sign_in(edit self) -> Text { @ask("TABLET {tablet_token}").trim_prefix("OK ") }
 
 fn Client.put(edit self, id: Str, links: [Text], body_size: Size) {
   @expect_ok("PUT {id} {body_size} {links.join(" ")}\n{"x".repeat(body_size)}")
@@ -87,15 +89,51 @@ type Tablet { applied: Int = 0, held: Set<Text> = Set() }
 // Signs in, and applies batches until the move is done or `max_batches` have come.
 fn Tablet.sync(edit self, port: net.Port, max_batches: Int = Int.max_value()) {
   var client = Client.connect(port)
-  session: Text = client.ask("TABLET {tablet_token}").trim_prefix("OK ")
+  session = client.sign_in()
   for _ in 0..max_batches {
     reply = client.ask("SYNC {session} {@applied}")
     if reply == "DONE" { return }
 
-    ["BATCH", number, count] = reply.words().list()[..] else panic("not a batch: {reply}")
-    for _ in 0..to_size(count) { @apply_step(edit client) }
-    @applied = to_size(number)
+    @apply_batch(edit client, reply)
   }
+}
+
+// Moves and then asks for news, while the office revises a record that the tablet doesn't need.
+// Most replies have to come much sooner than a plan could be made.
+fn Tablet.sync_beside_edits(edit self, port: net.Port, edit office: Client) {
+  plan_time = time_of(() => office.expect_ok("STATUS ann"))
+  var client = Client.connect(port), batch_waits = List<Duration>(), done_waits = List<Duration>()
+  session = client.sign_in()
+  while done_waits.size < 20 {
+    save_time = time_of(() => office.put("picture/unused", [], batch_waits.size + done_waits.size))
+    var reply = ""
+    wait = time_of(() => reply = client.ask("SYNC {session} {@applied}"))
+    if reply == "DONE" {
+      done_waits.push(wait)
+    } else {
+      batch_waits.push(wait - save_time * 2)  // A batch takes two saves, and the disk may be slow.
+      @apply_batch(edit client, reply)
+    }
+  }
+
+  (batch_wait, done_wait) = (median(batch_waits), median(done_waits))
+  if max(batch_wait, done_wait) > plan_time / 3 {
+    panic("a plan takes {plan_time}, a batch {batch_wait} and DONE {done_wait}")
+  }
+}
+
+fn time_of(work: fn() fails listener.EndReason) -> Duration {
+  start = Clock.monotonic()
+  work()
+  Clock.monotonic() - start
+}
+
+fn median(times: [Duration]) -> Duration { times.sorted()[times.size / 2] }
+
+fn Tablet.apply_batch(edit self, edit client: Client, header: Str) {
+  ["BATCH", number, count] = header.words().list()[..] else panic("not a batch: {header}")
+  for _ in 0..to_size(count) { @apply_step(edit client) }
+  @applied = to_size(number)
 }
 
 fn Tablet.apply_step(edit self, edit client: Client) {
@@ -182,7 +220,7 @@ fn main() {
   tablet.expect_size(ten_regions)
 
   office.expect_ok("TERRITORY ann customer/chain")
-  tablet.sync(port)
+  tablet.sync_beside_edits(port, edit office)
   tablet.expect_size(3 + regions * 2 * products_per_region)
 
   tablet = Tablet {}
