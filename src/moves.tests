@@ -1,5 +1,5 @@
 import random { Rng }
-import ./records { Contents }
+import ./records { Contents, Versions }
 
 fn state_with_cafe() -> State {
   var saved = State {}
@@ -72,5 +72,37 @@ test "a plan that's kept has the same steps left, and the same next batch, as a 
     move.advance(number)
     is_lost = rng.below(8) == 0
     if not is_lost { saved.tablets.confirm(ann, number) }
+  }
+}
+
+// All that the rest of Ann's move depends on, apart from her orders and her confirmed batch.
+fn basis(saved: State) -> (List<Id>, Versions) {
+  customers = saved.catalog.customers_of("ann")
+  (copy customers, working_set.of(saved.catalog, customers))
+}
+
+// Planning takes as long as dozens of batches, so it mustn't be repeated without a reason.
+test "a plan is kept through any edits, until one changes the territory or what it needs" (
+  seed: u32,
+) {
+  var saved = State {}, rng = random.new(seed)
+  for id in ids { revise(edit saved, edit rng, id) }
+  saved.catalog.set_territory("ann", some_of(edit rng, ids[6..]))
+  ann = saved.tablets.sign_in("ann")
+  var move = Move(saved, ann, [], 2)
+  for _ in 0..100 {
+    before = basis(saved)
+    customers = some_of(edit rng, ids[6..])
+    match rng.below(8) {
+      0 => if customers != before.0 { saved.catalog.set_territory("ann", customers) }
+      1 => saved.catalog.set_territory("bo", customers)
+      2 => _ = saved.catalog.put("customer/new", Contents(some_of(edit rng, ids[..6]), []))
+      3 => saved.catalog.delete("customer/new") catch :missing(_) {}
+      else => revise(edit saved, edit rng, ids[rng.below(ids.size)])
+    }
+
+    is_affected = basis(saved) != before
+    expect move.can_go_on(saved, []) == not is_affected
+    if is_affected { move = Move(saved, ann, [], 2) }
   }
 }
