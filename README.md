@@ -105,7 +105,7 @@ The proofs assume that the store works, and that two bodies are the same if thei
 **For every change to the saved data,** including any that's added later (`State.rules` in src/state.stet):
 
 - No link in the catalog dangles, and each leads to a lower kind. A territory has only customers that exist. Every record has the body that its version describes. So the two panics in src/catalog.stet can't be reached.
-- Any change to the catalog or a territory raises the edition.
+- Any change to a record or a territory is noted as an edit, so a plan that rests on it is dropped.
 - A batch's number stands for the same steps and the same holdings for ever (src/ledger.stet).
 
 These hold from an empty store onward. Nothing checks them of data that an earlier build saved.
@@ -135,10 +135,10 @@ These hold from an empty store onward. Nothing checks them of data that an earli
 **Only tested:**
 
 - That each request calls those functions with the right data, and that the saved holdings match the tablet's. Most of that is tested against a model tablet (src/model.tests), which checks the rules after each step.
-- That a kept plan has the very same steps as a fresh one, in the same order, and that customers come in the territory's order.
+- That a plan is kept through edits that don't affect it, that it has the very same steps as a fresh one, and that customers come in the territory's order.
 - That a tablet's replies, with their counts, numbers and order, don't depend on records outside its territory or on other tablets. A test compares them with and without such records. It doesn't compare how long they take.
 - The bytes on the wire, which errors close the connection, the checks of tokens at startup, and recovery from crashes and disk faults.
 
 ## Size
 
-Bodies and tablets' holdings are on disk, and the catalog's ids and links are in memory. With a catalog of 220,000 records, a move of 90,000 took about a second on loopback, in under 200 MB. Any edit by the office makes a move under way plan again before its next batch, which took 60 ms at that size. test/run.stet moves a tablet across 110,000 records.
+Bodies and tablets' holdings are on disk, and the catalog's ids and links are in memory. With a catalog of 220,000 records, a move of 90,000 took about a second on loopback, in under 200 MB. A move is planned again, which takes about 0.1 s at that size, when the tablet signs in or its orders change, when its territory or a record in it is edited, and once in 10,000 other edits. test/run.stet moves a tablet across 110,000 records.

@@ -31,11 +31,20 @@ TerritoryIndexes is store.Indexes<Name, Territory> {
   }
 }
 
+// What one of the office's edits changed.
+type Edit = record(Id) | territory(Name)
+
+// A plan that's older than this many edits is made again, whatever they were.
+pub const max_recent_edits = 10_000
+
 pub type Catalog {
-  pub readonly edition: Int = 0,  // This goes up with each change, which makes older plans void.
+  pub readonly edition: Int = 0,  // This goes up with each edit.
   pub readonly versions: store.Table<Id, Version, store.InMemory, VersionIndexes> = store.Table(),
   bodies: store.Table<Id, Body, store.OnDisk> = store.Table(),  // Pictures would fill the memory.
   territories: store.Table<Name, Territory, store.InMemory, TerritoryIndexes> = store.Table(),
+
+  // These are by the edition that each one made. Only plans need them, and those aren't saved.
+  recent_edits: store.Table<Int, Edit, store.Unsaved> = store.Table(),
 }
 
 pub Catalog is store.Tables
@@ -71,9 +80,37 @@ spec fn Catalog.bodies_match(self) -> Bool {
   }
 }
 
-// A later catalog has a higher edition, unless it's the very same.
+// A later catalog has a higher edition, unless it's the very same. It may forget an edit, but it
+// never changes a record or a territory without noting that.
 pub spec fn Catalog.follows(self, earlier: Catalog) -> Bool {
-  @edition > earlier.edition or identical(self, earlier)
+  (@edition > earlier.edition or identical(self, earlier))
+    and (every edition: Int {
+      if edition <= earlier.edition and @recent_edits.row(edition) is not none {
+        @recent_edits.row(edition) == earlier.recent_edits.row(edition)
+      }
+    })
+    and (every id: Id {
+      if @has_not_had(:record(id), earlier.edition) {
+        @versions.row(id) == earlier.versions.row(id)
+      }
+    })
+    and (every rep: Name {
+      if @has_not_had(:territory(rep), earlier.edition) {
+        @territory(rep) == earlier.territory(rep)
+      }
+    })
+}
+
+// Every edit after the edition `since` is remembered, and is some other one.
+spec fn Catalog.has_not_had(self, change: Edit, since: Int) -> Bool {
+  every edition: Int {
+    if since < edition <= @edition { @recent_edits.row(edition) is some(made) and made != change }
+  }
+}
+
+// No edit after the edition `since` was to this territory or these records.
+pub spec fn Catalog.has_left_alone(self, rep: Name, ids: Set<Id>, since: Int) -> Bool {
+  @has_not_had(:territory(rep), since) and every id in ids { @has_not_had(:record(id), since) }
 }
 
 pub spec fn Catalog.has(self, id: Id) -> Bool { @versions.row(id) is not none }
@@ -95,6 +132,7 @@ pub type PutOutcome = added | revised | unchanged
 
 pub fn Catalog.put(edit self, id: Id, contents: Contents) -> PutOutcome {
   claim if (old self).is_valid() { @is_valid() }
+  claim @follows(old self)
   claim succeeds == every link in contents.version.links {
     (old self).has(link) and records.may_require(id, link)
   }
@@ -113,12 +151,13 @@ pub fn Catalog.put(edit self, id: Id, contents: Contents) -> PutOutcome {
 
   @versions.put(id, version)
   @bodies.put(id, Body { bytes: body })
-  @edition += 1
+  @note(:record(id))
   if previous is none { :added } else { :revised }
 }
 
 pub fn Catalog.delete(edit self, id: Id) {
   claim if (old self).is_valid() { @is_valid() }
+  claim @follows(old self)
   claim succeeds == ((old self).has(id) and not (old self).is_required(id))
   claim if succeeds { not @has(id) }
   claim @changes_only_record(id, old self)
@@ -128,7 +167,7 @@ pub fn Catalog.delete(edit self, id: Id) {
 
   @versions.remove(id)
   @bodies.remove(id)
-  @edition += 1
+  @note(:record(id))
 }
 
 spec fn Catalog.changes_only_record(self, id: Id, before: Catalog) -> Bool {
@@ -152,6 +191,7 @@ fn Catalog.is_in_use(self, id: Id) -> Bool {
 // Replaces a representative's whole territory.
 pub fn Catalog.set_territory(edit self, rep: Name, customers: [Id]) {
   claim if (old self).is_valid() { @is_valid() }
+  claim @follows(old self)
   claim succeeds == every id in customers { @has(id) and records.kind_of(id) is :customer }
   claim if succeeds {
     every id: Id { @territory(rep).has(id) == customers.has(id) }
@@ -173,7 +213,31 @@ pub fn Catalog.set_territory(edit self, rep: Name, customers: [Id]) {
     @territories.put(rep, Territory { customers: Set.of(customers).into_list() })
   }
 
+  @note(:territory(rep))
+}
+
+fn Catalog.note(edit self, change: Edit) {
+  claim not @has_not_had(change, old @edition)
+
   @edition += 1
+  @recent_edits.put(@edition, change)
+  @recent_edits.remove(@edition - max_recent_edits)
+}
+
+// Returns whether this territory or one of these records was edited after the edition `since`, or
+// that's too long ago to tell.
+pub fn Catalog.may_have_changed(self, rep: Name, ids: Set<Id>, since: Int) -> Bool {
+  claim result == not @has_left_alone(rep, ids, since)
+
+  for previous in since..@edition {
+    change = @recent_edits.get(previous + 1) else return true
+    match change {
+      :record(id) => if ids.has(id) { return true }
+      :territory(other) => if other == rep { return true }
+    }
+  }
+
+  false
 }
 
 pub fn Catalog.customers_of(self, rep: Name) -> List<Id> {

@@ -49,7 +49,9 @@ spec fn Move.would_agree(self, saved: State, batch: BatchNumber, count: Int) -> 
   safety.links_lead_down(@plan.held)
     and safety.links_lead_down(@plan.wanted)
     and @edition <= saved.catalog.edition
-    and (@edition < saved.catalog.edition or @has_working_set(saved))
+    and (if saved.catalog.has_left_alone(rep, @plan.wanted_ids, @edition) {
+      @has_working_set(saved)
+    })
     and 0 <= batch <= saved.tablets.last_offered(rep)
     and every id: Id {
       if batch == 0 {
@@ -109,8 +111,8 @@ pub fn Move.can_go_on(self, saved: State, ordered: [Id]) -> Bool {
 
   saved.tablets.check_is_current(@session)
   @last_batch == saved.tablets.confirmed_by(@session.rep)
-    and @edition == saved.catalog.edition
     and @ordered == ordered
+    and not saved.catalog.may_have_changed(@session.rep, @plan.wanted_ids, @edition)
 }
 
 // Returns the steps to send next, which are none once the move is done.

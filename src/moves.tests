@@ -1,4 +1,5 @@
 import random { Rng }
+import ./catalog
 import ./records { Contents, Versions }
 
 fn state_with_cafe() -> State {
@@ -105,4 +106,13 @@ test "a plan is kept through any edits, until one changes the territory or what 
     expect move.can_go_on(saved, []) == not is_affected
     if is_affected { move = Move(saved, ann, [], 2) }
   }
+}
+
+test "an edit still makes a plan void after the catalog has forgotten it" {
+  var saved = state_with_cafe()
+  ann = saved.tablets.sign_in("ann")
+  move = Move(saved, ann, [], 3)
+  _ = saved.catalog.put("customer/cafe", Contents([], [1]))
+  for _ in 0..catalog.max_recent_edits { saved.catalog.set_territory("bo", []) }
+  expect not move.can_go_on(saved, [])
 }

@@ -10,6 +10,7 @@ pub fn Step.is_removal(self) -> Bool { self is :remove(_) }
 pub type Plan {
   pub readonly steps: List<Step>,
   pub readonly kept: Set<Id>,  // The records that stay only because an unsent order needs them.
+  pub readonly wanted_ids: Set<Id>,  // The records of the working set, held or not.
 
   // What it was made from.
   pub readonly held: ProofOnly<Versions>,
@@ -24,6 +25,7 @@ pub type Plan {
   }
 
   claim is_kept_for(@ordered, @kept, @held, @wanted)
+  claim every id: Id { @wanted_ids.has(id) == @wanted.has(id) }
 
 // `wanted` is the working set, and `ordered` is the records that unsent orders refer to.
 pub fn make(held: Versions, wanted: Versions, ordered: [Id]) -> Plan {
@@ -38,6 +40,7 @@ pub fn make(held: Versions, wanted: Versions, ordered: [Id]) -> Plan {
   Plan {
     steps,
     kept,
+    wanted_ids: Set.of(wanted.keys()),
     held: proof_only(held),
     wanted: proof_only(wanted),
     ordered: proof_only(ordered),

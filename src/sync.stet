@@ -25,7 +25,13 @@ pub fn Syncer.answer(edit self, edit connection: listener.Connection, line: [u8]
   snapshot = database.state()
   var move = @take_move(snapshot, request.ordered)
   steps = move.batch()
-  if steps.is_empty() { return connection.send(done_line(move.plan.kept)) }
+  if steps.is_empty() {
+    connection.send(done_line(move.plan.kept))
+
+    // The tablet will ask for news. A plan that has steps is too large to hold while it's idle.
+    if move.plan.steps.is_empty() { @move = move }
+    return
+  }
 
   number = state.change(draft => move.offer(edit draft))
   connection.reserve_memory(2 * steps.sum(step => batches.encoded_size(step)))
