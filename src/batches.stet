@@ -8,12 +8,16 @@ pub type MaxSteps = Int where 1 <= it <= 5_000  // One change to the store saves
 const max_bytes = 1 << 20  // A larger record gets a batch to itself.
 const max_header_size = "BATCH {Int.max_value()} 5000\n".size
 
+pub spec fn is_small_enough(batch: [Step]) -> Bool {
+  batch.size <= 1 or max_header_size + batch.sum(step => encoded_size(step)) <= 1 << 20
+}
+
 // Returns how many of these steps go in the next batch. Removals never share one with puts, so
 // none is sent until the tablet has confirmed every addition and revision.
 pub fn next_size(steps: [Step], max_steps: MaxSteps) -> Size {
   claim result <= min(steps.size, max_steps) and (result > 0 or steps.is_empty())
   claim every step in steps[..result] { step.is_removal() == steps[0].is_removal() }
-  claim result <= 1 or max_header_size + steps[..result].sum(step => encoded_size(step)) <= 1 << 20
+  claim is_small_enough(steps[..result])
 
   var total: Int = max_header_size
   for count, step in steps {

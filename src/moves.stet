@@ -24,8 +24,9 @@ pub type Move {
   claim @sent < @batch_end or @sent == @plan.steps.size
   claim @ordered == @plan.ordered
 
-  // The next batch is within its limit of records, and doesn't mix removals with puts.
+  // The next batch is within its limits, and doesn't mix removals with puts.
   claim @batch_end - @sent <= @max_steps
+  claim batches.is_small_enough(@plan.steps[@sent..@batch_end])
   claim every at in @sent..@batch_end {
     @plan.steps[at].is_removal() == @plan.steps[@sent].is_removal()
   }
@@ -85,6 +86,7 @@ pub fn Move.new(saved: State, session: Session, ordered: [Id], max_steps: MaxSte
     result.session == session and result.plan.ordered == ordered and result.is_up_to_date(saved)
   }
 
+  claim if succeeds { result.max_steps == max_steps }
   claim if succeeds and saved.is_valid() { result.agrees_with(saved) }
 
   // A newer session may have changed the holdings since this one confirmed its batch.
@@ -152,7 +154,7 @@ pub fn Move.offer(self, edit saved: State) -> BatchNumber {
 
 // Records that the next batch was sent under this number.
 pub fn Move.advance(edit self, number: BatchNumber) {
-  claim @session == old @session and @sent == old @batch_end
+  claim @session == old @session and @max_steps == old @max_steps and @sent == old @batch_end
   claim every saved: State {
     if (old self).would_agree(saved, number, old @batch_end) { @agrees_with(saved) }
   }
