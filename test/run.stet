@@ -84,7 +84,7 @@ fn assign_regions(edit office: Client, first: Int, end: Int) {
   office.expect_ok("TERRITORY ann {customers.join(" ")}")
 }
 
-type Tablet { applied: Int = 0, held: Set<Text> = Set() }
+type Tablet { applied: Int = 0, held: Set<Text> = Set(), largest_batch: Size = 0 }
 
 // Signs in, and applies batches until the move is done or `max_batches` have come.
 fn Tablet.sync(edit self, port: net.Port, max_batches: Int = Int.max_value()) {
@@ -134,6 +134,7 @@ fn Tablet.apply_batch(edit self, edit client: Client, header: Str) {
   ["BATCH", number, count] = header.words().list()[..] else panic("not a batch: {header}")
   for _ in 0..to_size(count) { @apply_step(edit client) }
   @applied = to_size(number)
+  @largest_batch = max(@largest_batch, to_size(count))
 }
 
 fn Tablet.apply_step(edit self, edit client: Client) {
@@ -208,6 +209,7 @@ fn main() {
   assign_regions(edit office, 0, 10)
   tablet.sync(port)
   tablet.expect_size(ten_regions)
+  if tablet.largest_batch != 500 { panic("a full batch had {tablet.largest_batch} records") }
 
   assign_regions(edit office, 5, 15)
   tablet.sync(port, max_batches: 20)
