@@ -1,6 +1,9 @@
 # Notes
 
 ## Open questions about the spec
+- **Is a tablet ever handed to another representative?** We say that it has to be wiped first, but the server can't check that. Each representative's batches count from 1, so if the two have reached the same number, the tablet is told that it's done while it holds the wrong customers. Starting each representative at a random number would catch that, but tablets would have to store large numbers.
+- **May a revision wait until the move under way has ended?** We say no, so each batch is from the latest catalog. If the office revises something in the territory before every batch, each one needs a new plan, and a 3 s move of 97,000 records took 72 s. The tablet also gets no removals and no `DONE` until those revisions pause. Letting them wait would cure both, but a new customer could arrive with prices that have since changed.
+- **How many tablets move at once, and with how much memory?** We don't queue them. When plans fill the memory, some connections are reset and have to try again. Twenty moves of 97,000 records in 512 MB all finished, after 106 retries. A queue would avoid that, but slow tablets would hold up the rest.
 - **Does "replan from any confirmed batch" include going back to an older one?** We read it as: whichever batch the tablet confirmed last, the move can be replanned from there. A tablet that's restored from an older backup is refused, and has to start again from empty. Going back would mean keeping every tablet's history for ever.
 - **How does the server learn of an order that hasn't been sent?** The tablet names the records that its unsent orders need, in every request. The orders themselves go to some other system.
 - **Does a record that's kept only for an order still get revisions?** We say no. It has left the representative's territory, so it stays as the order saw it.

@@ -69,6 +69,8 @@ A record has an id, links to the records that it requires, and a body of up to 4
 | `TERRITORY rep customer…` | `OK` | Replaces a representative's whole territory. |
 | `STATUS rep` | `OK batch puts removals` | Gives the last confirmed batch, and how many steps are left. The removals include those that orders are holding up. |
 
+The office may send requests without waiting, but it has to read the replies as it goes. A connection whose replies back up for a minute is closed.
+
 ### A tablet
 
 | Request | Reply | What it does |
@@ -83,8 +85,9 @@ The server's promises depend on the tablet's keeping these rules:
 1. Apply a batch and save its number in one transaction. After any failure, sign in again and send the saved number. Numbers go up, but may skip.
 2. In every `SYNC`, name each record that an unsent order refers to: its customer, its products and the price list that priced it. The server follows their links.
 3. If an order was begun or changed since the `SYNC`, discard a batch of removals and ask again. Take no order between that check and applying the batch.
-4. Wait for each reply before sending the next request. Once a batch is discarded, never apply it.
+4. Wait for each reply before sending the next request. Once a batch is discarded, don't apply it unless it's sent again.
 5. Send batch 0 only if the tablet is empty. That's how a new or wiped one starts over.
+6. Before it's used for another representative, send its orders and wipe it. The server may not notice if it holds someone else's records.
 
 ### Errors
 
@@ -137,8 +140,8 @@ These hold from an empty store onward. Nothing checks them of data that an earli
 - That each request calls those functions with the right data, and that the saved holdings match the tablet's. Most of that is tested against a model tablet (src/model.tests), which checks the rules after each step.
 - That a plan is kept through edits that don't affect it, that it has the very same steps as a fresh one, and that customers come in the territory's order.
 - That a tablet's replies, with their counts, numbers and order, don't depend on records outside its territory or on other tablets. A test compares them with and without such records. It doesn't compare how long they take.
-- The bytes on the wire, which errors close the connection, the checks of tokens at startup, and recovery from crashes and disk faults.
+- The bytes on the wire, which errors close the connection, that signing in ends the older one, the checks of tokens at startup, and recovery from crashes and disk faults.
 
 ## Size
 
-Bodies and tablets' holdings are on disk, and the catalog's ids and links are in memory. With a catalog of 220,000 records, a move of 90,000 took about a second on loopback, in under 200 MB. A move is planned again, which takes about 0.1 s at that size, when the tablet signs in or its orders change, when its territory or a record in it is edited, and once in 10,000 other edits. test/run.stet moves a tablet across 110,000 records.
+Bodies and tablets' holdings are on disk, and the catalog's ids and links are in memory. With a catalog of 220,000 records, a move of 90,000 took about a second on loopback, in under 200 MB. Allow about 45 MB for each tablet that makes such a move at the same time. A move is planned again, which takes about 0.1 s at that size, when the tablet signs in or its orders change, when its territory or a record in it is edited, and once in 10,000 other edits. test/run.stet moves a tablet across 110,000 records.
