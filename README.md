@@ -10,6 +10,8 @@ A TCP server that moves a sales tablet from one slice of a large catalog to anot
 
 Each variable is a comma-separated list of `name:token`, and a tablet's name is its representative's. Use random tokens. The protocol isn't encrypted, so put a TLS proxy in front of a server that's reached from outside. `--data` names the folder for saved data (`data`), and `--batch-size` is the most records in a batch (500, and up to 5,000).
 
+Moves aren't queued for memory. When the server runs short, tablets are cut off and have to try again, so allow for all that may move at once (see Size).
+
 To try it, paste the lines marked `>` into `nc 127.0.0.1 7400`, without the mark. First be the office:
 
     > OFFICE an-example-office-token
