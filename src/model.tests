@@ -63,6 +63,13 @@ pub fn Tablet.connect(edit self) {
   @session = connect_tablet(@rep)
 }
 
+// Returns this tablet, unwiped, once it has signed in with the token of the one that it replaces.
+pub fn Tablet.in_place_of(self, replaced: Tablet) -> Tablet {
+  var handed_over = Tablet { ..self, rep: replaced.rep, session: replaced.session }
+  handed_over.connect()
+  handed_over
+}
+
 pub fn Tablet.ask(self) -> Text {
   send(@rep, "SYNC {@session} {@applied} {@ordered.join(" ")}")
 }

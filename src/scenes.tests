@@ -5,12 +5,14 @@ import ./main
 pub const office_token = "office-token-0123456789"
 
 // Starts the server, and signs in on the connection named "office".
-pub fn with_server(scene: fn()) {
+pub fn with_server(reps: [Str] = ["ann", "bo"], batch_size: Int = 3, scene: fn()) {
+  batch_option = "--batch-size={batch_size}"
+  tablet_tokens = "TABLET_TOKENS=" + reps.map(rep => "{rep}:{token_of(rep)}").join(",")
   settings: List<Str> = [
     "--listen=127.0.0.1:8090",
-    "--batch-size=3",
+    batch_option,
     "OFFICE_TOKENS=head-office:office-token-0123456789",
-    "TABLET_TOKENS=ann:tablet-token-of-ann,bo:tablet-token-of-bo",
+    tablet_tokens,
   ]
   scenarios.run(main.main, settings: settings, () => {
     connect_office()

@@ -1,0 +1,74 @@
+// A tablet that's given another representative's token without being wiped.
+import server/scenarios { kill, start }
+import ./model { Tablet }
+import ./scenes { put, send, set_territory, with_server }
+
+with scenarios
+
+fn fill_catalog() {
+  for (id, links) in [
+    ("product/tea", ""),
+    ("product/ale", ""),
+    ("customer/cafe", "product/tea"),
+    ("customer/inn", "product/ale"),
+    ("customer/pub", "product/ale"),
+  ] {
+    expect put(id, links) == "OK added"
+  }
+}
+
+// Ann has the cafe and Bob the inn. Each tablet has applied its one batch, and not confirmed it.
+fn ann_and_bob() -> (Tablet, Tablet) {
+  fill_catalog()
+  (tablet_with("ann", "customer/cafe"), tablet_with("bob", "customer/inn"))
+}
+
+fn tablet_with(rep: Str, customer: Str) -> Tablet {
+  set_territory(rep, customer)
+  var tablet = Tablet { rep }
+  tablet.connect()
+  expect tablet.apply(tablet.ask()).size == 2
+  tablet
+}
+
+test "a tablet that has changed hands is refused, and can start over on the same connection" {
+  with_server(reps: ["ann", "bob"], () => {
+    (ann, bob) = ann_and_bob()
+    expect ann.ask() == "DONE" and bob.ask() == "DONE"
+
+    handed_over = ann.in_place_of(bob)
+    expect handed_over.ask() == "ERR unknown-batch"
+    expect send("office", "STATUS bob") == "OK {bob.applied} 0 0"
+
+    var wiped = Tablet { rep: "bob", session: handed_over.session }
+    expect wiped.apply(wiped.ask()).keys() == ["product/ale", "customer/inn"]
+    expect wiped.applied > bob.applied and wiped.ask() == "DONE"
+  })
+}
+
+test "someone else's number doesn't confirm the batch on offer, or cost its tablet that batch" {
+  with_server(reps: ["ann", "bob"], () => {
+    var (ann, bob) = ann_and_bob()
+    expect ann.ask() == "DONE"
+
+    expect ann.in_place_of(bob).ask() == "ERR unknown-batch"
+    expect send("office", "STATUS bob") == "OK 0 2 0"
+
+    bob.connect()
+    expect bob.ask() == "DONE"
+  })
+}
+
+test "after a restart, a number is still good only for its own representative" {
+  with_server(reps: ["ann", "bob"], () => {
+    var (ann, bob) = ann_and_bob()
+    expect ann.ask() == "DONE" and bob.ask() == "DONE"
+
+    kill()
+    start([])
+    expect ann.in_place_of(bob).ask() == "ERR unknown-batch"
+
+    ann.connect()
+    expect ann.ask() == "DONE"
+  })
+}
