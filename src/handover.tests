@@ -72,3 +72,31 @@ test "after a restart, a number is still good only for its own representative" {
     expect ann.ask() == "DONE"
   })
 }
+
+test "representatives with similar names and the same territory can't use each other's numbers" {
+  reps: List<Str> = ["ann", "Ann", "ann1", "rep12", "rep21"]
+  with_server(reps: reps, batch_size: 1, () => {
+    fill_catalog()
+    var tablets = reps.map(rep => Tablet { rep }), sent = List<(Text, Int)>()
+    for edit tablet in tablets {
+      set_territory(tablet.rep, "customer/cafe customer/inn")
+      tablet.connect()
+      for _ in 0..4 {
+        _ = tablet.apply(tablet.ask())
+        sent.push((tablet.rep, tablet.applied))
+      }
+
+      expect tablet.ask() == "DONE"
+    }
+
+    for tablet in tablets {
+      for (owner, applied) in sent {
+        if owner != tablet.rep {
+          expect Tablet { ..tablet, applied }.ask() == "ERR unknown-batch"
+        }
+      }
+    }
+
+    for tablet in tablets { expect tablet.ask() == "DONE" }
+  })
+}

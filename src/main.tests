@@ -124,6 +124,31 @@ test "the rules hold through any mix of edits, redraws, orders, lost batches and
   })
 }
 
+// One tablet is given the other's token, and then the rightful one signs in again.
+fn World.try_handover(edit self, from: Size, to: Size) {
+  if @tablets[from].applied == 0 { return }  // It's empty, so anyone may start over with it.
+
+  status = send("office", "STATUS {@tablets[to].rep}")
+  expect @tablets[from].in_place_of(@tablets[to]).ask() == "ERR unknown-batch"
+  expect send("office", "STATUS {@tablets[to].rep}") == status
+  @tablets[to].connect()
+}
+
+test "whenever a tablet changes hands, it's refused and the rightful one keeps its place" (
+  seed: u32,
+) {
+  with_server(() => {
+    var world = World(seed)
+    for _ in 0..30 {
+      if world.rng.below(3) == 0 { world.act_as_office() } else { world.act_as_tablet() }
+      from = world.rng.below(2)
+      world.try_handover(from, 1 - from)
+    }
+
+    world.settle()
+  })
+}
+
 // Ann holds customer/a and has an order for its product, and Bo holds customer/b. Both customers
 // need picture/a.
 fn two_reps() -> World {

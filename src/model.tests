@@ -95,7 +95,7 @@ pub fn Tablet.apply(edit self, batch: Str) -> Records {
     expect @ordered.all(needed => @held.has(needed))
   }
 
-  expect lines.is_empty() and to_number(number) > @applied
+  expect lines.is_empty() and @applied < to_number(number) < 1 << 53
   @applied = to_number(number)
   received
 }

@@ -97,7 +97,7 @@ pub fn Tablets.held_by(self, rep: Name) -> Versions {
 // Records that `applied` is the last batch that the tablet has applied. It's safe to repeat.
 pub fn Tablets.confirm(edit self, session: Session, applied: BatchNumber) {
   claim succeeds == ((old self).is_latest(session) and (old self).knows(session.rep, applied))
-  claim if succeeds { @confirmed(session.rep) == applied }
+  claim if succeeds { @confirmed(session.rep) == applied } else { identical(self, old self) }
   claim @is_fair_change(session.rep, old self)
 
   // The holdings become the old ones, with just the steps that were offered under that number.

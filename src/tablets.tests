@@ -77,3 +77,19 @@ test "no batch can be offered while rows are left from before starting over" {
     draft.offer(ann, adding(jam))
   }) fails tasks.StopReport { .. }
 }
+
+// These make 200 million pairs, and either of a pair may be up to 10,000 batches ahead. If one
+// handover in a billion matched, thousands of these would.
+test "among 20,000 representatives, no two have numbers that are close" {
+  var tablets = Tablets(), numbers = List<BatchNumber>()
+  for i in 0..4_000 {
+    for name in ["{i}", "rep{i}", "Rep{i}", i.zero_pad(64), "{i}".pad_end(64, 'x')] {
+      session = tablets.sign_in(name)
+      numbers.push(tablets.offer(session, []))
+    }
+  }
+
+  numbers.sort()
+  expect numbers.all(number => 0 < number < 1 << 53)
+  for i in 1..numbers.size { expect numbers[i] - numbers[i - 1] > 10_000 }
+}
