@@ -1,7 +1,7 @@
 # Notes
 
 ## Open questions about the spec
-- **Is a tablet ever handed to another representative?** We say that it has to be wiped first, but the server can't check that. Each representative's batches count from 1, so if the two have reached the same number, the tablet is told that it's done while it holds the wrong customers. Starting each representative at a random number would catch that, but tablets would have to store large numbers.
+None.
 
 ## Rules that must always hold
 1. When a move ends, my tablet has exactly my territory's customers and what they need, all up to date, plus whatever my unsent orders still need.
@@ -11,6 +11,8 @@
 5. I'm never sent a record that I already hold unchanged.
 6. Whenever a move is interrupted, or my territory changes again, it goes on from the last batch that I confirmed.
 7. I'm never sent a record from outside my territory, and only the office can change the catalog or a territory.
+8. My tablet is never told that it's done, or sent a batch, on the strength of a number that was sent to someone else. The exceptions are equal numbers from builds that counted from 1, and a chance match, which has to be rarer than one handover in a billion.
+9. A refused number never costs the rightful tablet its place.
 
 ## Other rules that a user would notice
 - A record is unchanged if its body and its set of links are. One that's edited and put back, or deleted and made again, isn't resent.
@@ -26,4 +28,5 @@
 - A link goes from a customer to a price list to a product to a picture, and may skip steps. So there are no cycles, and no price list is based on another.
 - A customer can be in two territories.
 - A representative has one tablet. Their territory can be set before they have a token, and cleared after they've lost it.
+- A tablet can change hands. It still has to be wiped, but the server notices when it wasn't.
 - The server doesn't start if a tablet shares a token with the office or another tablet, or if a tablet's name isn't a valid name.

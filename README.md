@@ -28,31 +28,31 @@ To try it, paste the lines marked `>` into `nc 127.0.0.1 7400`, without the mark
     > TERRITORY ann customer/cafe
     OK
 
-On a second connection, be Ann's tablet:
+On a second connection, be Ann's tablet. Her batch numbers come from her name, so you'll get these same ones:
 
     > TABLET an-example-tablet-token
     OK 1
     > SYNC 1 0
-    BATCH 1 2
+    BATCH 2898909389908570 2
     PUT product/tea 5
     Assam
     PUT customer/cafe 11 product/tea
     Corner Cafe
-    > SYNC 1 1
+    > SYNC 1 2898909389908570
     DONE
 
 Now the office sends `TERRITORY ann customer/inn`, while Ann has an unsent order for the cafe. The tea isn't sent again, and the cafe stays until she stops naming it:
 
-    > SYNC 1 1 customer/cafe
-    BATCH 2 1
+    > SYNC 1 2898909389908570 customer/cafe
+    BATCH 2898909389908571 1
     PUT customer/inn 7 product/tea
     Old Inn
-    > SYNC 1 2 customer/cafe
+    > SYNC 1 2898909389908571 customer/cafe
     DONE customer/cafe
-    > SYNC 1 2
-    BATCH 3 1
+    > SYNC 1 2898909389908571
+    BATCH 2898909389908572 1
     REMOVE customer/cafe
-    > SYNC 1 3
+    > SYNC 1 2898909389908572
     DONE
 
 ## The protocol
@@ -82,6 +82,10 @@ The office may send requests without waiting, but it has to read the replies as 
 
 A step is a `PUT`, written as the office writes it, or `REMOVE id`. `DONE` lists the records that are kept only for orders. The server doesn't push, so a tablet sends `SYNC` until it gets `DONE`, and again whenever it wants news.
 
+A batch number is good only for the representative to whom it was sent. From anyone else it gets `ERR unknown-batch`, which changes nothing, so the rightful tablet can still go on. Each representative's numbers start from a hash of their name, and about one handover in 10^15 matches by chance. They have 16 digits and stay below 2^53, so a tablet needs a 64-bit integer or a double for them.
+
+**Numbers from earlier builds aren't protected from each other.** Those builds counted everyone's batches from 1, and equal numbers can't be told apart. A tablet goes on from such a number with no wipe, and an unconfirmed batch that's sent again keeps it. The tablet is protected once it has applied a batch with a new number.
+
 The server's promises depend on the tablet's keeping these rules:
 
 1. Apply a batch and save its number in one transaction. After any failure, sign in again and send the saved number. Numbers go up, but may skip.
@@ -89,7 +93,7 @@ The server's promises depend on the tablet's keeping these rules:
 3. If an order was begun or changed since the `SYNC`, discard a batch of removals and ask again. Take no order between that check and applying the batch.
 4. Wait for each reply before sending the next request. Once a batch is discarded, don't apply it unless it's sent again.
 5. Send batch 0 only if the tablet is empty. That's how a new or wiped one starts over.
-6. Before it's used for another representative, send its orders and wipe it. The server may not notice if it holds someone else's records.
+6. Before it's used for another representative, send its orders and wipe it. Until then, the server refuses its batch number.
 
 ### Errors
 
@@ -98,7 +102,7 @@ The server's promises depend on the tablet's keeping these rules:
 | `ERR missing id` | The catalog has no such record. | |
 | `ERR bad-link id` | A record of that kind can't be required here. | |
 | `ERR in-use id` | A record or a territory still requires it. | |
-| `ERR unknown-batch` | It's neither the confirmed batch nor the latest one sent, as after a restore from a backup. Send the orders, wipe the tablet and start over. | |
+| `ERR unknown-batch` | It's neither this representative's confirmed batch nor the latest one sent to them, as when a tablet has changed hands or was restored from a backup. Send the orders, wipe the tablet and start over. | |
 | `ERR malformed`, `ERR too-large`, `ERR denied` | The request is invalid or over a limit, or the token is wrong. | yes |
 | `ERR stale-session` | The session isn't this connection's, or the tablet has signed in again since. In that case it's sent without waiting for a request, unless a reply was cut off. | yes |
 | `ERR unavailable` | The server is full or its disk failed. The request may have been saved, and is safe to repeat. | yes |

@@ -102,7 +102,7 @@ pub fn Tablet.apply(edit self, batch: Str) -> Records {
 
 fn next_line(edit lines: List<Str>) -> Text { lines.pop() else panic("the batch is cut short") }
 
-fn to_number(word: Str) -> Int { word.to_int() else panic("not a number: {word}") }
+pub fn to_number(word: Str) -> Int { word.to_int() else panic("not a number: {word}") }
 
 // Handles a reply that was made while the office was as it is now.
 pub fn Tablet.receive(edit self, reply: Str, office: Office) {

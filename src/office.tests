@@ -1,7 +1,9 @@
 import tasks
 import server/scenarios { close, power_loss, set_disk_fault, start, write_bytes }
 import ./records
-import ./scenes { connect_office, connect_tablet, put, send, set_territory, with_server }
+import ./scenes {
+  anns_batch, connect_office, connect_tablet, put, send, set_territory, with_server,
+}
 
 with scenarios
 
@@ -145,7 +147,8 @@ test "whatever fails, a revision is saved whole or not at all, and always if it 
     start([])
     expect connect_tablet("ann") == 1
     batch = send("ann", "SYNC 1 0")
-    expect batch == "BATCH 1 2\nPUT product/tea 2\nv1\nPUT customer/cafe 3 product/tea\nnew"
-      or (batch == "BATCH 1 1\nPUT customer/cafe 3\nold" and not reply.starts_with("OK"))
+    number = anns_batch(1)
+    expect batch == "BATCH {number} 2\nPUT product/tea 2\nv1\nPUT customer/cafe 3 product/tea\nnew"
+      or (batch == "BATCH {number} 1\nPUT customer/cafe 3\nold" and not reply.starts_with("OK"))
   })
 }

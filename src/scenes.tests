@@ -1,6 +1,7 @@
 // Helpers for the tests that run the real main on a simulated network, disk and clock.
 import server/scenarios { write_bytes }
 import ./main
+import ./tablets
 
 pub const office_token = "office-token-0123456789"
 
@@ -30,6 +31,9 @@ pub fn token_of(rep: Str) -> Text { "tablet-token-of-{rep}" }
 pub fn connect_tablet(rep: Str) -> Int {
   send(rep, "TABLET {token_of(rep)}").trim_prefix("OK ").to_int() else panic("{rep} didn't get in")
 }
+
+// The number of Ann's nth batch, counting from 1.
+pub fn anns_batch(nth: Int) -> Int { tablets.first_batch("ann") + nth - 1 }
 
 // Sends a line on the named connection, which stays open. Returns the reply without its last
 // newline, or "" if there wasn't one.

@@ -1,7 +1,7 @@
 import tasks
 import server/scenarios { write_bytes }
-import ./model { Tablet }
-import ./scenes { connect_tablet, put, send, set_territory, with_server }
+import ./model { Tablet, to_number }
+import ./scenes { anns_batch, connect_tablet, put, send, set_territory, with_server }
 
 with scenarios
 
@@ -36,12 +36,14 @@ fn with_ann_at_cafe(scene: fn()) {
   })
 }
 
-// Sends Ann's request, and puts the reply on one line.
+// Sends Ann's request, and puts the reply on one line. In both, her batches are counted from 1.
 fn sync(arguments: Str) -> Text {
-  var summary = ""
-  for line in send("ann", "SYNC {arguments}").lines() {
+  var words: List<Text> = arguments.words().map(word => copy word), summary = ""
+  if words[1] != "0" { words[1] = "{anns_batch(to_number(words[1]))}" }
+
+  for line in send("ann", "SYNC {words.join(" ")}").lines() {
     match line.words().list() {
-      ["BATCH", number, _] => summary.add("BATCH {number}:")
+      ["BATCH", number, _] => summary.add("BATCH {to_number(number) - anns_batch(1) + 1}:")
       ["PUT", id, ..] => summary.add(" +{id}")
       ["REMOVE", id] => summary.add(" -{id}")
       ["DONE", ..] | ["ERR", ..] => summary.add(line)
@@ -61,8 +63,11 @@ test "a batch has each record's links and exact bytes" {
     set_territory("ann", "customer/cafe")
 
     expect connect_tablet("ann") == 1
-    expect write_bytes("ann", "SYNC 1 0\n", 1s).bytes()
-      == concat(["BATCH 1 2\nPUT picture/a 5\n", picture, "\nPUT customer/cafe 0 picture/a\n\n"])
+    expect write_bytes("ann", "SYNC 1 0\n", 1s).bytes() == concat([
+      "BATCH {anns_batch(1)} 2\nPUT picture/a 5\n",
+      picture,
+      "\nPUT customer/cafe 0 picture/a\n\n",
+    ])
   })
 }
 
@@ -139,7 +144,8 @@ test "an order that's taken while removals are on their way replaces them" {
 
 test "a request from an old connection, or one that was sent before signing in, is refused" {
   with_ann_at_cafe(() => {
-    delayed = write_bytes("delayed", "TABLET {scenes.token_of("ann")}\nSYNC 1 2\n", 1s)
+    delayed =
+      write_bytes("delayed", "TABLET {scenes.token_of("ann")}\nSYNC 1 {anns_batch(2)}\n", 1s)
     expect delayed.bytes() == "OK 2\nERR stale-session\n" and delayed.is_closed()
     expect sync("1 2") == "ERR stale-session"
   })
@@ -159,13 +165,13 @@ test "a tablet that's restored from a backup is refused, and one that's empty st
 test "the office can see the last confirmed batch, and what's left to send and to remove" {
   with_ann_at_cafe(() => {
     expect send("office", "STATUS bo") == "OK 0 0 0"
-    expect send("office", "STATUS ann") == "OK 2 0 0"
+    expect send("office", "STATUS ann") == "OK {anns_batch(2)} 0 0"
 
     set_territory("ann", "customer/inn")
     expect sync("1 2").starts_with("BATCH 3:")
-    expect send("office", "STATUS ann") == "OK 2 3 2"
+    expect send("office", "STATUS ann") == "OK {anns_batch(2)} 3 2"
     expect sync("1 3").starts_with("BATCH 4:")
-    expect send("office", "STATUS ann") == "OK 3 0 2"
+    expect send("office", "STATUS ann") == "OK {anns_batch(3)} 0 2"
   })
 }
 
@@ -178,7 +184,7 @@ test "a request that races with a new sign-in can't replace the batch that the n
         () => sync("1 2 product/tea"),
         () => {
           expect send("new", "TABLET {scenes.token_of("ann")}") == "OK 2"
-          send("new", "SYNC 2 2")
+          send("new", "SYNC 2 {anns_batch(2)}")
         },
       ),
     )
@@ -216,7 +222,7 @@ test "long lists of links and of ordered records are kept whole" {
 
     set_territory("ann", "")
     ann.ordered = copy products
-    expect ann.ask() == "BATCH 22 1\nREMOVE customer/chain"
+    expect ann.ask() == "BATCH {anns_batch(22)} 1\nREMOVE customer/chain"
     expect sync("1 22 {products.join(" ")}") == "DONE {products.join(" ")}"
   })
 }

@@ -2,14 +2,25 @@
 // may have applied since.
 part ledger
 
+import sha256
 import server/store
 import ./plan { Step }
 import ./records { Id, Name, Version, Versions }
 import ./rejection { Rejection }
 import ./safety { version_after }
 
-// Batches count from 1, and 0 stands for the empty tablet before the first.
+// A representative's batches count up from `first_batch`, and 0 stands for an empty tablet.
 pub type BatchNumber = Int
+
+// Each name has its own place to start, out of 2^51, so a tablet that has changed hands sends a
+// number that the server doesn't know. Handing out places in turn would reveal other tablets.
+pub fn first_batch(rep: Name) -> BatchNumber {
+  // That's far above any number that was counted from 1, and leaves 2^52 batches below 2^53.
+  claim 1 << 51 <= result < 1 << 52
+
+  hash = sha256.sha256(rep).be64(0) else panic("a hash has 32 bytes")
+  (1 << 51) + Int(hash >> 13)
+}
 
 // Only a tablet's latest sign-in may act for it. Otherwise a request that was delayed on an old
 // connection could replace a batch that the tablet has already applied.
@@ -166,6 +177,11 @@ pub fn Tablets.offer(edit self, session: Session, steps: [Step]) -> BatchNumber 
         == not (old self).has_offered(session.rep, steps)
   }
 
+  // A new number is the next of this representative's own, whatever the last one was.
+  claim if succeeds and not (old self).has_offered(session.rep, steps) {
+    result == max((old self).last_offered(session.rep) + 1, first_batch(session.rep))
+  }
+
   // The number stands for the confirmed holdings, with just these steps.
   claim if succeeds and (old self).is_valid() {
     every id: Id {
@@ -182,7 +198,8 @@ pub fn Tablets.offer(edit self, session: Session, steps: [Step]) -> BatchNumber 
   offer = Offer { steps }
   if @offers.get(session.rep) == some(offer) { return progress.last_offered }
 
-  number = progress.last_offered + 1
+  // Earlier builds counted from 1, so a tablet that they filled also jumps to its own numbers.
+  number = max(progress.last_offered + 1, first_batch(session.rep))
   @offers.put(session.rep, offer)
   @progress.put(session.rep, Progress { ..progress, last_offered: number })
   number

@@ -1,5 +1,6 @@
 import sim
 import tasks
+import ./scenes { anns_batch }
 
 const tea: Id = "product/tea"
 const jam: Id = "product/jam"
@@ -9,40 +10,40 @@ fn adding(id: Id) -> List<Step> { [:put(id, Version([], ""))] }
 test "a batch counts as held once it's confirmed, however often that is" {
   var tablets = Tablets()
   ann = tablets.sign_in("ann")
-  expect tablets.offer(ann, adding(tea)) == 1
+  expect tablets.offer(ann, adding(tea)) == anns_batch(1)
   expect tablets.held_by("ann").is_empty()
 
-  for _ in 0..2 { tablets.confirm(ann, 1) }
+  for _ in 0..2 { tablets.confirm(ann, anns_batch(1)) }
   expect tablets.held_by("ann").keys() == [tea]
   expect tablets.held_by("an").is_empty()
 
-  expect tablets.offer(ann, [:remove(tea)]) == 2
-  tablets.confirm(ann, 2)
+  expect tablets.offer(ann, [:remove(tea)]) == anns_batch(2)
+  tablets.confirm(ann, anns_batch(2))
   expect tablets.held_by("ann").is_empty()
 }
 
 test "a repeated batch keeps its number, and a replaced one can't be confirmed" {
   var tablets = Tablets()
   ann = tablets.sign_in("ann")
-  expect tablets.offer(ann, adding(tea)) == 1
-  expect tablets.offer(ann, adding(tea)) == 1
-  expect tablets.offer(ann, adding(jam)) == 2
-  expect tablets.confirm(ann, 1) fails :unknown_batch
-  expect tablets.confirm(ann, 3) fails :unknown_batch
+  expect tablets.offer(ann, adding(tea)) == anns_batch(1)
+  expect tablets.offer(ann, adding(tea)) == anns_batch(1)
+  expect tablets.offer(ann, adding(jam)) == anns_batch(2)
+  expect tablets.confirm(ann, anns_batch(1)) fails :unknown_batch
+  expect tablets.confirm(ann, anns_batch(3)) fails :unknown_batch
 
-  tablets.confirm(ann, 2)
+  tablets.confirm(ann, anns_batch(2))
   expect tablets.held_by("ann").keys() == [jam]
 }
 
 test "a new sign-in takes over from the old one, and can confirm its batch" {
   var tablets = Tablets()
   first = tablets.sign_in("ann")
-  expect tablets.offer(first, adding(tea)) == 1
+  expect tablets.offer(first, adding(tea)) == anns_batch(1)
 
   second = tablets.sign_in("ann")
   expect tablets.offer(first, adding(jam)) fails :stale_session
-  expect tablets.confirm(first, 1) fails :stale_session
-  tablets.confirm(second, 1)
+  expect tablets.confirm(first, anns_batch(1)) fails :stale_session
+  tablets.confirm(second, anns_batch(1))
   expect tablets.held_by("ann").keys() == [tea]
 }
 
@@ -53,11 +54,11 @@ test "a tablet is empty from the first step of starting over, and its old batche
     tablets.confirm(session, tablets.offer(session, adding(tea) + adding(jam)))
   }
 
-  expect tablets.offer(ann, [:remove(tea)]) == 2
+  expect tablets.offer(ann, [:remove(tea)]) == anns_batch(2)
 
   expect not tablets.start_over(ann, max_rows: 1)
   expect tablets.held_by("ann").is_empty()
-  expect tablets.confirm(ann, each(1, 2)) fails :unknown_batch
+  expect tablets.confirm(ann, anns_batch(each(1, 2))) fails :unknown_batch
 
   while not tablets.start_over(ann, max_rows: 1) {}
   tablets.confirm(ann, tablets.offer(ann, adding(jam)))

@@ -1,5 +1,7 @@
 import server/scenarios { wait, write_bytes }
-import ./scenes { connect_tablet, office_token, put, send, set_territory, token_of, with_server }
+import ./scenes {
+  anns_batch, connect_tablet, office_token, put, send, set_territory, token_of, with_server,
+}
 
 with scenarios
 
@@ -46,7 +48,7 @@ test "signing in ends the tablet's older connection, whatever that's doing, and 
     expect unread.is_closed() and unread.bytes().size < picture.size
     if not last_words.ends_with("\n") { expect unread.bytes() == "ERR stale-session\n" }
 
-    expect send("new", "SYNC 2 0").starts_with("BATCH 1 2\n")
+    expect send("new", "SYNC 2 0").starts_with("BATCH {anns_batch(1)} 2\n")
     expect send("bo", "SYNC 1 0") == "DONE"
     expect put("product/tea") == "OK added"
   })
