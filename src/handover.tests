@@ -1,7 +1,7 @@
 // A tablet that's given another representative's token without being wiped.
 import server/scenarios { kill, start }
 import ./model { Tablet }
-import ./scenes { put, send, set_territory, with_server }
+import ./scenes { connect_tablet, put, send, set_territory, with_server }
 
 with scenarios
 
@@ -98,5 +98,53 @@ test "representatives with similar names and the same territory can't use each o
     }
 
     for tablet in tablets { expect tablet.ask() == "DONE" }
+  })
+}
+
+// ## Numbers from earlier builds
+
+// A build that counted from 1 saved these, after the steps of `ann_and_bob` and Ann's confirming.
+const old_files = embed "counted_from_1/"
+
+// Both tablets are in session 2. Ann has confirmed batch 1, and Bob's batch 1 is still on offer.
+fn with_old_data(scene: fn()) {
+  paths = old_files.map(file => "data/{file.0}")
+  var files = List<(Str, [u8])>()
+  for i, path in paths { files.push((path, old_files[i].1)) }
+  with_server(reps: ["ann", "bob"], files: files, () => {
+    expect connect_tablet("ann") == 2 and connect_tablet("bob") == 2
+    scene()
+  })
+}
+
+fn number_of(batch: Str) -> Text { batch.words().get(1) else panic("not a batch: {batch}") }
+
+test "tablets go on from an earlier build's numbers, and their next ones are protected" {
+  with_old_data(() => {
+    expect send("ann", "SYNC 2 1") == "DONE" and send("bob", "SYNC 2 1") == "DONE"
+
+    set_territory("ann", "customer/cafe customer/pub")
+    set_territory("bob", "customer/inn customer/pub")
+    (to_ann, to_bob) = (send("ann", "SYNC 2 1"), send("bob", "SYNC 2 1"))
+    (anns, bobs) = (number_of(to_ann), number_of(to_bob))
+    expect to_ann == "BATCH {anns} 2\nPUT product/ale 2\nv1\nPUT customer/pub 2 product/ale\nv1"
+    expect to_bob == "BATCH {bobs} 1\nPUT customer/pub 2 product/ale\nv1"
+
+    for _ in 0..2 {  // The batches are on offer the first time, and confirmed the second.
+      expect send("ann", "SYNC 2 {bobs}") == "ERR unknown-batch"
+      expect send("bob", "SYNC 2 {anns}") == "ERR unknown-batch"
+      expect send("ann", "SYNC 2 {anns}") == "DONE" and send("bob", "SYNC 2 {bobs}") == "DONE"
+    }
+  })
+}
+
+test "an earlier build's batch keeps its number if it's sent again, and not if it's replanned" {
+  with_old_data(() => {
+    expect number_of(send("bob", "SYNC 2 0")) == "1"
+
+    set_territory("bob", "customer/pub")
+    (anns, bobs) = (number_of(send("ann", "SYNC 2 0")), number_of(send("bob", "SYNC 2 0")))
+    expect send("ann", "SYNC 2 {bobs}") == "ERR unknown-batch"
+    expect send("bob", "SYNC 2 {anns}") == "ERR unknown-batch"
   })
 }

@@ -6,7 +6,12 @@ import ./tablets
 pub const office_token = "office-token-0123456789"
 
 // Starts the server, and signs in on the connection named "office".
-pub fn with_server(reps: [Str] = ["ann", "bo"], batch_size: Int = 3, scene: fn()) {
+pub fn with_server(
+  reps: [Str] = ["ann", "bo"],
+  batch_size: Int = 3,
+  files: [(Str, [u8])] = [],
+  scene: fn(),
+) {
   batch_option = "--batch-size={batch_size}"
   tablet_tokens = "TABLET_TOKENS=" + reps.map(rep => "{rep}:{token_of(rep)}").join(",")
   settings: List<Str> = [
@@ -15,7 +20,7 @@ pub fn with_server(reps: [Str] = ["ann", "bo"], batch_size: Int = 3, scene: fn()
     "OFFICE_TOKENS=head-office:office-token-0123456789",
     tablet_tokens,
   ]
-  scenarios.run(main.main, settings: settings, () => {
+  scenarios.run(main.main, settings: settings, files: files, () => {
     connect_office()
     scene()
   })

@@ -1,0 +1,2 @@
+
+3102125312 5871 23 2 3921
