@@ -41,7 +41,12 @@ On a second connection, be Ann's tablet. Her batch numbers come from her name, s
     > SYNC 1 2898909389908570
     DONE
 
-Now the office sends `TERRITORY ann customer/inn`, while Ann has an unsent order for the cafe. The tea isn't sent again, and the cafe stays until she stops naming it:
+Now the office redraws her territory:
+
+    > TERRITORY ann customer/inn
+    OK
+
+Ann has an unsent order for the cafe. The tea isn't sent again, and the cafe stays until she stops naming it:
 
     > SYNC 1 2898909389908570 customer/cafe
     BATCH 2898909389908571 1
