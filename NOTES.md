@@ -29,4 +29,5 @@ None.
 - A customer can be in two territories.
 - A representative has one tablet. Their territory can be set before they have a token, and cleared after they've lost it.
 - A tablet can change hands. It still has to be wiped, but the server notices when it wasn't.
+- The server's memory doesn't grow with the number of edits that it has seen.
 - The server doesn't start if a tablet shares a token with the office or another tablet, or if a tablet's name isn't a valid name.

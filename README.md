@@ -120,6 +120,7 @@ The proofs assume that the store works, and that two bodies are the same if thei
 
 - No link in the catalog dangles, and each leads to a lower kind. A territory has only customers that exist. Every record has the body that its version describes. So the two panics in src/catalog.stet can't be reached.
 - Any change to a record or a territory is noted as an edit, so a plan that rests on it is dropped.
+- The catalog remembers its last 10,000 edits at most.
 - A batch's number stands for the same steps and the same holdings for ever (src/ledger.stet).
 
 These hold from an empty store onward. Nothing checks them of data that an earlier build saved.

@@ -53,7 +53,7 @@ pub fn Catalog.new() -> Catalog { Catalog {} }
 
 // Every change is proved to keep this true (`State.rules`).
 pub spec fn Catalog.is_valid(self) -> Bool {
-  @links_are_whole() and @territories_are_whole() and @bodies_match()
+  @links_are_whole() and @territories_are_whole() and @bodies_match() and @has_forgotten_old_edits()
 }
 
 spec fn Catalog.links_are_whole(self) -> Bool {
@@ -77,6 +77,13 @@ spec fn Catalog.bodies_match(self) -> Bool {
     } else {
       @bodies.row(id) is none
     }
+  }
+}
+
+// So memory doesn't grow with the number of edits.
+spec fn Catalog.has_forgotten_old_edits(self) -> Bool {
+  every edition: Int {
+    if @recent_edits.row(edition) is not none { @edition - 10_000 < edition <= @edition }
   }
 }
 

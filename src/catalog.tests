@@ -1,0 +1,27 @@
+import ./batches
+import ./moves { Move }
+import ./state { State }
+
+test "after 30,000 revisions, 10,000 edits at most are remembered, and only the last is sent" {
+  var saved = State {}
+  _ = saved.catalog.put("product/tea", Contents([], []))
+  _ = saved.catalog.put("customer/cafe", Contents(["product/tea"], []))
+  saved.catalog.set_territory("ann", ["customer/cafe"])
+  ann = saved.tablets.sign_in("ann")
+  saved.tablets.confirm(ann, Move(saved, ann, [], 3).offer(edit saved))
+  finished = Move(saved, ann, [], 3)
+
+  for i in 1..=30_000 {
+    _ = saved.catalog.put("product/tea", Contents([], "v{i}".into_bytes()))
+    expect saved.catalog.recent_edits.size() <= 10_000
+  }
+
+  expect not finished.can_go_on(saved, [])
+  move = Move(saved, ann, [], 3)
+  number = move.offer(edit saved)
+  expect batches.encode(saved.catalog, number, move.batch())
+    == "BATCH {number} 1\nPUT product/tea 6\nv30000\n"
+
+  saved.tablets.confirm(ann, number)
+  expect Move(saved, ann, [], 3).batch().is_empty()
+}
