@@ -30,4 +30,5 @@ None.
 - A representative has one tablet. Their territory can be set before they have a token, and cleared after they've lost it.
 - A tablet can change hands. It still has to be wiped, but the server notices when it wasn't.
 - The server's memory doesn't grow with the number of edits that it has seen.
+- A server that's told to stop doesn't wait for clients that are between requests.
 - The server doesn't start if a tablet shares a token with the office or another tablet, or if a tablet's name isn't a valid name.

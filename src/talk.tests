@@ -1,4 +1,5 @@
-import server/scenarios { wait, write_bytes }
+import server/scenarios { checkpoint, send_sigterm, wait, write_bytes }
+import ./model { Tablet }
 import ./scenes {
   anns_batch, connect_tablet, office_token, put, send, set_territory, token_of, with_server,
 }
@@ -51,5 +52,29 @@ test "signing in ends the tablet's older connection, whatever that's doing, and 
     expect send("new", "SYNC 2 0").starts_with("BATCH {anns_batch(1)} 2\n")
     expect send("bo", "SYNC 1 0") == "DONE"
     expect put("product/tea") == "OK added"
+  })
+}
+
+test "a server that's told to stop doesn't wait for clients that are between requests" {
+  with_server(() => {
+    expect put("customer/cafe") == "OK added"
+    for rep in ["ann", "bo"] {
+      set_territory(rep, "customer/cafe")
+      var tablet = Tablet { rep }
+      tablet.connect()
+      _ = tablet.apply(tablet.ask())
+      expect tablet.ask() == "DONE"
+    }
+
+    _ = write_bytes("stranger", "", 1s)  // This one hasn't signed in.
+    before = checkpoint()
+    send_sigterm()
+    expect before.exit_codes() == [0]
+    expect Duration.from_ms(checkpoint().at - before.at) < 1s
+
+    for client in ["office", "ann", "bo", "stranger"] {
+      last_words = write_bytes(client, "", 1s)
+      expect last_words.is_closed() and last_words.bytes().is_empty()
+    }
   })
 }
