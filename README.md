@@ -89,7 +89,7 @@ A step is a `PUT`, written as the office writes it, or `REMOVE id`. `DONE` lists
 
 A batch number is good only for the representative to whom it was sent. From anyone else it gets `ERR unknown-batch`, which changes nothing, so the rightful tablet can still go on. Each representative's numbers start from a hash of their name, and about one handover in 10^15 matches by chance. They have 16 digits and stay below 2^53, so a tablet needs a 64-bit integer or a double for them.
 
-**Numbers from earlier builds aren't protected from each other.** Those builds counted everyone's batches from 1, and equal numbers can't be told apart. A tablet goes on from such a number with no wipe, and an unconfirmed batch that's sent again keeps it. The tablet is protected once it has applied a batch with a new number.
+**Numbers from earlier builds aren't protected from each other.** Those builds counted everyone's batches from 1, and equal numbers can't be told apart. A tablet goes on from such a number with no wipe, and an unconfirmed batch that's sent again keeps it. It's protected once it has applied a batch with a new number, so take care to wipe one that changes hands before then.
 
 The server's promises depend on the tablet's keeping these rules:
 
@@ -136,7 +136,8 @@ These hold from an empty store onward. Nothing checks them of data that an earli
   - sends nothing from outside the working set, and no version that's already held
   - removes nothing until every addition and revision has been made.
 - **A batch** is within its limit of records, isn't empty while steps remain, and doesn't mix removals with puts. One with several records is at most 1 MiB as `encoded_size` counts it, and that count is only tested.
-- **Confirming a batch** makes the saved holdings the old ones plus exactly the steps that were offered under that number. It succeeds exactly when the session is the latest, and the batch is the confirmed one or the one on offer. Only the latest session can plan a move, be offered a batch or start over. None of these changes another representative's rows (src/tablets.stet).
+- **Confirming a batch** makes the saved holdings the old ones plus exactly the steps that were offered under that number. It succeeds exactly when the session is the latest, and the batch is the confirmed one or the one on offer. A refusal changes nothing. Only the latest session can plan a move, be offered a batch or start over. None of these changes another representative's rows (src/tablets.stet).
+- **A new batch's number** is one more than its representative's last, or their starting number if that's higher. Each starting number is from 2^51 up to 2^52, so it would take 2^52 batches to reach 2^53. That different names start far apart is only tested.
 - **A move** is planned from the saved holdings and territory. One that's kept between batches only goes on while it's still right for them, so it keeps all of a plan's promises (src/moves.stet).
 - **A tablet is told** only of records that its territory needs, or that it holds. When its move is done, its saved holdings are the working set and the records that are listed as kept (src/promises.stet).
 - **The saved holdings stay whole:** each link leads to a held record of a lower kind. Only a new batch could break that, and a move's batches don't.
@@ -150,9 +151,10 @@ These hold from an empty store onward. Nothing checks them of data that an earli
 **Only tested:**
 
 - That each request calls those functions with the right data, and that the saved holdings match the tablet's. Most of that is tested against a model tablet (src/model.tests), which checks the rules after each step.
+- That a tablet which has changed hands is refused, and that tablets go on from an earlier build's data (src/handover.tests and src/main.tests).
 - That a plan is kept through edits that don't affect it, that it has the very same steps as a fresh one, and that customers come in the territory's order.
 - That a tablet's replies, with their counts, numbers and order, don't depend on records outside its territory or on other tablets. A test compares them with and without such records. It doesn't compare how long they take.
-- The bytes on the wire, which errors close the connection, that signing in ends the older one, the checks of tokens at startup, and recovery from crashes and disk faults.
+- The bytes on the wire, which errors close the connection, that signing in ends the older one, the checks of tokens at startup, that stopping doesn't wait for idle clients, the example above, and recovery from crashes and disk faults.
 
 ## Size
 
