@@ -4,6 +4,8 @@
 None.
 
 ## Rules that must always hold
+A customer that I cover counts as part of my territory in all of these.
+
 1. When a move ends, my tablet has exactly my territory's customers and what they need, all up to date, plus whatever my unsent orders still need.
 2. Nothing that a customer on my tablet needs is ever removed.
 3. Nothing that one of my unsent orders needs is ever removed.
@@ -13,10 +15,14 @@ None.
 7. I'm never sent a record from outside my territory, and only the office can change the catalog or a territory.
 8. My tablet is never told that it's done, or sent a batch, on the strength of a number that was sent to someone else. The exceptions are equal numbers from builds that counted from 1, and a chance match, which has to be rarer than one handover in a billion.
 9. A refused number never costs the rightful tablet its place.
+10. A redraw never takes a customer off every tablet. However requests overlap, I'm not told to remove it until a new representative's tablet has it with all that it needs, unless the office overrides that by `TERRITORY`.
+11. A redraw takes effect for everyone at once or for nobody, even through a crash.
+12. Once every representative has been told `DONE` since the territories last changed, nobody covers anything.
+13. Beyond the end of a cover, my tablet's replies reveal nothing of other tablets.
 
 ## Other rules that a user would notice
 - A record is unchanged if its body and its set of links are. One that's edited and put back, or deleted and made again, isn't resent.
-- Customers are sent in the order that the territory lists them, each right after the records that it needs.
+- Customers are sent in the order that the territory lists them, each right after the records that it needs. Covered ones come after those, by id.
 - A batch has 1 MiB at most, unless it's a single record.
 - A batch that's sent again with the same steps keeps its number. A replanned one gets a new number.
 - A revision doesn't wait for a move to end, so a new customer never arrives with old prices. A move is slower while its records are being revised, and its removals and `DONE` wait until that pauses.
@@ -26,7 +32,10 @@ None.
 - An order can't fetch a record. An id that the tablet doesn't hold is ignored.
 - A record that an order keeps stays on the tablet even if the office deletes it.
 - A link goes from a customer to a price list to a product to a picture, and may skip steps. So there are no cycles, and no price list is based on another.
-- A customer can be in two territories.
+- A customer can be in two territories. If a redraw takes it from one of them, it's covered until the other representative's next `DONE`, even if their tablet has it already.
+- A cover doesn't save a customer from being an orphan. Only a representative's own list does, even if they have no token.
+- A `REDRAW` or `PREVIEW` line that's malformed anywhere gets `ERR malformed`, whatever other faults come before that.
+- A cover's end is saved before the `DONE` that ends it is sent, so it stands even if that reply is lost.
 - A representative has one tablet. Their territory can be set before they have a token, and cleared after they've lost it.
 - A tablet can change hands. It still has to be wiped, but the server notices when it wasn't.
 - The server's memory doesn't grow with the number of edits that it has seen.
