@@ -1,5 +1,7 @@
 // The wholesaler's catalog and territories. Only this module can change them, and it never lets a
 // link dangle.
+part redraws
+
 import server/store
 import ./records { Contents, Id, Name, Version }
 import ./rejection { Rejection }
@@ -209,11 +211,18 @@ pub fn Catalog.set_territory(edit self, rep: Name, customers: [Id]) {
     other == rep or @territory(other) == (old self).territory(other)
   }
 
+  @check_customers(customers)
+  @assign(rep, customers)
+}
+
+fn Catalog.check_customers(self, customers: [Id]) {
   for id in customers {
     if records.kind_of(id) is not :customer { fail Rejection.bad_link(id) }
     if not @versions.has(id) { fail Rejection.missing(id) }
   }
+}
 
+fn Catalog.assign(edit self, rep: Name, customers: [Id]) {
   if customers.is_empty() {
     @territories.remove(rep)
   } else {

@@ -22,6 +22,7 @@ import ./talk
 claim never uses Catalog.put except [office.answer]
 claim never uses Catalog.delete except [office.answer]
 claim never uses Catalog.set_territory except [office.answer]
+claim never uses Catalog.redraw except [office.answer]
 claim never uses office.answer except [talk.converse]
 
 // Every batch comes from a plan.

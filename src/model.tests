@@ -137,3 +137,26 @@ pub fn Tablet.finish_move(edit self, office: Office) {
 
   panic("the move doesn't end")
 }
+
+// Applies the next batch and returns its steps, as in "+product/a -product/b". Any other reply is
+// returned as it is.
+pub fn Tablet.take_batch(edit self) -> Text {
+  reply = @ask()
+  if not reply.starts_with("BATCH ") { return reply }
+
+  _ = @apply(reply)
+  steps = reply.lines().filter_map(line => match line.words().list() {
+    ["PUT", id, ..] => some("+{id}")
+    ["REMOVE", id] => some("-{id}")
+    else => none
+  })
+
+  steps.join(" ")
+}
+
+// Takes batches until there are no more, and returns the replies with commas between them.
+pub fn Tablet.sync(edit self) -> Text {
+  var replies: List<Text> = [@take_batch()]
+  while replies[replies.size - 1].first_bytes(1) is "+" | "-" { replies.push(@take_batch()) }
+  replies.join(", ")
+}

@@ -6,7 +6,8 @@ import ./records { BodySize, Contents, Name }
 import ./rejection { Rejection }
 import ./state { database, State }
 
-pub fn answer(edit connection: listener.Connection, line: [u8]) {
+// `known_reps` is those who have a tablet token.
+pub fn answer(edit connection: listener.Connection, line: [u8], known_reps: Set<Text>) {
   match protocol.parse_office_request(line) {
     :put(id, body_size, links) => {
       contents = Contents(links, read_body(edit connection, body_size))
@@ -19,6 +20,10 @@ pub fn answer(edit connection: listener.Connection, line: [u8]) {
     }
     :territory(rep, customers) => {
       state.change(draft => draft.catalog.set_territory(rep, customers))
+      connection.send("OK\n")
+    }
+    :redraw(redraw) => {
+      state.change(draft => draft.catalog.redraw(redraw, known_reps))
       connection.send("OK\n")
     }
     :status(rep) => connection.send(store.read_state(database.state(), saved => status(saved, rep)))

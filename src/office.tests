@@ -129,7 +129,12 @@ test "an edit that the disk doesn't take isn't acknowledged" {
   with_server(() => {
     expect put("customer/cafe") == "OK added"
     set_disk_fault(each(:full, :error))
-    request = each("PUT product/tea 0\n", "DELETE customer/cafe", "TERRITORY ann customer/cafe")
+    request = each(
+      "PUT product/tea 0\n",
+      "DELETE customer/cafe",
+      "TERRITORY ann customer/cafe",
+      "REDRAW ann customer/cafe",
+    )
     reply = write_bytes("office", "{request}\n", 60s)
     expect reply.bytes() == "ERR unavailable\n" and reply.is_closed()
     set_disk_fault(:ok)

@@ -1,4 +1,5 @@
 // Parses the lines that clients send. README.md describes the protocol.
+import ./catalog { Redraw }
 import ./records { BodySize, Id, Name }
 import ./rejection { Rejection }
 import ./tablets { BatchNumber }
@@ -12,6 +13,7 @@ pub type OfficeRequest =
   | put(id: Id, body_size: BodySize, links: List<Id>)
   | delete(id: Id)
   | territory(rep: Name, customers: List<Id>)
+  | redraw(Redraw)
   | status(rep: Name)
 
 pub data SyncRequest {
@@ -33,7 +35,7 @@ pub fn parse_office_request(line: [u8]) -> OfficeRequest {
     match result {
       :put(_, _, links) => ends_with_ids(line, 3, links)
       :territory(_, customers) => ends_with_ids(line, 2, customers)
-      :delete(_) | :status(_) => true
+      :delete(_) | :redraw(_) | :status(_) => true
     }
   }
 
@@ -42,6 +44,7 @@ pub fn parse_office_request(line: [u8]) -> OfficeRequest {
     ["PUT", id, size, ..] => :put(parse_id(id), parse_body_size(size), parse_ids(words[3..]))
     ["DELETE", id] => :delete(parse_id(id))
     ["TERRITORY", rep, ..] => :territory(parse_name(rep), parse_ids(words[2..]))
+    ["REDRAW", ..] => :redraw(parse_redraw(words[1..]))
     ["STATUS", rep] => :status(parse_name(rep))
     else => fail Rejection.malformed
   }
@@ -66,6 +69,23 @@ spec fn ends_with_ids(line: [u8], start: Int, ids: [Id]) -> Bool {
   start >= 0
     and start + ids.size == words.size
     and every i, id in ids { id.bytes == words[start + i] }
+}
+
+// A word with no slash is a representative, and the ids that follow it are their territory.
+fn parse_redraw(words: [Str]) -> Redraw {
+  if words.is_empty() { fail Rejection.malformed }
+
+  var redraw = Redraw(), start = 0
+  for end in 1..=words.size {
+    if end < words.size and words[end].has('/') { continue }
+
+    rep = parse_name(words[start])
+    if redraw.has(rep) { fail Rejection.malformed }
+    redraw[rep] = parse_ids(words[start + 1..end])
+    start = end
+  }
+
+  redraw
 }
 
 fn split_words(line: [u8]) -> List<Str> {

@@ -42,7 +42,7 @@ pub fn handle_connection(edit connection: listener.Connection, settings: Setting
 
 // A failure that passes out of here ends the connection.
 fn converse(edit connection: listener.Connection, settings: Settings) {
-  claim before office.answer(_, _) {
+  claim before office.answer(_, _, _) {
     any auth_throttle.verify_token_text(_, _, tokens) returned :valid(_) {
       identical(tokens, settings.office_tokens)
     }
@@ -59,7 +59,8 @@ fn converse(edit connection: listener.Connection, settings: Settings) {
     :office(token) => {
       _ = owner_of(token, settings.office_tokens, connection.socket)
       connection.send("OK\n")
-      answer_requests(edit connection, (client, line) => office.answer(edit client, line))
+      reps = Set.of(settings.tablet_tokens.names())
+      answer_requests(edit connection, (client, line) => office.answer(edit client, line, reps))
     }
     :tablet(token) => {
       rep = Name.of(owner_of(token, settings.tablet_tokens, connection.socket))
