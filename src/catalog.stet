@@ -33,7 +33,7 @@ TerritoryIndexes is store.Indexes<Name, Territory> {
   }
 }
 
-// What one of the office's edits changed.
+// What an edit changed. A territory includes the customers that are leaving it.
 type Edit = record(Id) | territory(Name)
 
 // A plan that's older than this many edits is made again, whatever they were.
@@ -44,6 +44,10 @@ pub type Catalog {
   pub readonly versions: store.Table<Id, Version, store.InMemory, VersionIndexes> = store.Table(),
   bodies: store.Table<Id, Body, store.OnDisk> = store.Table(),  // Pictures would fill the memory.
   territories: store.Table<Name, Territory, store.InMemory, TerritoryIndexes> = store.Table(),
+
+  // The customers that redraws have taken from each representative, and that haven't been handed
+  // over yet. Each list is sorted.
+  departures: store.Table<Name, Territory, store.InMemory, TerritoryIndexes> = store.Table(),
 
   // These are by the edition that each one made. Only plans need them, and those aren't saved.
   recent_edits: store.Table<Int, Edit, store.Unsaved> = store.Table(),
@@ -194,10 +198,12 @@ spec fn Catalog.is_required(self, id: Id) -> Bool {
 fn Catalog.is_in_use(self, id: Id) -> Bool {
   claim result == @is_required(id)
 
-  @versions.count_by(it => it.link, id) > 0 or @territories.count_by(it => it.customer, id) > 0
+  @versions.count_by(it => it.link, id) > 0 or @is_assigned(id)
 }
 
-// Replaces a representative's whole territory.
+fn Catalog.is_assigned(self, id: Id) -> Bool { @territories.count_by(it => it.customer, id) > 0 }
+
+// Replaces a representative's whole territory, with no handover.
 pub fn Catalog.set_territory(edit self, rep: Name, customers: [Id]) {
   claim if (old self).is_valid() { @is_valid() }
   claim @follows(old self)
@@ -212,7 +218,9 @@ pub fn Catalog.set_territory(edit self, rep: Name, customers: [Id]) {
   }
 
   @check_customers(customers)
-  @assign(rep, customers)
+  before = @customers_of(rep)
+  @assign(rep, customers, leaving: [])
+  @stop_leaving(Set.of(before.filter(id => not @is_assigned(id))))
 }
 
 fn Catalog.check_customers(self, customers: [Id]) {
@@ -222,11 +230,21 @@ fn Catalog.check_customers(self, customers: [Id]) {
   }
 }
 
-fn Catalog.assign(edit self, rep: Name, customers: [Id]) {
+fn Catalog.assign(edit self, rep: Name, customers: [Id], leaving: [Id]) {
   if customers.is_empty() {
     @territories.remove(rep)
   } else {
     @territories.put(rep, Territory { customers: Set.of(customers).into_list() })
+  }
+
+  @set_leaving(rep, leaving)
+}
+
+fn Catalog.set_leaving(edit self, rep: Name, customers: [Id]) {
+  if customers.is_empty() {
+    @departures.remove(rep)
+  } else {
+    @departures.put(rep, Territory { customers })
   }
 
   @note(:territory(rep))

@@ -163,3 +163,15 @@ pub fn Move.advance(edit self, number: BatchNumber) {
   @sent = @batch_end
   @batch_end += batches.next_size(@plan.steps[@sent..], @max_steps)
 }
+
+// If the tablet has nothing left to do, this ends the covers of its representative's customers,
+// and returns the records that are kept for orders. It plans afresh, so that no redraw or revision
+// can come between the plan and the end of a cover.
+pub fn finish(edit saved: State, session: Session, ordered: [Id]) -> Set<Id>? {
+  saved.tablets.check_is_current(session)
+  planned = saved.plan_for(session.rep, ordered)
+  if not planned.steps.is_empty() { return none }
+
+  saved.catalog.hand_over_to(session.rep)
+  planned.kept
+}

@@ -1,4 +1,4 @@
-// Replaces several territories at once.
+// Replaces several territories at once, and keeps track of the customers that are leaving each one.
 part of catalog
 
 // Each representative's whole new territory, in the order that the office named them.
@@ -12,7 +12,11 @@ pub fn Catalog.redraw(edit self, redraw: Redraw, known_reps: Set<Text>) {
   }
 
   if @orphans_of(redraw).min() is some(id) { fail Rejection.orphan(id) }
-  for rep, customers in redraw { @assign(rep, customers) }
+  for rep, customers in redraw {
+    staying = Set.of(customers)
+    leaving = (@customers_of(rep) + @customers_leaving(rep)).filter(id => not staying.has(id))
+    @assign(rep, customers, leaving.sorted())
+  }
 }
 
 // Returns the customers that are in some territory, and would be left in none.
@@ -29,4 +33,28 @@ fn Catalog.orphans_of(self, redraw: Redraw) -> List<Id> {
 // Returns everyone whose own territory lists this customer, by name.
 pub fn Catalog.owners_of(self, id: Id) -> List<Name> {
   @territories.all_with_key(it => it.customer, id).keys()
+}
+
+pub fn Catalog.customers_leaving(self, rep: Name) -> List<Id> {
+  @departures.get(rep)?.customers else []
+}
+
+// Returns whether one of this representative's own customers is still leaving someone else.
+pub fn Catalog.is_waiting_for(self, rep: Name) -> Bool {
+  @departures.size() > 0
+    and @customers_of(rep).any(id => @departures.count_by(it => it.customer, id) > 0)
+}
+
+// Records that this representative's tablet has all of their own customers.
+pub fn Catalog.hand_over_to(edit self, rep: Name) { @stop_leaving(Set.of(@customers_of(rep))) }
+
+fn Catalog.stop_leaving(edit self, customers: Set<Id>) {
+  if customers.is_empty() { return }
+
+  for rep in @departures.all().keys() {
+    leaving = @customers_leaving(rep)
+    if leaving.any(id => customers.has(id)) {
+      @set_leaving(rep, leaving.filter(id => not customers.has(id)))
+    }
+  }
 }

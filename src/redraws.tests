@@ -80,12 +80,11 @@ test "whatever fails, a redraw is saved for everyone or nobody, and always if it
     power_loss()
     start([])
     reps.reconnect()
-    replies = (reps.ann.sync(), reps.bob.sync())
-    expect replies
-        == (
-          "+product/ale +customer/inn, -customer/cafe -product/tea, DONE",
-          "+product/tea +customer/cafe, -customer/inn, DONE",
-        )
-      or (replies == ("DONE", "DONE") and reply != "OK")
+    replies = (reps.ann.sync(), reps.bob.sync(), reps.ann.sync())
+    if reply == "OK" or replies != ("DONE", "DONE", "DONE") {
+      expect replies.0 == "+product/ale +customer/inn, DONE"
+      expect replies.1 == "+product/tea +customer/cafe, -customer/inn, DONE"
+      expect replies.2 == "-customer/cafe -product/tea, DONE"
+    }
   })
 }

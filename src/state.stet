@@ -37,6 +37,11 @@ pub proof fn following_is_transitive(first: State, second: State, third: State) 
   claim third.follows(first)
 }
 
+// Returns the customers that are leaving this representative and are on their tablet, by id.
+pub fn State.covered_by(self, rep: Name) -> List<Id> {
+  @catalog.customers_leaving(rep).filter(id => @tablets.holds(rep, id))
+}
+
 // Plans what's left of a tablet's move, from its last confirmed batch.
 pub fn State.plan_for(self, rep: Name, ordered: [Id]) -> Plan {
   claim every id: Id { result.held.get(id) == @tablets.held(rep, id) }
@@ -46,7 +51,7 @@ pub fn State.plan_for(self, rep: Name, ordered: [Id]) -> Plan {
     if @tablets.are_whole() { plan.is_whole(start) }
   }
 
-  wanted = working_set.of(@catalog, @catalog.customers_of(rep))
+  wanted = working_set.of(@catalog, @catalog.customers_of(rep) + @covered_by(rep))
   held = @tablets.held_by(rep)
   proof if @tablets.are_whole() { tablets.can_be_planned_from(@tablets, rep, held) }
   plan.make(held, wanted, ordered)

@@ -21,16 +21,27 @@ pub fn Syncer.answer(edit self, edit connection: listener.Connection, line: [u8]
   if request.session != @session.number { fail Rejection.stale_session }
   record_progress(@session, request.applied)
 
+  while not @try_to_reply(edit connection, request.ordered) {}
+}
+
+// Returns false, and sends nothing, if an edit gave the tablet more to do just as it was done.
+fn Syncer.try_to_reply(edit self, edit connection: listener.Connection, ordered: [Id]) -> Bool {
   // The plan and the bodies come from one snapshot, whatever the office does meanwhile.
   snapshot = database.state()
-  var move = @take_move(snapshot, request.ordered)
+  var move = @take_move(snapshot, ordered)
   steps = move.batch()
   if steps.is_empty() {
-    connection.send(done_line(move.plan.kept))
+    kept = if database.state().catalog.is_waiting_for(@session.rep) {
+      state.change(draft => moves.finish(edit draft, @session, ordered)) else return false
+    } else {
+      move.plan.kept
+    }
+
+    connection.send(done_line(kept))
 
     // The tablet will ask for news. A plan that has steps is too large to hold while it's idle.
     if move.plan.steps.is_empty() { @move = move }
-    return
+    return true
   }
 
   number = state.change(draft => move.offer(edit draft))
@@ -39,6 +50,7 @@ pub fn Syncer.answer(edit self, edit connection: listener.Connection, line: [u8]
 
   move.advance(number)
   @move = move
+  true
 }
 
 fn record_progress(session: Session, applied: BatchNumber) {

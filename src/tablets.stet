@@ -78,6 +78,11 @@ pub fn Tablets.confirmed_by(self, rep: Name) -> BatchNumber {
   @progress.get(rep)?.confirmed else 0
 }
 
+// Returns whether the tablet held this record after its last confirmed batch.
+pub fn Tablets.holds(self, rep: Name, id: Id) -> Bool {
+  @confirmed_by(rep) != 0 and @holdings.has((rep, id))
+}
+
 // Returns what the tablet held after its last confirmed batch.
 pub fn Tablets.held_by(self, rep: Name) -> Versions {
   claim every id: Id { result.get(id) == @held(rep, id) }

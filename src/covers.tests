@@ -1,0 +1,136 @@
+// A customer that a redraw takes away stays on the old tablet until a new one has it.
+import server/scenarios { kill, start }
+import ./model { Tablet }
+import ./scenes { put, set_territory }
+import ./three_reps { office, Reps, with_three_reps }
+
+with scenarios
+
+const gets_cafe = "+product/tea +customer/cafe, DONE"
+const drops_cafe = "-customer/cafe -product/tea, DONE"
+
+// Ann's cafe has just been passed to Cy.
+fn with_cafe_leaving(scene: fn(edit Reps)) {
+  with_three_reps(reps => {
+    expect office("REDRAW ann cy customer/cafe") == "OK"
+    scene(edit reps)
+  })
+}
+
+fn restart(edit reps: Reps) {
+  kill()
+  start([])
+  reps.reconnect()
+}
+
+test "two representatives swap customers, and each keeps theirs until the other is done" {
+  with_three_reps(reps => {
+    expect office("REDRAW ann customer/inn bob customer/cafe customer/pub") == "OK"
+    expect office("STATUS ann") == "OK {reps.ann.applied} 2 0"
+
+    expect reps.ann.sync() == "+product/ale +customer/inn, DONE"
+    expect reps.bob.sync() == "+product/tea +customer/cafe, -customer/inn, DONE"
+    expect reps.ann.sync() == drops_cafe
+  })
+}
+
+test "a covered customer gets revisions, through restarts, until the new tablet has confirmed it" {
+  with_cafe_leaving(reps => {
+    expect put("customer/cafe", "product/ale", "Corner Cafe") == "OK revised"
+    restart(edit reps)
+    expect reps.ann.sync() == "+product/ale +customer/cafe, -product/tea, DONE"
+
+    expect reps.cy.take_batch() == "+product/ale +customer/cafe"
+    expect reps.ann.sync() == "DONE"
+    expect reps.cy.ask() == "DONE"
+
+    restart(edit reps)
+    expect reps.ann.sync() == "-customer/cafe -product/ale, DONE"
+  })
+}
+
+test "a cover lasts when the customer is passed on again, and an order outlasts the cover" {
+  with_cafe_leaving(reps => {
+    expect office("REDRAW cy bob customer/inn customer/pub customer/cafe") == "OK"
+    expect reps.cy.sync() == "DONE"
+    reps.ann.ordered = ["customer/cafe"]
+    expect reps.ann.sync() == "DONE"
+
+    expect reps.bob.sync() == gets_cafe
+    expect reps.ann.sync() == "DONE product/tea customer/cafe"
+    reps.ann.ordered = []
+    expect reps.ann.sync() == drops_cafe
+  })
+}
+
+test "a batch that's confirmed after the redraw starts a cover, and giving back ends one" {
+  with_cafe_leaving(reps => {
+    expect reps.cy.take_batch() == "+product/tea +customer/cafe"
+    expect office("REDRAW cy ann customer/cafe") == "OK"
+    expect reps.cy.ask() == "DONE"
+
+    expect reps.ann.sync() == "DONE"
+    expect reps.cy.sync() == drops_cafe
+  })
+}
+
+test "TERRITORY ends all of the covers of the representative that it names" {
+  with_cafe_leaving(reps => {
+    expect reps.ann.sync() == "DONE"
+    set_territory("ann", "")
+    expect reps.ann.sync() == drops_cafe
+  })
+}
+
+test "TERRITORY ends a cover if it leaves the customer in nobody's territory" {
+  with_cafe_leaving(reps => {
+    expect office("DELETE customer/cafe") == "ERR in-use customer/cafe"
+    set_territory("cy", "")
+    expect office("DELETE customer/cafe") == "OK"
+    expect reps.ann.sync() == drops_cafe
+  })
+}
+
+test "a cover outlasts a TERRITORY that's refused, or that leaves the customer with someone" {
+  with_cafe_leaving(reps => {
+    expect office("TERRITORY ann customer/none") == "ERR missing customer/none"
+    set_territory("bob", "customer/inn customer/pub customer/cafe")
+    set_territory("cy", "")
+    expect reps.cy.sync() == "DONE" and reps.ann.sync() == "DONE"
+
+    expect reps.bob.sync() == gets_cafe
+    expect reps.ann.sync() == drops_cafe
+  })
+}
+
+test "a wiped tablet isn't sent the customers that it covered" {
+  with_cafe_leaving(reps => {
+    reps.ann = Tablet { rep: "ann", session: reps.ann.session }
+    expect reps.ann.sync() == "DONE"
+  })
+}
+
+test "a representative who already has the customer ends the cover by asking for news" {
+  with_three_reps(reps => {
+    set_territory("cy", "customer/cafe")
+    expect reps.cy.sync() == gets_cafe and reps.cy.sync() == "DONE"
+    expect office("REDRAW ann") == "OK"
+    expect reps.ann.sync() == "DONE"
+
+    expect reps.cy.sync() == "DONE"
+    expect reps.ann.sync() == drops_cafe
+  })
+}
+
+test "covered customers are sent after a representative's own, by id" {
+  with_three_reps(reps => {
+    expect put("customer/zoo") == "OK added"
+    set_territory("bob", "customer/pub customer/inn customer/cafe")
+    expect reps.bob.sync() == gets_cafe
+    expect office("REDRAW bob customer/inn cy customer/pub") == "OK"
+    expect office("REDRAW bob customer/zoo cy customer/pub customer/inn") == "OK"
+
+    for name in ["pub", "inn", "cafe"] { expect put("customer/{name}") == "OK revised" }
+    expect reps.bob.take_batch() == "+customer/zoo +customer/cafe +customer/inn +customer/pub"
+  })
+}
