@@ -27,9 +27,12 @@ test "two representatives swap customers, and each keeps theirs until the other 
   with_three_reps(reps => {
     expect office("REDRAW ann customer/inn bob customer/cafe customer/pub") == "OK"
     expect office("STATUS ann") == "OK {reps.ann.applied} 2 0"
+    expect office("COVERS") == "OK 2\ncustomer/cafe ann bob\ncustomer/inn bob ann"
 
     expect reps.ann.sync() == "+product/ale +customer/inn, DONE"
+    expect office("COVERS") == "OK 1\ncustomer/cafe ann bob"
     expect reps.bob.sync() == "+product/tea +customer/cafe, -customer/inn, DONE"
+    expect office("COVERS") == "OK 0"
     expect reps.ann.sync() == drops_cafe
   })
 }
@@ -52,6 +55,7 @@ test "a covered customer gets revisions, through restarts, until the new tablet 
 test "a cover lasts when the customer is passed on again, and an order outlasts the cover" {
   with_cafe_leaving(reps => {
     expect office("REDRAW cy bob customer/inn customer/pub customer/cafe") == "OK"
+    expect office("COVERS") == "OK 1\ncustomer/cafe ann bob"
     expect reps.cy.sync() == "DONE"
     reps.ann.ordered = ["customer/cafe"]
     expect reps.ann.sync() == "DONE"
@@ -67,7 +71,9 @@ test "a batch that's confirmed after the redraw starts a cover, and giving back 
   with_cafe_leaving(reps => {
     expect reps.cy.take_batch() == "+product/tea +customer/cafe"
     expect office("REDRAW cy ann customer/cafe") == "OK"
+    expect office("COVERS") == "OK 0"
     expect reps.cy.ask() == "DONE"
+    expect office("COVERS") == "OK 1\ncustomer/cafe cy ann"
 
     expect reps.ann.sync() == "DONE"
     expect reps.cy.sync() == drops_cafe
@@ -78,6 +84,7 @@ test "TERRITORY ends all of the covers of the representative that it names" {
   with_cafe_leaving(reps => {
     expect reps.ann.sync() == "DONE"
     set_territory("ann", "")
+    expect office("COVERS") == "OK 0"
     expect reps.ann.sync() == drops_cafe
   })
 }
@@ -86,6 +93,7 @@ test "TERRITORY ends a cover if it leaves the customer in nobody's territory" {
   with_cafe_leaving(reps => {
     expect office("DELETE customer/cafe") == "ERR in-use customer/cafe"
     set_territory("cy", "")
+    expect office("COVERS") == "OK 0"
     expect office("DELETE customer/cafe") == "OK"
     expect reps.ann.sync() == drops_cafe
   })
@@ -107,6 +115,7 @@ test "a wiped tablet isn't sent the customers that it covered" {
   with_cafe_leaving(reps => {
     reps.ann = Tablet { rep: "ann", session: reps.ann.session }
     expect reps.ann.sync() == "DONE"
+    expect office("COVERS") == "OK 0"
   })
 }
 
@@ -132,5 +141,24 @@ test "covered customers are sent after a representative's own, by id" {
 
     for name in ["pub", "inn", "cafe"] { expect put("customer/{name}") == "OK revised" }
     expect reps.bob.take_batch() == "+customer/zoo +customer/cafe +customer/inn +customer/pub"
+  })
+}
+
+test "COVERS sorts customers, those who cover them and those who list them, by bytes" {
+  with_three_reps(reps => {
+    expect put("customer/Zoo") == "OK added" and put("customer/cafe-2") == "OK added"
+    set_territory("bob", "customer/cafe-2 customer/cafe customer/Zoo")
+    expect reps.bob.sync().ends_with("DONE")
+    for rep in ["zed", "Zed", "cy-2"] { set_territory(rep, "customer/cafe") }
+
+    expect office("REDRAW cy customer/cafe customer/cafe-2 bob ann customer/Zoo") == "OK"
+    expect office("COVERS").lines() == [
+      "OK 4",
+      "customer/Zoo bob ann",
+      "customer/cafe ann Zed cy cy-2 zed",
+      "customer/cafe bob Zed cy cy-2 zed",
+      "customer/cafe-2 bob cy",
+    ]
+    expect office("COVERS ann") == "ERR malformed"
   })
 }

@@ -27,6 +27,7 @@ pub fn answer(edit connection: listener.Connection, line: [u8], known_reps: Set<
       connection.send("OK\n")
     }
     :status(rep) => connection.send(store.read_state(database.state(), saved => status(saved, rep)))
+    :covers => connection.send(store.read_state(database.state(), saved => list_covers(saved)))
   }
 }
 
@@ -35,6 +36,16 @@ fn status(saved: State, rep: Name) -> Text {
   steps = saved.plan_for(rep, ordered: []).steps
   removals = steps.count(step => step.is_removal())
   "OK {saved.tablets.confirmed_by(rep)} {steps.size - removals} {removals}\n"
+}
+
+fn list_covers(saved: State) -> Text {
+  covers = saved.covers()
+  var reply = "OK {covers.size}\n"
+  for (id, rep) in covers {
+    reply.add("{id} {rep} {saved.catalog.owners_of(id).join(" ")}\n")
+  }
+
+  reply
 }
 
 // A line ending follows the body, which catches most wrong sizes.

@@ -15,6 +15,7 @@ pub type OfficeRequest =
   | territory(rep: Name, customers: List<Id>)
   | redraw(Redraw)
   | status(rep: Name)
+  | covers
 
 pub data SyncRequest {
   session: Int,
@@ -35,7 +36,7 @@ pub fn parse_office_request(line: [u8]) -> OfficeRequest {
     match result {
       :put(_, _, links) => ends_with_ids(line, 3, links)
       :territory(_, customers) => ends_with_ids(line, 2, customers)
-      :delete(_) | :redraw(_) | :status(_) => true
+      :delete(_) | :redraw(_) | :status(_) | :covers => true
     }
   }
 
@@ -46,6 +47,7 @@ pub fn parse_office_request(line: [u8]) -> OfficeRequest {
     ["TERRITORY", rep, ..] => :territory(parse_name(rep), parse_ids(words[2..]))
     ["REDRAW", ..] => :redraw(parse_redraw(words[1..]))
     ["STATUS", rep] => :status(parse_name(rep))
+    ["COVERS"] => :covers
     else => fail Rejection.malformed
   }
 }

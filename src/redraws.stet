@@ -39,6 +39,8 @@ pub fn Catalog.customers_leaving(self, rep: Name) -> List<Id> {
   @departures.get(rep)?.customers else []
 }
 
+pub fn Catalog.reps_with_departures(self) -> List<Name> { @departures.all().keys() }
+
 // Returns whether one of this representative's own customers is still leaving someone else.
 pub fn Catalog.is_waiting_for(self, rep: Name) -> Bool {
   @departures.size() > 0
@@ -51,7 +53,7 @@ pub fn Catalog.hand_over_to(edit self, rep: Name) { @stop_leaving(Set.of(@custom
 fn Catalog.stop_leaving(edit self, customers: Set<Id>) {
   if customers.is_empty() { return }
 
-  for rep in @departures.all().keys() {
+  for rep in @reps_with_departures() {
     leaving = @customers_leaving(rep)
     if leaving.any(id => customers.has(id)) {
       @set_leaving(rep, leaving.filter(id => not customers.has(id)))

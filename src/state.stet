@@ -42,6 +42,17 @@ pub fn State.covered_by(self, rep: Name) -> List<Id> {
   @catalog.customers_leaving(rep).filter(id => @tablets.holds(rep, id))
 }
 
+// Returns each covered customer with whoever covers it, sorted.
+pub fn State.covers(self) -> List<(Id, Name)> {
+  var covers = List<(Id, Name)>()
+  for rep in @catalog.reps_with_departures() {
+    for id in @covered_by(rep) { covers.push((id, rep)) }
+  }
+
+  covers.sort()
+  covers
+}
+
 // Plans what's left of a tablet's move, from its last confirmed batch.
 pub fn State.plan_for(self, rep: Name, ordered: [Id]) -> Plan {
   claim every id: Id { result.held.get(id) == @tablets.held(rep, id) }
