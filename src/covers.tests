@@ -25,7 +25,10 @@ fn restart(edit reps: Reps) {
 
 test "two representatives swap customers, and each keeps theirs until the other is done" {
   with_three_reps(reps => {
-    expect office("REDRAW ann customer/inn bob customer/cafe customer/pub") == "OK"
+    swap = "ann customer/inn bob customer/cafe customer/pub"
+    expect office("PREVIEW {swap}") == "OK ann 2 11 bob 2 16"
+    expect office("STATUS ann") == "OK {reps.ann.applied} 0 0"
+    expect office("REDRAW {swap}") == "OK"
     expect office("STATUS ann") == "OK {reps.ann.applied} 2 0"
     expect office("COVERS") == "OK 2\ncustomer/cafe ann bob\ncustomer/inn bob ann"
 

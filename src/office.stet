@@ -1,6 +1,7 @@
 // Answers the office, which maintains the catalog and draws the territories.
 import server/listener
 import server/store
+import ./catalog { Redraw }
 import ./protocol
 import ./records { BodySize, Contents, Name }
 import ./rejection { Rejection }
@@ -26,6 +27,10 @@ pub fn answer(edit connection: listener.Connection, line: [u8], known_reps: Set<
       state.change(draft => draft.catalog.redraw(redraw, known_reps))
       connection.send("OK\n")
     }
+    :preview(redraw) => {
+      reply = store.read_state(database.state(), saved => preview(saved, redraw, known_reps))
+      connection.send(reply)
+    }
     :status(rep) => connection.send(store.read_state(database.state(), saved => status(saved, rep)))
     :covers => connection.send(store.read_state(database.state(), saved => list_covers(saved)))
   }
@@ -36,6 +41,19 @@ fn status(saved: State, rep: Name) -> Text {
   steps = saved.plan_for(rep, ordered: []).steps
   removals = steps.count(step => step.is_removal())
   "OK {saved.tablets.confirmed_by(rep)} {steps.size - removals} {removals}\n"
+}
+
+fn preview(saved: State, redraw: Redraw, known_reps: Set<Text>) -> Text {
+  var redrawn = copy saved, reply = "OK"
+
+  // allow(lost-edit): this is a dry run, on a copy that shares the saved rows.
+  redrawn.catalog.redraw(redraw, known_reps)
+  for rep, _ in redraw {
+    sizes = redrawn.plan_for(rep, ordered: []).steps.filter_map(step => step.body_size())
+    reply.add(" {rep} {sizes.size} {sizes.sum()}")
+  }
+
+  reply + "\n"
 }
 
 fn list_covers(saved: State) -> Text {

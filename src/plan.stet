@@ -7,6 +7,11 @@ pub type Step = put(id: Id, version: Version) | remove(id: Id)
 
 pub fn Step.is_removal(self) -> Bool { self is :remove(_) }
 
+// A removal has no body.
+pub fn Step.body_size(self) -> Int? {
+  if self is :put(_, version) { version.body_size } else { none }
+}
+
 pub type Plan {
   pub readonly steps: List<Step>,
   pub readonly kept: Set<Id>,  // The records that stay only because an unsent order needs them.

@@ -14,6 +14,7 @@ pub type OfficeRequest =
   | delete(id: Id)
   | territory(rep: Name, customers: List<Id>)
   | redraw(Redraw)
+  | preview(Redraw)
   | status(rep: Name)
   | covers
 
@@ -36,7 +37,7 @@ pub fn parse_office_request(line: [u8]) -> OfficeRequest {
     match result {
       :put(_, _, links) => ends_with_ids(line, 3, links)
       :territory(_, customers) => ends_with_ids(line, 2, customers)
-      :delete(_) | :redraw(_) | :status(_) | :covers => true
+      :delete(_) | :redraw(_) | :preview(_) | :status(_) | :covers => true
     }
   }
 
@@ -46,6 +47,7 @@ pub fn parse_office_request(line: [u8]) -> OfficeRequest {
     ["DELETE", id] => :delete(parse_id(id))
     ["TERRITORY", rep, ..] => :territory(parse_name(rep), parse_ids(words[2..]))
     ["REDRAW", ..] => :redraw(parse_redraw(words[1..]))
+    ["PREVIEW", ..] => :preview(parse_redraw(words[1..]))
     ["STATUS", rep] => :status(parse_name(rep))
     ["COVERS"] => :covers
     else => fail Rejection.malformed

@@ -1,5 +1,5 @@
-// REDRAW and its refusals.
-import server/scenarios { power_loss, start, write_bytes }
+// REDRAW, PREVIEW and their refusals.
+import server/scenarios { power_loss, set_disk_fault, start, write_bytes }
 import ./scenes { put, send, set_territory }
 import ./three_reps { office, with_three_reps }
 
@@ -15,17 +15,18 @@ test "a redraw replaces the territories that it names, and reads each list as TE
 
 test "a refused redraw changes nothing, and only a malformed one closes the connection" {
   with_three_reps(reps => {
+    command = each("REDRAW", "PREVIEW")
     for (words, reply) in [
       ("ann bobb customer/cafe", "ERR unknown-rep bobb"),
       ("ann customer/inn bob customer/pub", "ERR orphan customer/cafe"),
       ("ann customer/inn bob customer/cafe customer/none", "ERR missing customer/none"),
       ("ann product/tea", "ERR bad-link product/tea"),
     ] {
-      expect office("REDRAW {words}") == reply
+      expect office("{command} {words}") == reply
     }
 
-    expect office("REDRAW gone") == "OK"
-    last = write_bytes("office", "REDRAW ann ann\n", 1s)
+    expect office("PREVIEW gone") == "OK gone 0 0" and office("REDRAW gone") == "OK"
+    last = write_bytes("office", "{command} ann ann\n", 1s)
     expect last.bytes() == "ERR malformed\n" and last.is_closed()
     expect reps.ann.sync() == "DONE" and reps.bob.sync() == "DONE"
   })
@@ -43,7 +44,7 @@ test "the leftmost faulty word decides, and the first orphan by id comes last" {
       ("bob ann", "ERR orphan customer/cafe"),
       ("bob ann cy", "ERR orphan customer/Zoo"),
     ] {
-      expect office("REDRAW {words}") == reply
+      expect office("REDRAW {words}") == reply and office("PREVIEW {words}") == reply
     }
   })
 }
@@ -59,7 +60,7 @@ test "a line is malformed if it names nobody or someone twice, or has an invalid
       "ann customer/cafe b?b",
       "bobb customer/none ann customer/",
     )
-    reply = write_bytes("office", "REDRAW {words}\n", 1s)
+    reply = write_bytes("office", "{each("REDRAW", "PREVIEW")} {words}\n", 1s)
     expect reply.bytes() == "ERR malformed\n" and reply.is_closed()
   })
 }
@@ -86,5 +87,18 @@ test "whatever fails, a redraw is saved for everyone or nobody, and always if it
       expect replies.1 == "+product/tea +customer/cafe, -customer/inn, DONE"
       expect replies.2 == "-customer/cafe -product/tea, DONE"
     }
+  })
+}
+
+test "a preview counts the revisions of customers that would be covered, and needs no disk space" {
+  with_three_reps(reps => {
+    expect put("product/tea", body: "Darjeeling") == "OK revised"
+    set_disk_fault(:full)
+    expect office("PREVIEW cy customer/cafe customer/cafe ann") == "OK cy 2 21 ann 1 10"
+    set_disk_fault(:ok)
+
+    expect office("COVERS") == "OK 0" and reps.cy.sync() == "DONE"
+    expect office("REDRAW cy customer/cafe customer/cafe ann") == "OK"
+    expect office("STATUS ann") == "OK {reps.ann.applied} 1 0"
   })
 }

@@ -25,8 +25,14 @@ test "nothing is run for a client that hasn't signed in" {
 test "a tablet can't send the office's commands" {
   with_server(() => {
     _ = connect_tablet("ann")
-    request =
-      each("TERRITORY ann", "DELETE product/tea", "PUT product/tea 0\n", "REDRAW ann", "COVERS")
+    request = each(
+      "TERRITORY ann",
+      "DELETE product/tea",
+      "PUT product/tea 0\n",
+      "REDRAW ann",
+      "PREVIEW ann",
+      "COVERS",
+    )
     expect send("ann", request) == "ERR malformed"
   })
 }
