@@ -2,7 +2,7 @@
 import random { Rng }
 import tasks
 import server/scenarios { close, power_loss, run_command, start }
-import ./model { Office, Record, Tablet }
+import ./model { Office, Record, Tablet, Territories }
 import ./scenes { connect_office, send, with_server }
 
 with scenarios
@@ -37,12 +37,9 @@ const layers: List<List<Text>> = [
 
 type World { office: Office = Office {}, tablets: List<Tablet>, rng: Rng }
 
-// Fills the catalog, and signs both tablets in.
-fn World.new(seed: u32) -> World {
-  var world = World {
-    tablets: [Tablet { rep: "ann" }, Tablet { rep: "bo" }],
-    rng: random.new(seed),
-  }
+// Fills the catalog, and signs the tablets in.
+fn World.new(seed: u32, reps: [Str] = ["ann", "bo"]) -> World {
+  var world = World { tablets: reps.map(rep => Tablet { rep }), rng: random.new(seed) }
 
   for level, ids in layers {
     for id in ids { world.office.put(id, random_record(edit world.rng, level)) }
@@ -64,26 +61,41 @@ fn random_record(edit rng: Rng, level: Size) -> Record {
 fn World.act_as_office(edit self) {
   level = @rng.below(layers.size)
   id = one_of(edit @rng, layers[level])
-  match @rng.below(4) {
+  match @rng.below(5) {
     0 => @office.put(id, random_record(edit @rng, level))
     1 => @office.delete(id)
+    2 => @redraw()
     else => {
       customers = some_of(edit @rng, layers[3]).filter(customer => @office.catalog.has(customer))
-      @office.assign(@tablets[@rng.below(2)].rep, customers)
+      @office.assign(@tablets[@rng.below(@tablets.size)].rep, customers)
     }
   }
 }
 
+// Names some of the representatives. Most customers go to one of them, and a few to two or none.
+fn World.redraw(edit self) {
+  var reps = @tablets.map(tablet => copy tablet.rep)
+  @rng.shuffle(edit reps)
+  reps.truncate(reps.size - @rng.below(2))
+
+  var territories = Territories.of(reps, rep => (copy rep, List<Text>()))
+  for id in layers[3].filter(customer => @office.catalog.has(customer)) {
+    for _ in 0..[0, 1, 1, 1, 1, 2][@rng.below(6)] { territories[one_of(edit @rng, reps)].push(id) }
+  }
+
+  @office.redraw(territories)
+}
+
 fn World.act_as_tablet(edit self) {
-  edit tablet = @tablets[@rng.below(2)]
+  edit tablet = @tablets[@rng.below(@tablets.size)]
   match @rng.below(20) {
     0 => tablet.connect()
     1 => tablet = Tablet { rep: tablet.rep, session: tablet.session }  // It's wiped.
     2..=3 => tablet.ordered = some_of(edit @rng, tablet.ordered)  // It sends most of its orders.
     4..=6 => tablet.ordered.append(some_of(edit @rng, tablet.held.keys()))
-    7..=9 => _ = tablet.ask()  // The batch is lost, or discarded because of a new order.
-    10..=11 => tablet.finish_move(@office)
-    else => tablet.receive(tablet.ask(), @office)
+    7..=9 => _ = @office.serve(tablet)  // The batch is lost, or discarded because of a new order.
+    10..=11 => tablet.finish_move(edit @office)
+    else => tablet.receive(@office.serve(tablet), @office)
   }
 }
 
@@ -95,10 +107,13 @@ fn World.reconnect(edit self) {
 
 // Each tablet ends its move, sends its orders, and is then left with exactly its working set.
 fn World.settle(edit self) {
+  for edit tablet in @tablets { tablet.finish_move(edit @office) }
+  expect send("office", "COVERS") == "OK 0"
+
   for edit tablet in @tablets {
-    tablet.finish_move(@office)
+    tablet.finish_move(edit @office)
     tablet.ordered.clear()
-    tablet.finish_move(@office)
+    tablet.finish_move(edit @office)
     expect tablet.held == @office.working_set(tablet.rep)
   }
 }
@@ -118,6 +133,24 @@ test "the rules hold through any mix of edits, redraws, orders, lost batches and
         1..=20 => world.act_as_office()
         else => world.act_as_tablet()
       }
+    }
+
+    world.settle()
+  })
+}
+
+test "among three representatives, covers begin and end just when they should" (seed: u32) {
+  reps: List<Str> = ["ann", "bo", "cy"]
+  with_server(reps: reps, () => {
+    var world = World(seed, reps)
+    for _ in 0..60 {
+      match world.rng.below(8) {
+        0 => world.act_as_office()
+        1 => world.redraw()
+        else => world.act_as_tablet()
+      }
+
+      world.office.check_covers()
     }
 
     world.settle()
@@ -219,7 +252,7 @@ test "whatever fails during a move, it goes on from the last batch that the tabl
 // Ann's side of this is the same with secrets and without. Returns each reply that she got.
 fn replies_to_ann(seed: u32, has_secrets: Bool) -> List<Text> {
   var replies = List<Text>()
-  with_server(() => {
+  with_server(reps: ["ann", "bo", "cy"], () => {
     var world = World(seed), secrets_rng = random.new(seed +% 1)
     for _ in 0..20 {
       world.change_what_ann_needs()
@@ -246,12 +279,16 @@ fn World.change_what_ann_needs(edit self) {
     0 => @office.put(one_of(edit @rng, layers[level]), random_record(edit @rng, level))
     1..=2 => @office.assign("ann", some_of(edit @rng, layers[3]))
     3 => @tablets[0].ordered = some_of(edit @rng, @tablets[0].held.keys())
+    4 => @office.redraw(Map.of_pairs([("ann", some_of(edit @rng, layers[3])), ("cy", layers[3])]))
     else => {}
   }
+
+  @office.confirmed["ann"] = @tablets[0].held  // Her next request will confirm this.
 }
 
 // Revises records outside Ann's territory, even those that she still holds. Bo has a customer of
-// his own, which may share her records.
+// his own, which may share her records. He has none that's leaving her, since she may learn when a
+// cover ends.
 fn World.make_secrets(edit self, edit rng: Rng) {
   visible = @office.working_set("ann")
   for level, ids in layers {
@@ -263,9 +300,10 @@ fn World.make_secrets(edit self, edit rng: Rng) {
   }
 
   @office.put("customer/secret", random_record(edit rng, 3))
-  @office.assign("bo", some_of(edit rng, layers[3]) + ["customer/secret"])
+  customers = some_of(edit rng, layers[3]).filter(id => not @office.leaving.has((id, "ann")))
+  @office.assign("bo", customers + ["customer/secret"])
   @tablets[1].connect()
-  @tablets[1].finish_move(@office)
+  @tablets[1].finish_move(edit @office)
 }
 
 // Ann also claims to have orders for records that she doesn't hold.

@@ -8,7 +8,14 @@ pub type Records = Map<Text, Record>
 
 // ## The office
 
-pub data Office { catalog: Records = Map(), territories: Map<Text, List<Text>> = Map() }
+pub type Territories = Map<Text, List<Text>>
+
+pub data Office {
+  catalog: Records = Map(),
+  territories: Territories = Map(),
+  leaving: Set<(Text, Text)> = Set(),     // A customer, and whom it's leaving.
+  confirmed: Map<Text, Records> = Map(),  // What each tablet held at its last request.
+}
 
 pub fn Office.put(edit self, id: Str, record: Record) {
   reply = put(id, record.links.join(" "), record.body)
@@ -32,10 +39,61 @@ pub fn Office.delete(edit self, id: Str) {
 pub fn Office.assign(edit self, rep: Str, customers: List<Text>) {
   set_territory(rep, customers.join(" "))
   @territories[rep] = customers
+  @leaving = @leaving.filter(((id, from)) => from != rep and not @owners(id).is_empty())
+}
+
+// Previews a redraw, and then makes it. Its names and customers have to exist.
+pub fn Office.redraw(edit self, territories: Territories) {
+  var redrawn = copy self, words = "", preview = "OK"
+  for rep, customers in territories {
+    words.add(" {rep} {customers.join(" ")}")
+    for id in @own(rep) { redrawn.leaving.add((id, rep)) }
+    for id in customers { redrawn.leaving.swap_remove((id, rep)) }
+    redrawn.territories[rep] = customers
+
+    held = @confirmed.get(rep) else Records()
+    puts = redrawn.working_set(rep).filter((id, record) => held.get(id) != some(record))
+    preview.add(" {rep} {puts.size} {puts.values().sum(record => record.body.size)}")
+  }
+
+  assigned = @territories.values().flat_map(customers => copy customers)
+  if assigned.filter(id => redrawn.owners(id).is_empty()).min() is some(orphan) {
+    expect send("office", "PREVIEW{words}") == "ERR orphan {orphan}"
+    expect send("office", "REDRAW{words}") == "ERR orphan {orphan}"
+    return
+  }
+
+  expect send("office", "PREVIEW{words}") == preview and send("office", "REDRAW{words}") == "OK"
+  self = redrawn
+}
+
+pub fn Office.check_covers(self) {
+  lines = @covers().map(((id, rep)) => "\n{id} {rep} {@owners(id).join(" ")}")
+  expect send("office", "COVERS") == "OK {lines.size}{lines.join("")}"
+}
+
+fn Office.own(self, rep: Str) -> List<Text> { @territories.get(rep) else [] }
+
+pub fn Office.owners(self, id: Str) -> List<Text> {
+  @territories.keys().filter(rep => @own(rep).has(id)).sorted()
+}
+
+fn Office.covers(self) -> List<(Text, Text)> {
+  @leaving.keys().filter(((id, rep)) => @confirmed.get(rep) is some(held) and held.has(id)).sorted()
 }
 
 pub fn Office.working_set(self, rep: Str) -> Records {
-  reachable(@catalog, @territories.get(rep) else [])
+  covered = @covers().filter(cover => cover.1 == rep).map(cover => copy cover.0)
+  reachable(@catalog, @own(rep) + covered)
+}
+
+// Sends the tablet's request, and notes what that and its reply mean for covers.
+pub fn Office.serve(edit self, tablet: Tablet) -> Text {
+  reply = tablet.ask()
+  @confirmed[tablet.rep] = tablet.held
+  own = @own(tablet.rep)
+  if reply.starts_with("DONE") { @leaving.retain(((id, _)) => not own.has(id)) }
+  reply
 }
 
 fn reachable(records: Records, roots: [Text]) -> Records {
@@ -128,9 +186,9 @@ fn Tablet.check_done(self, wanted: Records, kept: Str) {
   expect @held == expected
 }
 
-pub fn Tablet.finish_move(edit self, office: Office) {
+pub fn Tablet.finish_move(edit self, edit office: Office) {
   for _ in 0..20 {
-    reply = @ask()
+    reply = office.serve(self)
     @receive(reply, office)
     if reply.starts_with("DONE") { return }
   }
