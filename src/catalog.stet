@@ -218,9 +218,9 @@ pub fn Catalog.set_territory(edit self, rep: Name, customers: [Id]) {
   }
 
   @check_customers(customers)
-  before = @customers_of(rep)
+  arriving = @customers_arriving(rep)
   @assign(rep, customers, leaving: [])
-  @stop_leaving(Set.of(before.filter(id => not @is_assigned(id))))
+  @stop_leaving(Set.of(arriving.filter(id => not @is_assigned(id))))
 }
 
 fn Catalog.check_customers(self, customers: [Id]) {

@@ -41,14 +41,18 @@ pub fn Catalog.customers_leaving(self, rep: Name) -> List<Id> {
 
 pub fn Catalog.reps_with_departures(self) -> List<Name> { @departures.all().keys() }
 
-// Returns whether one of this representative's own customers is still leaving someone else.
-pub fn Catalog.is_waiting_for(self, rep: Name) -> Bool {
-  @departures.size() > 0
-    and @customers_of(rep).any(id => @departures.count_by(it => it.customer, id) > 0)
+// Returns those of this representative's own customers that are still leaving someone else.
+pub fn Catalog.customers_arriving(self, rep: Name) -> List<Id> {
+  // Each DONE and TERRITORY asks, so this has to be quick.
+  if @departures.size() == 0 { return [] }
+
+  @customers_of(rep).filter(id => @departures.count_by(it => it.customer, id) > 0)
 }
 
 // Records that this representative's tablet has all of their own customers.
-pub fn Catalog.hand_over_to(edit self, rep: Name) { @stop_leaving(Set.of(@customers_of(rep))) }
+pub fn Catalog.hand_over_to(edit self, rep: Name) {
+  @stop_leaving(Set.of(@customers_arriving(rep)))
+}
 
 fn Catalog.stop_leaving(edit self, customers: Set<Id>) {
   if customers.is_empty() { return }

@@ -31,10 +31,11 @@ fn Syncer.try_to_reply(edit self, edit connection: listener.Connection, ordered:
   var move = @take_move(snapshot, ordered)
   steps = move.batch()
   if steps.is_empty() {
-    kept = if database.state().catalog.is_waiting_for(@session.rep) {
-      state.change(draft => moves.finish(edit draft, @session, ordered)) else return false
-    } else {
+    // A redraw may have been saved while the plan was made, so this doesn't ask the snapshot.
+    kept = if database.state().catalog.customers_arriving(@session.rep).is_empty() {
       move.plan.kept
+    } else {
+      state.change(draft => moves.finish(edit draft, @session, ordered)) else return false
     }
 
     connection.send(done_line(kept))

@@ -1,6 +1,7 @@
 // Moves a tablet across a large catalog on the built server, with the largest body and a very long
-// line among its records, and kills the server partway. It also checks what a scene can't see, such
-// as the limit on connections and how long a reply takes.
+// line among its records, and kills the server partway. Then it makes a redraw that fills a line.
+// It also checks what a scene can't see, such as the limit on connections and how long a reply
+// takes.
 import exec
 import net
 import settings
@@ -16,6 +17,7 @@ const max_size = 4 << 20
 
 const office_token = "office-token-0123456789"
 const tablet_token = "tablet-token-0123456789"
+const bobs_token = "tablet-token-9876543210"
 
 type Client { socket: net.Conn, connection: Connection }
 
@@ -37,7 +39,12 @@ fn Client.expect_ok(edit self, line: Str) {
   if not reply.starts_with("OK") { panic("{line.first_bytes(40)} got {reply}") }
 }
 
-fn Client.sign_in(edit self) -> Text { @ask("TABLET {tablet_token}").trim_prefix("OK ") }
+fn Client.expect_reply(edit self, line: Str, expected: Str) {
+  reply = @ask(line)
+  if reply != expected { panic("{line.first_bytes(40)} got {reply}, not {expected}") }
+}
+
+fn Client.sign_in(edit self, token: Str) -> Text { @ask("TABLET {token}").trim_prefix("OK ") }
 
 fn Client.put(edit self, id: Str, links: [Text], body_size: Size) {
   @expect_ok("PUT {id} {body_size} {links.join(" ")}\n{"x".repeat(body_size)}")
@@ -84,12 +91,17 @@ fn assign_regions(edit office: Client, first: Int, end: Int) {
   office.expect_ok("TERRITORY ann {customers.join(" ")}")
 }
 
-type Tablet { applied: Int = 0, held: Set<Text> = Set(), largest_batch: Size = 0 }
+type Tablet {
+  token: Text = tablet_token,
+  applied: Int = 0,
+  held: Set<Text> = Set(),
+  largest_batch: Size = 0,
+}
 
 // Signs in, and applies batches until the move is done or `max_batches` have come.
 fn Tablet.sync(edit self, port: net.Port, max_batches: Int = Int.max_value()) {
   var client = Client.connect(port)
-  session = client.sign_in()
+  session = client.sign_in(@token)
   for _ in 0..max_batches {
     reply = client.ask("SYNC {session} {@applied}")
     if reply == "DONE" { return }
@@ -103,7 +115,7 @@ fn Tablet.sync(edit self, port: net.Port, max_batches: Int = Int.max_value()) {
 fn Tablet.sync_beside_edits(edit self, port: net.Port, edit office: Client) {
   plan_time = time_of(() => office.expect_ok("STATUS ann"))
   var client = Client.connect(port), batch_waits = List<Duration>(), done_waits = List<Duration>()
-  session = client.sign_in()
+  session = client.sign_in(@token)
   while done_waits.size < 20 {
     save_time = time_of(() => office.put("picture/unused", [], batch_waits.size + done_waits.size))
     var reply = ""
@@ -169,7 +181,10 @@ fn start_server(port: net.Port) -> exec.Child {
     error: :inherit,
     settings: [
       exec.EnvVar { name: "OFFICE_TOKENS", value: "office:office-token-0123456789" },
-      exec.EnvVar { name: "TABLET_TOKENS", value: "ann:tablet-token-0123456789" },
+      exec.EnvVar {
+        name: "TABLET_TOKENS",
+        value: "ann:tablet-token-0123456789,bob:tablet-token-9876543210",
+      },
       exec.EnvVar { name: "STET_MEMORY", value: "1G" },  // This has room for 64 connections.
     ],
   }) else panic("the server didn't start")
@@ -194,6 +209,37 @@ fn check_abandoned_connections(port: net.Port) {
   }
 
   _ = connect_office(port)
+}
+
+// Passes as many of the longest ids as fit in a line from Ann to Bob.
+fn check_largest_redraw(port: net.Port, edit office: Client, edit ann: Tablet) {
+  count = 56_650
+  customers = List.filled_by(count, i => "customer/{i.zero_pad(64)}")
+  _ = tasks.map_index(25, first => {
+    var branch = connect_office(port)
+    for i in first..count by 25 { branch.put(customers[i], [], 2) }
+  })
+
+  office.expect_ok("TERRITORY ann {customers.join(" ")}")
+  ann.sync(port)
+
+  words = "ann bob {customers.join(" ")}"
+  office.expect_reply("PREVIEW {words}", "OK ann 0 0 bob {count} {2 * count}")
+  office.expect_reply("REDRAW {words}", "OK")
+  office.expect_reply("COVERS", "OK {count}")
+  for id in customers {
+    if office.read_line() != "{id} ann bob" { panic("COVERS has the wrong line for {id}") }
+  }
+
+  var bob = Tablet { token: bobs_token }
+  bob.sync(port, max_batches: 100)
+  ann.sync(port)
+  ann.expect_size(count)
+
+  bob.sync(port)
+  ann.sync(port)
+  bob.expect_size(count)
+  ann.expect_size(0)
 }
 
 fn main() {
@@ -229,6 +275,8 @@ fn main() {
   assign_regions(edit office, 0, 10)
   tablet.sync(port)
   tablet.expect_size(ten_regions)
+
+  check_largest_redraw(port, edit office, edit tablet)
 
   if exec.stop(second_run, :term, 10s) is not :exited(0) { panic("the server didn't stop cleanly") }
 }
