@@ -59,7 +59,11 @@ pub fn Catalog.new() -> Catalog { Catalog {} }
 
 // Every change is proved to keep this true (`State.rules`).
 pub spec fn Catalog.is_valid(self) -> Bool {
-  @links_are_whole() and @territories_are_whole() and @bodies_match() and @has_forgotten_old_edits()
+  @links_are_whole()
+    and @territories_are_whole()
+    and @departures_can_end()
+    and @bodies_match()
+    and @has_forgotten_old_edits()
 }
 
 spec fn Catalog.links_are_whole(self) -> Bool {
@@ -109,7 +113,7 @@ pub spec fn Catalog.follows(self, earlier: Catalog) -> Bool {
     })
     and (every rep: Name {
       if @has_not_had(:territory(rep), earlier.edition) {
-        @territory(rep) == earlier.territory(rep)
+        @territory(rep) == earlier.territory(rep) and @leaving(rep) == earlier.leaving(rep)
       }
     })
 }
@@ -184,15 +188,21 @@ pub fn Catalog.delete(edit self, id: Id) {
 }
 
 spec fn Catalog.changes_only_record(self, id: Id, before: Catalog) -> Bool {
-  identical(@territories, before.territories) and every other: Id {
-    other == id or @versions.row(other) == before.versions.row(other)
-  }
+  identical(@territories, before.territories)
+    and identical(@departures, before.departures)
+    and every other: Id {
+      other == id or @versions.row(other) == before.versions.row(other)
+    }
 }
 
 spec fn Catalog.is_required(self, id: Id) -> Bool {
   (any other: Id {
     @versions.row(other) is some(version) and version.links.has(id)
-  }) or (any rep: Name { @territory(rep).has(id) })
+  }) or @is_listed(id)
+}
+
+spec fn Catalog.is_listed(self, id: Id) -> Bool {
+  any rep: Name { @territory(rep).has(id) }
 }
 
 fn Catalog.is_in_use(self, id: Id) -> Bool {
@@ -201,7 +211,11 @@ fn Catalog.is_in_use(self, id: Id) -> Bool {
   @versions.count_by(it => it.link, id) > 0 or @is_assigned(id)
 }
 
-fn Catalog.is_assigned(self, id: Id) -> Bool { @territories.count_by(it => it.customer, id) > 0 }
+fn Catalog.is_assigned(self, id: Id) -> Bool {
+  claim result == @is_listed(id)
+
+  @territories.count_by(it => it.customer, id) > 0
+}
 
 // Replaces a representative's whole territory, with no handover.
 pub fn Catalog.set_territory(edit self, rep: Name, customers: [Id]) {
@@ -217,20 +231,49 @@ pub fn Catalog.set_territory(edit self, rep: Name, customers: [Id]) {
     other == rep or @territory(other) == (old self).territory(other)
   }
 
+  // Nothing is leaving this representative, and nothing that's left in no territory is leaving.
+  claim if fails { identical(self, old self) }
+  claim if succeeds and (old self).is_valid() {
+    every other: Name {
+      every id: Id {
+        @leaving(other).has(id)
+          == ((old self).leaving(other).has(id) and other != rep and @is_listed(id))
+      }
+    }
+  }
+
   @check_customers(customers)
   arriving = @customers_arriving(rep)
   @assign(rep, customers, leaving: [])
-  @stop_leaving(Set.of(arriving.filter(id => not @is_assigned(id))))
+  orphans = Set.of(arriving.filter(id => not @is_assigned(id)))
+  prove every id: Id { orphans.has(id) == (arriving.has(id) and not @is_listed(id)) }
+  prove every id: Id {
+    if (old self).is_listed(id) { @is_listed(id) or (old self).territory(rep).has(id) }
+  }
+
+  spec assigned = self
+  @stop_leaving(orphans)
+  prove every id: Id { @is_listed(id) == assigned.is_listed(id) }
 }
 
 fn Catalog.check_customers(self, customers: [Id]) {
+  claim succeeds == @are_customers(customers)
+
   for id in customers {
     if records.kind_of(id) is not :customer { fail Rejection.bad_link(id) }
     if not @versions.has(id) { fail Rejection.missing(id) }
   }
 }
 
+spec fn Catalog.are_customers(self, ids: [Id]) -> Bool {
+  every id in ids { @has(id) and records.kind_of(id) is :customer }
+}
+
 fn Catalog.assign(edit self, rep: Name, customers: [Id], leaving: [Id]) {
+  claim @changes_only_reps(old self) and @leaving(rep) == leaving
+  claim every id: Id { @territory(rep).has(id) == customers.has(id) }
+  claim every other: Name { other == rep or @has_same_lists(other, old self) }
+
   if customers.is_empty() {
     @territories.remove(rep)
   } else {
@@ -248,6 +291,18 @@ fn Catalog.set_leaving(edit self, rep: Name, customers: [Id]) {
   }
 
   @note(:territory(rep))
+}
+
+// Any changes to territories and departures were noted, and the records are as they were.
+spec fn Catalog.changes_only_reps(self, before: Catalog) -> Bool {
+  @follows(before)
+    and identical(@versions, before.versions)
+    and identical(@bodies, before.bodies)
+    and if before.has_forgotten_old_edits() { @has_forgotten_old_edits() }
+}
+
+spec fn Catalog.has_same_lists(self, rep: Name, before: Catalog) -> Bool {
+  @territory(rep) == before.territory(rep) and @leaving(rep) == before.leaving(rep)
 }
 
 fn Catalog.note(edit self, change: Edit) {

@@ -25,6 +25,9 @@ claim never uses Catalog.set_territory except [office.answer]
 claim never uses Catalog.redraw except [office.answer]
 claim never uses office.answer except [talk.converse]
 
+// Apart from the office's requests, only a tablet that's done ends a cover.
+claim never uses Catalog.hand_over_to except [moves.finish]
+
 // Every batch comes from a plan.
 claim never uses Tablets.offer except [Move.offer]
 

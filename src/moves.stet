@@ -3,8 +3,9 @@
 part promises
 
 import ./batches { MaxSteps }
+import ./catalog { Catalog }
 import ./plan { Plan, Step }
-import ./records { Id, Name, Version }
+import ./records { Id, Name, Version, Versions }
 import ./safety { after }
 import ./state { State }
 import ./tablets { BatchNumber, Session }
@@ -51,7 +52,7 @@ spec fn Move.would_agree(self, saved: State, batch: BatchNumber, count: Int) -> 
     and safety.links_lead_down(@plan.wanted)
     and @edition <= saved.catalog.edition
     and (if saved.catalog.has_left_alone(rep, @plan.wanted_ids, @edition) {
-      @has_working_set(saved)
+      @began_with_working_set(saved.catalog)
     })
     and 0 <= batch <= saved.tablets.last_offered(rep)
     and every id: Id {
@@ -66,7 +67,16 @@ spec fn Move.would_agree(self, saved: State, batch: BatchNumber, count: Int) -> 
 }
 
 spec fn Move.has_working_set(self, saved: State) -> Bool {
-  working_set.is_for(saved.catalog.territory(@session.rep), @plan.wanted, saved.catalog)
+  working_set.is_for(saved.carried(@session.rep), @plan.wanted, saved.catalog)
+}
+
+// The same, by what the tablet held when the move began. The move neither sends nor removes a
+// leaving customer, so its own steps don't change which are covered.
+spec fn Move.began_with_working_set(self, catalog: Catalog) -> Bool {
+  leaving = catalog.leaving(@session.rep)
+  covered = leaving.filter(id => @plan.held.has(id))
+  working_set.is_for(catalog.territory(@session.rep) + covered, @plan.wanted, catalog)
+    and every id in leaving { @plan.wanted.has(id) == @plan.held.has(id) }
 }
 
 // The version that the tablet has after the first `count` steps.
@@ -92,6 +102,7 @@ pub fn Move.new(saved: State, session: Session, ordered: [Id], max_steps: MaxSte
   // A newer session may have changed the holdings since this one confirmed its batch.
   saved.tablets.check_is_current(session)
   planned = saved.plan_for(session.rep, ordered)
+  proof if saved.is_valid() { wants_only_covers(saved, session.rep, planned.wanted) }
   Move {
     session,
     max_steps,
@@ -104,6 +115,16 @@ pub fn Move.new(saved: State, session: Session, ordered: [Id], max_steps: MaxSte
   }
 }
 
+// Nothing links to a customer, so one that's leaving is wanted only if it's covered.
+proof fn wants_only_covers(saved: State, rep: Name, wanted: Versions) {
+  require saved.catalog.is_valid() and working_set.is_for(saved.carried(rep), wanted, saved.catalog)
+  claim safety.links_lead_down(wanted)
+  claim every id in saved.catalog.leaving(rep) { wanted.has(id) == saved.is_covering(rep, id) }
+
+  prove every id in saved.catalog.leaving(rep) { records.kind_of(id) is :customer }
+  prove every id in saved.catalog.leaving(rep) { not working_set.is_linked_to(wanted, id) }
+}
+
 // Returns false if anything that the plan rests on has changed.
 pub fn Move.can_go_on(self, saved: State, ordered: [Id]) -> Bool {
   claim succeeds == saved.tablets.is_latest(@session)
@@ -111,6 +132,7 @@ pub fn Move.can_go_on(self, saved: State, ordered: [Id]) -> Bool {
     @plan.ordered == ordered and @is_up_to_date(saved)
   }
 
+  proof safety.presence_is_kept(@plan.steps, @sent, @plan.held, @plan.wanted, @plan.ordered)
   saved.tablets.check_is_current(@session)
   @last_batch == saved.tablets.confirmed_by(@session.rep)
     and @ordered == ordered
@@ -168,9 +190,24 @@ pub fn Move.advance(edit self, number: BatchNumber) {
 // and returns the records that are kept for orders. It plans afresh, so that no redraw or revision
 // can come between the plan and the end of a cover.
 pub fn finish(edit saved: State, session: Session, ordered: [Id]) -> Set<Id>? {
+  claim succeeds == (old saved).tablets.is_latest(session)
+  claim identical(saved.tablets, (old saved).tablets)
+  claim if succeeds and result is not none {
+    saved.catalog.was_handed_over(session.rep, (old saved).catalog)
+      and has_arrived(old saved, session.rep)
+  } else {
+    identical(saved.catalog, (old saved).catalog)
+  }
+
   saved.tablets.check_is_current(session)
   planned = saved.plan_for(session.rep, ordered)
   if not planned.steps.is_empty() { return none }
+
+  prove every id in saved.catalog.territory(session.rep) {
+    is_complete(saved, session.rep, id, records.level_count)
+  } by {
+    wanted_is_complete(saved, session.rep, planned.wanted, id, records.level_count)
+  }
 
   saved.catalog.hand_over_to(session.rep)
   planned.kept

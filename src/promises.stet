@@ -1,14 +1,15 @@
-// What an up-to-date move means to the representative, in terms of just the saved data.
+// What an up-to-date move means to the representative, in terms of just the saved data. A territory
+// here includes the customers that are covered.
 part of moves
 
 // `slice` has the territory's customers and all that they require. It may be the least such set.
-spec fn covers_territory(slice: Set<Id>, saved: State, rep: Name) -> Bool {
-  saved.catalog.is_closed(slice) and every id in saved.catalog.territory(rep) { slice.has(id) }
+spec fn spans_territory(slice: Set<Id>, saved: State, rep: Name) -> Bool {
+  saved.catalog.is_closed(slice) and every id in saved.carried(rep) { slice.has(id) }
 }
 
 // I'm only sent a record from my territory, as the catalog has it, and not if I hold it already.
 pub proof fn sends_only_what_is_missing(move: Move, saved: State, slice: Set<Id>, at: Size) {
-  require move.is_up_to_date(saved) and covers_territory(slice, saved, move.session.rep)
+  require move.is_up_to_date(saved) and spans_territory(slice, saved, move.session.rep)
   require at < move.batch().size
   claim if move.batch()[at] is :put(id, version) {
     slice.has(id)
@@ -17,7 +18,7 @@ pub proof fn sends_only_what_is_missing(move: Move, saved: State, slice: Set<Id>
   }
 
   Plan { steps, held, wanted, ordered, .. } = move.plan
-  working_set.is_least(saved.catalog.territory(move.session.rep), wanted, saved.catalog, slice)
+  working_set.is_least(saved.carried(move.session.rep), wanted, saved.catalog, slice)
   safety.can_stop_anywhere(steps, move.sent + at + 1, held, wanted, ordered)
   safety.nothing_is_undone(steps, move.sent, move.sent + at, held, wanted, ordered)
 }
@@ -28,7 +29,7 @@ pub proof fn removes_only_what_is_held(move: Move, saved: State, at: Size) {
   claim if move.batch()[at] is :remove(id) {
     saved.tablets.held(move.session.rep, id) is not none
       and not move.ordered.has(id)
-      and not saved.catalog.territory(move.session.rep).has(id)
+      and not saved.carried(move.session.rep).has(id)
   }
 
   Plan { steps, held, wanted, ordered, .. } = move.plan
@@ -43,9 +44,9 @@ pub proof fn ends_with_the_territory(move: Move, saved: State, slice: Set<Id>, i
   spec rep = move.session.rep
 
   require move.is_up_to_date(saved) and move.batch().is_empty()
-  require covers_territory(slice, saved, move.session.rep)
+  require spans_territory(slice, saved, move.session.rep)
 
-  claim if saved.catalog.territory(rep).has(id) or move.plan.kept.has(id) {
+  claim if saved.carried(rep).has(id) or move.plan.kept.has(id) {
     saved.tablets.held(rep, id) is not none
   }
 
@@ -57,5 +58,31 @@ pub proof fn ends_with_the_territory(move: Move, saved: State, slice: Set<Id>, i
       }
   }
 
-  working_set.is_least(saved.catalog.territory(rep), move.plan.wanted, saved.catalog, slice)
+  working_set.is_least(saved.carried(rep), move.plan.wanted, saved.catalog, slice)
+}
+
+// The tablet has confirmed its own customers. Each is up to date, and so is all that it requires.
+spec fn has_arrived(saved: State, rep: Name) -> Bool {
+  every id in saved.catalog.territory(rep) { is_complete(saved, rep, id, records.level_count) }
+}
+
+// `depth` bounds a chain of links, which is never longer than the number of kinds.
+spec fn is_complete(saved: State, rep: Name, id: Id, depth: Int) -> Bool {
+  depth <= 0
+    or (saved.tablets.held(rep, id) is some(version)
+      and saved.catalog.versions.row(id) == some(version)
+      and every link in version.links { is_complete(saved, rep, link, depth - 1) })
+}
+
+proof fn wanted_is_complete(saved: State, rep: Name, wanted: Versions, id: Id, depth: Int) {
+  require working_set.is_for(saved.carried(rep), wanted, saved.catalog) and wanted.has(id)
+  require every other, version in wanted { saved.tablets.held(rep, other) == some(version) }
+  claim is_complete(saved, rep, id, depth)
+  decreases depth
+
+  if depth > 0 and wanted.get(id) is some(version) {
+    prove every link in version.links { is_complete(saved, rep, link, depth - 1) } by {
+      wanted_is_complete(saved, rep, wanted, link, depth - 1)
+    }
+  }
 }

@@ -4,60 +4,213 @@ part of catalog
 // Each representative's whole new territory, in the order that the office named them.
 pub type Redraw = Map<Name, List<Id>>
 
+pub spec fn Catalog.leaving(self, rep: Name) -> [Id] {
+  if @departures.row(rep) is some(departures) { departures.customers } else { [] }
+}
+
+// A customer that's leaving someone is in another's territory, and that one's DONE will end it.
+spec fn Catalog.departures_can_end(self) -> Bool {
+  every rep: Name {
+    every id in @leaving(rep) { not @territory(rep).has(id) and @is_listed(id) }
+  }
+}
+
+// The customer is this representative's own, or is leaving them.
+pub spec fn Catalog.entrusts(self, rep: Name, id: Id) -> Bool {
+  @territory(rep).has(id) or @leaving(rep).has(id)
+}
+
+// ## Redrawing
+
 // `known_reps` is those who have a tablet token.
 pub fn Catalog.redraw(edit self, redraw: Redraw, known_reps: Set<Text>) {
+  claim if (old self).is_valid() { @is_valid() }
+  claim @changes_only_reps(old self)
+  claim succeeds
+    == ((every rep, customers in redraw {
+      (customers.is_empty() or known_reps.has(rep)) and (old self).are_customers(customers)
+    }) and every id: Id { not (old self).would_orphan(redraw, id) })
+
+  // It takes effect for everyone who's named, or for nobody.
+  claim if fails { identical(self, old self) }
+  claim every rep: Name { redraw.has(rep) or @has_same_lists(rep, old self) }
+  claim if succeeds {
+    every rep, customers in redraw { @was_redrawn(rep, customers, old self) }
+  }
+
+  // Nobody loses a customer outright, and no customer loses its last representative.
+  claim every rep: Name {
+    every id: Id {
+      if (old self).entrusts(rep, id) { @entrusts(rep, id) }
+    }
+  }
+
+  claim every id: Id {
+    if (old self).is_listed(id) { @is_listed(id) }
+  }
+
   for rep, customers in redraw {
     if not customers.is_empty() and not known_reps.has(rep) { fail Rejection.unknown_rep(rep) }
     @check_customers(customers)
   }
 
   if @orphans_of(redraw).min() is some(id) { fail Rejection.orphan(id) }
+  @assign_all(redraw)
+}
+
+fn Catalog.assign_all(edit self, redraw: Redraw) {
+  claim @changes_only_reps(old self)
+  claim every rep: Name {
+    if redraw.get(rep) is some(customers) {
+      @was_redrawn(rep, customers, old self)
+    } else {
+      @has_same_lists(rep, old self)
+    }
+  }
+
   for rep, customers in redraw {
+    invariant @changes_only_reps(old self)
+    invariant every other: Name {
+      if redraw.get(other) is some(listed) and not _rest.has(other) {
+        @was_redrawn(other, listed, old self)
+      } else {
+        @has_same_lists(other, old self)
+      }
+    }
+
     staying = Set.of(customers)
     leaving = (@customers_of(rep) + @customers_leaving(rep)).filter(id => not staying.has(id))
     @assign(rep, customers, leaving.sorted())
   }
 }
 
+// The territory is just these customers, and the others that it had or was losing are leaving it.
+spec fn Catalog.was_redrawn(self, rep: Name, customers: [Id], before: Catalog) -> Bool {
+  every id: Id {
+    @territory(rep).has(id) == customers.has(id)
+      and @leaving(rep).has(id) == (before.entrusts(rep, id) and not customers.has(id))
+  }
+}
+
+spec fn Catalog.would_orphan(self, redraw: Redraw, id: Id) -> Bool {
+  @is_listed(id) and every rep: Name {
+    if redraw.get(rep) is some(customers) {
+      not customers.has(id)
+    } else {
+      not @territory(rep).has(id)
+    }
+  }
+}
+
 // Returns the customers that are in some territory, and would be left in none.
 fn Catalog.orphans_of(self, redraw: Redraw) -> List<Id> {
+  claim every id: Id { result.has(id) == @would_orphan(redraw, id) }
+
   var before = Set<Id>(), after = Set<Id>()
   for rep, customers in redraw {
+    invariant every id: Id {
+      before.has(id)
+        == any other, _ in redraw { not _rest.has(other) and @territory(other).has(id) }
+    }
+
+    invariant every id: Id {
+      after.has(id) == any other, listed in redraw { not _rest.has(other) and listed.has(id) }
+    }
+
     before.extend(@customers_of(rep))
     after.extend(customers)
   }
 
-  before.keys().filter(id => not after.has(id) and @owners_of(id).all(owner => redraw.has(owner)))
+  prove every id: Id {
+    if @would_orphan(redraw, id) { before.has(id) and not after.has(id) }
+  }
+
+  before.keys().filter(id => not after.has(id) and @names_every_owner(redraw, id))
+}
+
+fn Catalog.names_every_owner(self, redraw: Redraw, id: Id) -> Bool {
+  claim result == every rep: Name { redraw.has(rep) or not @territory(rep).has(id) }
+
+  @owners_of(id).all(owner => redraw.has(owner))
 }
 
 // Returns everyone whose own territory lists this customer, by name.
 pub fn Catalog.owners_of(self, id: Id) -> List<Name> {
+  claim every rep: Name { result.has(rep) == @territory(rep).has(id) }
+
   @territories.all_with_key(it => it.customer, id).keys()
 }
 
+// ## Handing over
+
 pub fn Catalog.customers_leaving(self, rep: Name) -> List<Id> {
+  claim result == @leaving(rep)
+
   @departures.get(rep)?.customers else []
 }
 
-pub fn Catalog.reps_with_departures(self) -> List<Name> { @departures.all().keys() }
+pub fn Catalog.reps_with_departures(self) -> List<Name> {
+  claim every rep: Name { result.has(rep) or @leaving(rep).is_empty() }
+
+  @departures.all().keys()
+}
 
 // Returns those of this representative's own customers that are still leaving someone else.
 pub fn Catalog.customers_arriving(self, rep: Name) -> List<Id> {
+  claim every id: Id {
+    result.has(id) == (@territory(rep).has(id) and any other: Name { @leaving(other).has(id) })
+  }
+
   // Each DONE and TERRITORY asks, so this has to be quick.
   if @departures.size() == 0 { return [] }
 
-  @customers_of(rep).filter(id => @departures.count_by(it => it.customer, id) > 0)
+  @customers_of(rep).filter(id => @is_departing(id))
+}
+
+fn Catalog.is_departing(self, id: Id) -> Bool {
+  claim result == any rep: Name { @leaving(rep).has(id) }
+
+  @departures.count_by(it => it.customer, id) > 0
 }
 
 // Records that this representative's tablet has all of their own customers.
 pub fn Catalog.hand_over_to(edit self, rep: Name) {
+  claim if (old self).is_valid() { @is_valid() }
+  claim @changes_only_reps(old self) and @was_handed_over(rep, old self)
+
   @stop_leaving(Set.of(@customers_arriving(rep)))
 }
 
+// Just this representative's own customers have stopped leaving, and no territory has changed.
+pub spec fn Catalog.was_handed_over(self, rep: Name, before: Catalog) -> Bool {
+  every other: Name {
+    @territory(other) == before.territory(other) and every id: Id {
+      @leaving(other).has(id) == (before.leaving(other).has(id) and not @territory(rep).has(id))
+    }
+  }
+}
+
 fn Catalog.stop_leaving(edit self, customers: Set<Id>) {
+  claim @changes_only_reps(old self) and identical(@territories, old @territories)
+  claim every rep: Name {
+    every id: Id {
+      @leaving(rep).has(id) == ((old self).leaving(rep).has(id) and not customers.has(id))
+    }
+  }
+
   if customers.is_empty() { return }
 
-  for rep in @reps_with_departures() {
+  reps = @reps_with_departures()
+  for done, rep in reps {
+    invariant @changes_only_reps(old self) and identical(@territories, old @territories)
+    invariant every other: Name {
+      every id: Id {
+        @leaving(other).has(id)
+          == ((old self).leaving(other).has(id)
+            and not (reps[..done].has(other) and customers.has(id)))
+      }
+    }
+
     leaving = @customers_leaving(rep)
     if leaving.any(id => customers.has(id)) {
       @set_leaving(rep, leaving.filter(id => not customers.has(id)))

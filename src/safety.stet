@@ -126,3 +126,26 @@ pub proof fn nothing_is_undone(
     can_stop_anywhere(steps, end, held, wanted, ordered)
   }
 }
+
+// A record that's held and wanted is there throughout, and one that's neither never is.
+pub proof fn presence_is_kept(
+  steps: [Step],
+  count: Int,
+  held: Versions,
+  wanted: Versions,
+  ordered: [Id],
+) {
+  require is_safe(steps, held, wanted, ordered) and 0 <= count <= steps.size
+  claim every id: Id {
+    if held.has(id) == wanted.has(id) {
+      (after(held, steps[..count], id) is not none) == held.has(id)
+    }
+  }
+
+  decreases count
+
+  if count > 0 {
+    presence_is_kept(steps, count - 1, held, wanted, ordered)
+    can_stop_anywhere(steps, count, held, wanted, ordered)
+  }
+}

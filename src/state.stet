@@ -7,6 +7,7 @@ import ./catalog { Catalog }
 import ./plan { Plan }
 import ./records { Id, Name }
 import ./rejection { Rejection }
+import ./safety
 import ./tablets { Tablets }
 import ./working_set
 
@@ -37,16 +38,39 @@ pub proof fn following_is_transitive(first: State, second: State, third: State) 
   claim third.follows(first)
 }
 
+// The customer is leaving this representative, and their tablet holds it.
+pub spec fn State.is_covering(self, rep: Name, id: Id) -> Bool {
+  @catalog.leaving(rep).has(id) and @tablets.held(rep, id) is not none
+}
+
+// The customers that count as this representative's territory.
+pub spec fn State.carried(self, rep: Name) -> [Id] {
+  claim every id: Id {
+    result.has(id) == (@catalog.territory(rep).has(id) or @is_covering(rep, id))
+  }
+
+  @catalog.territory(rep) + @catalog.leaving(rep).filter(id => @is_covering(rep, id))
+}
+
 // Returns the customers that are leaving this representative and are on their tablet, by id.
 pub fn State.covered_by(self, rep: Name) -> List<Id> {
+  claim every id: Id { result.has(id) == @is_covering(rep, id) }
+
   @catalog.customers_leaving(rep).filter(id => @tablets.holds(rep, id))
 }
 
 // Returns each covered customer with whoever covers it, sorted.
 pub fn State.covers(self) -> List<(Id, Name)> {
+  claim every cover: (Id, Name) { result.has(cover) == @is_covering(cover.1, cover.0) }
+
   var covers = List<(Id, Name)>()
-  for rep in @catalog.reps_with_departures() {
-    for id in @covered_by(rep) { covers.push((id, rep)) }
+  reps = @catalog.reps_with_departures()
+  for done, rep in reps {
+    invariant every cover: (Id, Name) {
+      covers.has(cover) == (reps[..done].has(cover.1) and @is_covering(cover.1, cover.0))
+    }
+
+    covers.append(@covered_by(rep).map(id => (copy id, copy rep)))
   }
 
   covers.sort()
@@ -56,8 +80,9 @@ pub fn State.covers(self) -> List<(Id, Name)> {
 // Plans what's left of a tablet's move, from its last confirmed batch.
 pub fn State.plan_for(self, rep: Name, ordered: [Id]) -> Plan {
   claim every id: Id { result.held.get(id) == @tablets.held(rep, id) }
-  claim working_set.is_for(@catalog.territory(rep), result.wanted, @catalog)
+  claim working_set.is_for(@carried(rep), result.wanted, @catalog)
   claim result.ordered == ordered
+  claim safety.links_lead_down(result.held)
   claim before plan.make(start, _, _) {
     if @tablets.are_whole() { plan.is_whole(start) }
   }

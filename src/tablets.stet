@@ -80,6 +80,8 @@ pub fn Tablets.confirmed_by(self, rep: Name) -> BatchNumber {
 
 // Returns whether the tablet held this record after its last confirmed batch.
 pub fn Tablets.holds(self, rep: Name, id: Id) -> Bool {
+  claim result == (@held(rep, id) is not none)
+
   @confirmed_by(rep) != 0 and @holdings.has((rep, id))
 }
 
