@@ -22,7 +22,7 @@ pub fn next_size(steps: [Step], max_steps: MaxSteps) -> Size {
   var total: Int = max_header_size
   for count, step in steps {
     invariant total == max_header_size + steps[..count].sum(earlier => encoded_size(earlier))
-    invariant count <= 1 or total <= max_bytes
+    invariant count <= 1 or total <= max_bytes  // Only a single record may be over the limit.
 
     total += encoded_size(step)
     is_full = count == max_steps or (count > 0 and total > max_bytes)

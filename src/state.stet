@@ -89,6 +89,8 @@ pub fn State.plan_for(self, rep: Name, ordered: [Id]) -> Plan {
 
   wanted = working_set.of(@catalog, @catalog.customers_of(rep) + @covered_by(rep))
   held = @tablets.held_by(rep)
+
+  // Whole holdings pass the check in `plan.make`.
   proof if @tablets.are_whole() { tablets.can_be_planned_from(@tablets, rep, held) }
   plan.make(held, wanted, ordered)
 }
