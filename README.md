@@ -1,11 +1,12 @@
 # territory
 
-A TCP server that moves a sales tablet from one slice of a large catalog to another. The office edits the catalog and draws the territories. The server follows the links from each territory's customers, and sends its tablet the difference in numbered batches: additions and revisions first, and removals last. Shared records stay where they are, and so does whatever an unsent order needs.
+A TCP server that moves a sales tablet from one slice of a large catalog to another. The office edits the catalog and draws the territories. The server follows the links from each territory's customers, and sends its tablet the difference in numbered batches: additions and revisions first, and removals last. Shared records stay where they are, and so does whatever an unsent order needs. A redraw leaves each customer on the old tablet until a new one has it.
 
 ## Run it
 
     stet build
-    export OFFICE_TOKENS=office:an-example-office-token TABLET_TOKENS=ann:an-example-tablet-token
+    export OFFICE_TOKENS=office:an-example-office-token
+    export TABLET_TOKENS=ann:an-example-tablet-token,bob:another-example-tablet-token
     tmp/main --listen 127.0.0.1:7400
 
 Each variable is a comma-separated list of `name:token`, and a tablet's name is its representative's. Use random tokens. The protocol isn't encrypted, so put a TLS proxy in front of a server that's reached from outside. `--data` names the folder for saved data (`data`), and `--batch-size` is the most records in a batch (500, and up to 5,000).
@@ -41,7 +42,7 @@ On a second connection, be Ann's tablet. Her batch numbers come from her name, s
     > SYNC 1 2898909389908570
     DONE
 
-Now the office redraws her territory:
+Now the office replaces her territory:
 
     > TERRITORY ann customer/inn
     OK
@@ -60,6 +61,43 @@ Ann has an unsent order for the cafe. The tea isn't sent again, and the cafe sta
     > SYNC 1 2898909389908572
     DONE
 
+### A handover
+
+`TERRITORY` doesn't wait for anyone else to have a customer, but `REDRAW` does. The office passes the inn from Ann to Bob, after a look at what that would send:
+
+    > PREVIEW ann bob customer/inn
+    OK ann 0 0 bob 2 12
+    > REDRAW ann bob customer/inn
+    OK
+    > COVERS
+    OK 1
+    customer/inn ann bob
+
+Ann covers the inn, so she isn't told to remove it:
+
+    > SYNC 1 2898909389908572
+    DONE
+
+On a third connection, be Bob's tablet. His `DONE` ends the cover:
+
+    bob> TABLET another-example-tablet-token
+    OK 1
+    bob> SYNC 1 0
+    BATCH 3392756781672086 2
+    PUT product/tea 5
+    Assam
+    PUT customer/inn 7 product/tea
+    Old Inn
+    bob> SYNC 1 3392756781672086
+    DONE
+
+Now Ann's tablet lets it go:
+
+    > SYNC 1 2898909389908572
+    BATCH 2898909389908573 2
+    REMOVE customer/inn
+    REMOVE product/tea
+
 ## The protocol
 
 A request is a line of words, of up to 4 MiB. A connection that's silent for a minute is closed. Whatever a reply acknowledges is already on disk.
@@ -73,10 +111,25 @@ A record has an id, links to the records that it requires, and a body of up to 4
 | `OFFICE token` | `OK` | Signs in. |
 | `PUT id size link…`, then `size` bytes and a newline | `OK added`, `OK revised` or `OK unchanged` | Saves a record. Its links have to exist. |
 | `DELETE id` | `OK` | Deletes a record that no record or territory requires. |
-| `TERRITORY rep customer…` | `OK` | Replaces a representative's whole territory. |
+| `TERRITORY rep customer…` | `OK` | Replaces a representative's whole territory, with no handover. |
+| `REDRAW rep customer… rep customer…` | `OK` | Replaces the whole territory of each representative named, all or nothing, and hands customers over (see Covering). |
+| `PREVIEW rep customer… rep customer…` | `OK rep puts bytes rep puts bytes…` | Changes nothing. Gives the `puts` that `STATUS` would straight after that redraw, and the total size of their bodies. |
+| `COVERS` | `OK count`, and that many lines of `customer rep owner…` | Lists each covered customer, who covers it, and everyone whose own territory lists it, all sorted by bytes. |
 | `STATUS rep` | `OK batch puts removals` | Gives the last confirmed batch, and how many steps are left. The removals include those that orders are holding up. |
 
+In `REDRAW` and `PREVIEW`, a word with no slash begins the next representative, and a list may be empty. Naming nobody, naming someone twice or beginning with an id is malformed. Of the other refusals, the leftmost faulty word decides, and orphans are checked last.
+
 The office may send requests without waiting, but it has to read the replies as it goes. A connection whose replies back up for a minute is closed.
+
+### Covering
+
+A customer that a `REDRAW` takes from Ann is *leaving* her. She *covers* it while it's leaving her and her tablet holds it, as of her confirmed batch. It then counts as part of her territory, so it stays and gets revisions, and `DONE` doesn't list it. A leaving customer that she doesn't hold is never sent to her. It stops leaving her only when:
+
+- a representative whose own territory lists it is told `DONE`, which covers never hold up
+- a `REDRAW` gives it back to her
+- `TERRITORY` names her, or leaves the customer in nobody's territory.
+
+So if the new representative never calls in, the cover lasts until the office passes the customer on, or overrides it by `TERRITORY`. An earlier build won't open the data while a customer is leaving anyone.
 
 ### A tablet
 
@@ -107,6 +160,8 @@ The server's promises depend on the tablet's keeping these rules:
 | `ERR missing id` | The catalog has no such record. | |
 | `ERR bad-link id` | A record of that kind can't be required here. | |
 | `ERR in-use id` | A record or a territory still requires it. | |
+| `ERR unknown-rep name` | A redraw gives customers to a name that has no tablet token. | |
+| `ERR orphan id` | A redraw would leave a customer in no territory. This is the first one by id. | |
 | `ERR unknown-batch` | It's neither this representative's confirmed batch nor the latest one sent to them, as when a tablet has changed hands or was restored from a backup. Send the orders, wipe the tablet and start over. | |
 | `ERR malformed`, `ERR too-large`, `ERR denied` | The request is invalid or over a limit, or the token is wrong. | yes |
 | `ERR stale-session` | The session isn't this connection's, or the tablet has signed in again since. In that case it's sent without waiting for a request, unless a reply was cut off. | yes |
@@ -114,12 +169,13 @@ The server's promises depend on the tablet's keeping these rules:
 
 ## What's proved
 
-The proofs assume that the store works, and that two bodies are the same if their SHA-256 hashes are.
+The proofs assume that the store works, and that two bodies are the same if their SHA-256 hashes are. In what they say of a move or a tablet, a territory includes the customers that its representative covers.
 
 **For every change to the saved data,** including any that's added later (`State.rules` in src/state.stet):
 
 - No link in the catalog dangles, and each leads to a lower kind. A territory has only customers that exist. Every record has the body that its version describes. So the two panics in src/catalog.stet can't be reached.
-- Any change to a record or a territory is noted as an edit, so a plan that rests on it is dropped.
+- A customer that's leaving someone is in another's own territory, and not in theirs. So it can't be deleted, and there's someone whose `DONE` would end its cover.
+- Any change to a record, a territory or the customers leaving it is noted as an edit, so a plan that rests on it is dropped.
 - The catalog remembers its last 10,000 edits at most.
 - A batch's number stands for the same steps and the same holdings for ever (src/ledger.stet).
 
@@ -128,6 +184,8 @@ These hold from an empty store onward. Nothing checks them of data that an earli
 **For the functions that decide:**
 
 - **The office's edits** are accepted exactly when the protocol says, and leave the other records and territories alone (src/catalog.stet).
+- **A redraw** is accepted exactly when its names and customers are good and it leaves no orphan. Then everyone named has just their list, and every other customer that they had or were losing is leaving them. It changes nothing for anyone else, and a refused one changes nothing at all (src/redraws.stet).
+- **A cover** is ended by a tablet only in a change that finds all of that representative's own customers confirmed, with all that they require, up to date. Just those customers then stop leaving, for everyone (`finish` in src/moves.stet). `TERRITORY` ends just those that are listed under Covering, and `PUT` and `DELETE` end none.
 - **The working set** of a list of customers is those customers and all that they require, at the catalog's versions, and nothing else. Each record comes after those that it requires (src/working_set.stet).
 - **A plan** (src/plan.stet, in the terms of src/safety.stet):
   - ends with exactly the working set, plus the held records outside it that the named orders need
@@ -141,21 +199,25 @@ These hold from an empty store onward. Nothing checks them of data that an earli
 - **A move** is planned from the saved holdings and territory. One that's kept between batches only goes on while it's still right for them, so it keeps all of a plan's promises (src/moves.stet).
 - **A tablet is told** only of records that its territory needs, or that it holds. When its move is done, its saved holdings are the working set and the records that are listed as kept (src/promises.stet).
 - **The saved holdings stay whole:** each link leads to a held record of a lower kind. Only a new batch could break that, and a move's batches don't.
-- **Signing in.** The office's requests are only answered after one of its tokens was verified, and no other code calls the catalog's three edits. A tablet is signed in as its token's owner (src/talk.stet and src/main.stet).
-- **Parsing** drops no link, customer or ordered id from a request's line.
+- **Signing in.** The office's requests are only answered after one of its tokens was verified, and no other code calls the catalog's four edits. A tablet is signed in as its token's owner (src/talk.stet and src/main.stet).
+- **Parsing** drops no link, customer or ordered id from the line of a `PUT`, a `TERRITORY` or a `SYNC`.
 
-**Where the proofs stop.** One `SYNC` makes several calls to the store, and no proof follows `Syncer.answer` from one to the next. So the claims about a move, what a tablet is told and whole holdings suppose that it makes those calls in order, and that each sees a state no older than the last one did. They do allow for any other changes in between.
+**Where the proofs stop.** One `SYNC` makes several calls to the store, and no proof follows `Syncer.answer` from one to the next. So the claims about a move, what a tablet is told and whole holdings suppose that it makes those calls in order, and that each sees a state no older than the last one did. They do allow for any other changes in between. The claim about ending a cover needs none of that, since it's about a single change.
 
 **Checked at run time:** that the holdings are whole each time that a plan is made, that an offer follows the confirmed batch and a finished start-over, and that a body is sent only for the catalog's version. A failure there ends that connection.
 
 **Only tested:**
 
 - That each request calls those functions with the right data, and that the saved holdings match the tablet's. Most of that is tested against a model tablet (src/model.tests), which checks the rules after each step.
+- That every `DONE` ends the covers that it should, and that no customer is ever off every tablet through races, crashes and a ring of twenty territories (src/covers.tests and src/gaps.tests).
+- How a redraw's line is read, which refusal it gets, and the replies to `PREVIEW` and `COVERS`.
 - That a tablet which has changed hands is refused, and that tablets go on from an earlier build's data (src/handover.tests and src/main.tests).
-- That a plan is kept through edits that don't affect it, that it has the very same steps as a fresh one, and that customers come in the territory's order.
-- That a tablet's replies, with their counts, numbers and order, don't depend on records outside its territory or on other tablets. A test compares them with and without such records. It doesn't compare how long they take.
+- That a plan is kept through edits that don't affect it, that it has the very same steps as a fresh one, and that customers come in the territory's order, with covered ones last.
+- That a tablet's replies, with their counts, numbers and order, don't depend on records outside its territory or on other tablets, beyond the end of a cover. A test compares them with and without such records. It doesn't compare how long they take.
 - The bytes on the wire, which errors close the connection, that signing in ends the older one, the checks of tokens at startup, that stopping doesn't wait for idle clients, the example above, and recovery from crashes and disk faults.
 
 ## Size
 
-Bodies and tablets' holdings are on disk, and the catalog's ids and links are in memory. With a catalog of 220,000 records, a move of 90,000 took about a second on loopback, in under 200 MB. Allow about 45 MB for each tablet that makes such a move at the same time. A move is planned again, which takes about 0.1 s at that size, when the tablet signs in or its orders change, when its territory or a record in it is edited, and once in 10,000 other edits. test/run.stet moves a tablet across 110,000 records.
+Bodies and tablets' holdings are on disk, and the catalog's ids and links are in memory. With a catalog of 220,000 records, a move of 90,000 took about a second on loopback, in under 200 MB. Allow about 45 MB for each tablet that makes such a move at the same time. A move is planned again, which takes about 0.1 s at that size, when the tablet signs in or its orders change, when its territory or a record in it is edited, when a customer stops leaving it, and once in 10,000 other edits. test/run.stet moves a tablet across 110,000 records.
+
+A redraw of 56,000 customers with the longest ids, which fills a line, takes about 0.25 s, and so does its preview. A `DONE` that ends covers makes one more plan, and other changes wait for it. A redraw is one change to the store, which may write 64 MiB. So one that would leave more than about 800,000 such ids leaving those named gets `ERR unavailable` and isn't saved. That takes many large territories that overlap.

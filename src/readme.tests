@@ -6,16 +6,17 @@ with scenarios
 
 const readme: [u8] = embed "../README.md"
 
-type Exchange { request: List<Text> = [], reply: List<Text> = [] }
+type Exchange { client: Text = "", request: List<Text> = [], reply: List<Text> = [] }
 
-// Reads the indented lines of the example, in which `>` marks a request.
+// Reads the indented lines of the example, in which `>` marks a request, and `bob>` one of Bob's.
 fn example() -> List<Exchange> {
   text = readme.utf8_lossy()
   rest = text.cut_text("To try it").1 else panic("README.md has no example")
   var exchanges = List<Exchange>(), current = Exchange {}
   for line in rest.cut_text("\n## ").0.lines() {
-    if line.strip_prefix("    > ") is some(sent) {
+    if line.starts_with("    ") and line.trim().cut_text("> ") is (client, some(sent)) {
       if not current.reply.is_empty() { exchanges.push(replace(edit current, Exchange {})) }
+      current.client = client
       current.request.push(sent)
     } else if line.strip_prefix("    ") is some(received) {
       current.reply.push(received)
@@ -29,13 +30,14 @@ test "README.md's example gets the replies that it shows" {
   settings: List<Str> = [
     "--listen=127.0.0.1:8090",
     "OFFICE_TOKENS=office:an-example-office-token",
-    "TABLET_TOKENS=ann:an-example-tablet-token",
+    "TABLET_TOKENS=ann:an-example-tablet-token,bob:another-example-tablet-token",
   ]
   scenarios.run(main.main, settings: settings, () => {
     expect not example().is_empty()
     for exchange in example() {
       request = exchange.request.join("\n")
-      client = if request.cut(' ').0 is "TABLET" | "SYNC" { "ann" } else { "office" }
+      usual = if request.cut(' ').0 is "TABLET" | "SYNC" { "ann" } else { "office" }
+      client = if exchange.client.is_empty() { usual } else { exchange.client[..] }
       expect send(client, request) == exchange.reply.join("\n")
     }
   })
