@@ -220,4 +220,4 @@ These hold from an empty store onward. Nothing checks them of data that an earli
 
 Bodies and tablets' holdings are on disk, and the catalog's ids and links are in memory. With a catalog of 220,000 records, a move of 90,000 took about a second on loopback, in under 200 MB. Allow about 45 MB for each tablet that makes such a move at the same time. A move is planned again, which takes about 0.1 s at that size, when the tablet signs in or its orders change, when its territory or a record in it is edited, when a customer stops leaving it, and once in 10,000 other edits. test/run.stet moves a tablet across 110,000 records.
 
-A redraw of 56,000 customers with the longest ids, which fills a line, takes about 0.25 s, and so does its preview. A `DONE` that ends covers makes one more plan, and other changes wait for it. A redraw is one change to the store, which may write 64 MiB. So one that would leave more than about 800,000 such ids leaving those named gets `ERR unavailable` and isn't saved. That takes many large territories that overlap.
+A redraw of 56,000 customers with the longest ids, which fills a line, takes about 0.25 s, and so does its preview. A `DONE` that ends covers makes one more plan, and other changes wait for it. A redraw is one change to the store, which may write 64 MiB. So one that would leave more than about 800,000 such ids leaving those named gets `ERR unavailable` and isn't saved. That takes many large territories that overlap, and one near that size takes 4 s and 800 MB.
