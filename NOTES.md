@@ -1,7 +1,7 @@
 # Notes
 
 ## Open questions about the spec
-None.
+- Should a redraw wait for a tablet that has been sent the customer's removal and hasn't answered? As of its confirmed batch it has the customer, so the ticket would end the cover at once. But it may have applied the removal, and the customer would then be on no tablet. Rule 10 outranks that, so for now the redraw waits.
 
 ## Rules that must always hold
 A customer that I cover counts as part of my territory in all of these.
@@ -32,7 +32,11 @@ A customer that I cover counts as part of my territory in all of these.
 - An order can't fetch a record. An id that the tablet doesn't hold is ignored.
 - A record that an order keeps stays on the tablet even if the office deletes it.
 - A link goes from a customer to a price list to a product to a picture, and may skip steps. So there are no cycles, and no price list is based on another.
-- A customer can be in two territories. If a redraw takes it from one of them, it's covered until the other representative's next `DONE`, even if their tablet has it already.
+- A customer can be in two territories.
+- A customer that a redraw takes from my own list isn't leaving me if a new representative already has it: their own territory lists it after the redraw, and as of their confirmed batch their tablet holds it and all that it needs, up to date. That's judged once, for each customer, and doesn't end a cover from an earlier redraw.
+- A tablet that's been sent a customer's removal doesn't count as having it, until its next `SYNC` shows that it didn't apply that batch. Other unconfirmed steps make no difference.
+- A removal that was planned just before the office gave the customer back isn't sent.
+- A representative who has lost their token still counts as having what their tablet last confirmed.
 - A cover doesn't save a customer from being an orphan. Only a representative's own list does, even if they have no token.
 - A `REDRAW` or `PREVIEW` line that's malformed anywhere gets `ERR malformed`, whatever other faults come before that.
 - A cover's end is saved before the `DONE` that ends it is sent, so it stands even if that reply is lost.
