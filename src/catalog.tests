@@ -8,7 +8,8 @@ test "after 30,000 revisions, 10,000 edits at most are remembered, and only the 
   _ = saved.catalog.put("customer/cafe", Contents(["product/tea"], []))
   saved.catalog.set_territory("ann", ["customer/cafe"])
   ann = saved.tablets.sign_in("ann")
-  saved.tablets.confirm(ann, Move(saved, ann, [], 3).offer(edit saved))
+  first = Move(saved, ann, [], 3).offer(edit saved) else panic("the move is up to date")
+  saved.tablets.confirm(ann, first)
   finished = Move(saved, ann, [], 3)
 
   for i in 1..=30_000 {
@@ -18,7 +19,7 @@ test "after 30,000 revisions, 10,000 edits at most are remembered, and only the 
 
   expect not finished.can_go_on(saved, [])
   move = Move(saved, ann, [], 3)
-  number = move.offer(edit saved)
+  number = move.offer(edit saved) else panic("the move is up to date")
   expect batches.encode(saved.catalog, number, move.batch())
     == "BATCH {number} 1\nPUT product/tea 6\nv30000\n"
 

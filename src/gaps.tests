@@ -3,7 +3,7 @@ import random
 import tasks
 import server/scenarios { power_loss, set_disk_fault, start, wait, write_bytes, write_bytes_until }
 import ./model { Tablet }
-import ./scenes { send, set_territory, with_server }
+import ./scenes { connect_office, put, send, set_territory, with_server }
 import ./three_reps { office, Reps, with_three_reps }
 
 with scenarios
@@ -43,6 +43,36 @@ test "a tablet that loses a customer just as it finishes doesn't end that custom
     request = "REDRAW cy bob customer/inn customer/pub customer/cafe"
     expect confirm_cafe_during(request, edit reps) == "DONE"
     expect office("COVERS") == "OK 2\ncustomer/cafe ann bob\ncustomer/cafe cy bob"
+  })
+}
+
+// The disk is slow, so the office's request is made after Bob's has begun, and his plan to remove
+// the inn is made before it's saved.
+test "a removal isn't sent if the customer was given back while it was being planned" {
+  with_three_reps(reps => {
+    expect put("customer/pub", "product/ale") == "OK revised"
+    set_territory("ann", "customer/cafe customer/inn")
+    set_territory("bob", "customer/pub")
+    expect reps.ann.sync() == "+product/ale +customer/inn, DONE"
+    expect reps.bob.take_batch() == "+customer/pub"
+
+    // He keeps it even if it's passed on again, since he then covers it.
+    next = each("STATUS bob", "REDRAW bob customer/pub cy customer/inn")
+    connect_office("branch")
+    set_disk_fault(:slow(2s))
+    (reply, _, _) = tasks.all(
+      () => reps.bob.take_batch(),
+      () => {
+        wait(1s)
+        expect office("REDRAW ann customer/cafe bob customer/inn customer/pub") == "OK"
+      },
+      () => {
+        wait(1.5s)
+        expect send("branch", next).starts_with("OK")
+      },
+    )
+    set_disk_fault(:ok)
+    expect reply == "DONE"
   })
 }
 

@@ -142,12 +142,27 @@ pub fn Move.can_go_on(self, saved: State, ordered: [Id]) -> Bool {
 // Returns the steps to send next, which are none once the move is done.
 pub fn Move.batch(self) -> [Step] { @plan.steps[@sent..@batch_end] }
 
-// Saves the next batch as the tablet's offer, and returns its number.
-pub fn Move.offer(self, edit saved: State) -> BatchNumber {
+// Saves the next batch as the tablet's offer, and returns its number. Returns none if it would
+// remove a customer that was given back since the plan, as a redraw may be counting on that copy.
+pub fn Move.offer(self, edit saved: State) -> BatchNumber? {
   claim succeeds == (old saved).tablets.is_latest(@session)
-  claim if succeeds { saved.tablets.has_offered(@session.rep, @batch()) }
-  claim if succeeds and (old saved).is_valid() and @agrees_with(old saved) {
-    @would_agree(saved, result, @batch_end)
+  claim if succeeds {
+    (result is none) == any step in @batch() {
+      step is :remove(id) and saved.catalog.entrusts(@session.rep, id)
+    }
+  }
+
+  claim if succeeds and result is not none {
+    saved.tablets.has_offered(@session.rep, @batch())
+  } else {
+    identical(saved, old saved)
+  }
+
+  claim if succeeds
+      and result is some(number)
+      and (old saved).is_valid()
+      and @agrees_with(old saved) {
+    @would_agree(saved, number, @batch_end)
       and if (old saved).tablets.are_whole() { saved.tablets.are_whole() }
   }
 
@@ -155,6 +170,10 @@ pub fn Move.offer(self, edit saved: State) -> BatchNumber {
   saved.tablets.check_is_current(@session)
   if saved.tablets.confirmed_by(@session.rep) != @last_batch {
     panic("an offer has to follow the confirmed batch")
+  }
+
+  if @batch().any(step => step is :remove(id) and saved.catalog.is_entrusted_to(@session.rep, id)) {
+    return none
   }
 
   proof safety.steps_add_up(@plan.held, @plan.steps, @sent, @batch_end)

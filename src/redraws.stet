@@ -20,6 +20,12 @@ pub spec fn Catalog.entrusts(self, rep: Name, id: Id) -> Bool {
   @territory(rep).has(id) or @leaving(rep).has(id)
 }
 
+pub fn Catalog.is_entrusted_to(self, rep: Name, id: Id) -> Bool {
+  claim result == @entrusts(rep, id)
+
+  @owners_of(id).has(rep) or @departures.all_with_key(it => it.customer, id).keys().has(rep)
+}
+
 // ## Redrawing
 
 // `known_reps` is those who have a tablet token.

@@ -24,7 +24,8 @@ pub fn Syncer.answer(edit self, edit connection: listener.Connection, line: [u8]
   while not @try_to_reply(edit connection, request.ordered) {}
 }
 
-// Returns false, and sends nothing, if an edit gave the tablet more to do just as it was done.
+// Returns false, and sends nothing, if an edit gave the tablet more to do just as it was done, or
+// gave back a customer just as it was to be removed.
 fn Syncer.try_to_reply(edit self, edit connection: listener.Connection, ordered: [Id]) -> Bool {
   // The plan and the bodies come from one snapshot, whatever the office does meanwhile.
   snapshot = database.state()
@@ -45,7 +46,7 @@ fn Syncer.try_to_reply(edit self, edit connection: listener.Connection, ordered:
     return true
   }
 
-  number = state.change(draft => move.offer(edit draft))
+  number = state.change(draft => move.offer(edit draft)) else return false
   connection.reserve_memory(2 * steps.sum(step => batches.encoded_size(step)))
   connection.send(store.read_state(snapshot, saved => batches.encode(saved.catalog, number, steps)))
 
