@@ -7,6 +7,10 @@ pub type Step = put(id: Id, version: Version) | remove(id: Id)
 
 pub fn Step.is_removal(self) -> Bool { self is :remove(_) }
 
+pub fn Step.removed_id(self) -> Id? {
+  if self is :remove(id) { id } else { none }
+}
+
 // A removal has no body.
 pub fn Step.body_size(self) -> Int? {
   if self is :put(_, version) { version.body_size } else { none }

@@ -26,7 +26,15 @@ pub fn first_batch(rep: Name) -> BatchNumber {
 // connection could replace a batch that the tablet has already applied.
 pub data Session { rep: Name, number: Int }
 
-data Progress { session: Int = 0, confirmed: BatchNumber = 0, last_offered: BatchNumber = 0 }
+data Progress {
+  session: Int = 0,
+  confirmed: BatchNumber = 0,
+  last_offered: BatchNumber = 0,
+
+  // The tablet has asked again without applying the removals on offer. So it won't apply them
+  // unless they're sent again.
+  has_discarded_removals: Bool = false,
+}
 
 // A batch that has been sent and not confirmed. Its number is its tablet's `last_offered`.
 data Offer { steps: List<Step> }
@@ -112,6 +120,14 @@ pub fn Tablets.held_by(self, rep: Name) -> Versions {
   held
 }
 
+// Returns the records that the tablet has been told to remove, if it hasn't said whether it did.
+pub fn Tablets.unanswered_removals(self, rep: Name) -> Set<Id> {
+  if @progress.get(rep)?.has_discarded_removals == some(true) { return Set() }
+
+  offer = @offers.get(rep) else return Set()
+  Set.of(offer.steps.filter_map(step => step.removed_id()))
+}
+
 // Records that `applied` is the last batch that the tablet has applied. It's safe to repeat.
 pub fn Tablets.confirm(edit self, session: Session, applied: BatchNumber) {
   claim succeeds == ((old self).is_latest(session) and (old self).knows(session.rep, applied))
@@ -126,7 +142,14 @@ pub fn Tablets.confirm(edit self, session: Session, applied: BatchNumber) {
   }
 
   progress = @progress_in(session)
-  if applied == progress.confirmed { return }
+  if applied == progress.confirmed {
+    if not @unanswered_removals(session.rep).is_empty() {
+      @progress.put(session.rep, Progress { ..progress, has_discarded_removals: true })
+    }
+
+    return
+  }
+
   if applied != progress.last_offered { fail Rejection.unknown_batch }
 
   offer = @offers.get(session.rep) else fail Rejection.unknown_batch
@@ -197,9 +220,14 @@ pub fn Tablets.offer(edit self, session: Session, steps: [Step]) -> BatchNumber 
     }
   }
 
-  progress = @progress_in(session)
+  var progress = @progress_in(session)
   if progress.confirmed == 0 and @holdings.count_under(session.rep) > 0 {
     panic("starting over has to finish before an offer")
+  }
+
+  if progress.has_discarded_removals {
+    progress.has_discarded_removals = false
+    @progress.put(session.rep, progress)
   }
 
   offer = Offer { steps }

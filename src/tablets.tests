@@ -35,6 +35,27 @@ test "a repeated batch keeps its number, and a replaced one can't be confirmed" 
   expect tablets.held_by("ann").keys() == [jam]
 }
 
+test "a removal is unanswered from each time that it's sent until the tablet's next request" {
+  var tablets = Tablets(), ann = tablets.sign_in("ann")
+  expect tablets.offer(ann, adding(tea) + adding(jam)) == anns_batch(1)
+  expect tablets.unanswered_removals("ann").is_empty()
+  tablets.confirm(ann, anns_batch(1))
+
+  for _ in 0..2 {
+    expect tablets.offer(ann, [:remove(tea)]) == anns_batch(2)
+    ann = tablets.sign_in("ann")
+    expect tablets.unanswered_removals("ann").keys() == [tea]
+
+    tablets.confirm(ann, anns_batch(1))
+    expect tablets.unanswered_removals("ann").is_empty()
+  }
+
+  expect tablets.offer(ann, [:remove(jam)]) == anns_batch(3)
+  expect tablets.unanswered_removals("ann").keys() == [jam]
+  tablets.confirm(ann, anns_batch(3))
+  expect tablets.unanswered_removals("ann").is_empty()
+}
+
 test "a new sign-in takes over from the old one, and can confirm its batch" {
   var tablets = Tablets()
   first = tablets.sign_in("ann")
