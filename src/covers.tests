@@ -1,5 +1,5 @@
 // A customer that a redraw takes away stays on the old tablet until a new one has it.
-import server/scenarios { kill, start }
+import server/scenarios
 import ./model { Tablet }
 import ./scenes { put, set_territory }
 import ./three_reps { office, Reps, with_three_reps }
@@ -15,12 +15,6 @@ fn with_cafe_leaving(scene: fn(edit Reps)) {
     expect office("REDRAW ann cy customer/cafe") == "OK"
     scene(edit reps)
   })
-}
-
-fn restart(edit reps: Reps) {
-  kill()
-  start([])
-  reps.reconnect()
 }
 
 test "two representatives swap customers, and each keeps theirs until the other is done" {
@@ -43,14 +37,14 @@ test "two representatives swap customers, and each keeps theirs until the other 
 test "a covered customer gets revisions, through restarts, until the new tablet has confirmed it" {
   with_cafe_leaving(reps => {
     expect put("customer/cafe", "product/ale", "Corner Cafe") == "OK revised"
-    restart(edit reps)
+    reps.restart()
     expect reps.ann.sync() == "+product/ale +customer/cafe, -product/tea, DONE"
 
     expect reps.cy.take_batch() == "+product/ale +customer/cafe"
     expect reps.ann.sync() == "DONE"
     expect reps.cy.ask() == "DONE"
 
-    restart(edit reps)
+    reps.restart()
     expect reps.ann.sync() == "-customer/cafe -product/ale, DONE"
   })
 }
@@ -72,13 +66,14 @@ test "a cover lasts when the customer is passed on again, and an order outlasts 
 
 test "a batch that's confirmed after the redraw starts a cover, and giving back ends one" {
   with_cafe_leaving(reps => {
+    expect put("product/tea") == "OK revised"  // So Ann's copy isn't enough.
     expect reps.cy.take_batch() == "+product/tea +customer/cafe"
     expect office("REDRAW cy ann customer/cafe") == "OK"
     expect office("COVERS") == "OK 0"
     expect reps.cy.ask() == "DONE"
     expect office("COVERS") == "OK 1\ncustomer/cafe cy ann"
 
-    expect reps.ann.sync() == "DONE"
+    expect reps.ann.sync() == "+product/tea, DONE"
     expect reps.cy.sync() == drops_cafe
   })
 }
@@ -122,11 +117,13 @@ test "a wiped tablet isn't sent the customers that it covered" {
   })
 }
 
-test "a representative who already has the customer ends the cover by asking for news" {
+test "a tablet that is only up to date after the redraw ends the cover by asking for news" {
   with_three_reps(reps => {
     set_territory("cy", "customer/cafe")
     expect reps.cy.sync() == gets_cafe and reps.cy.sync() == "DONE"
+    expect put("product/tea", body: "Darjeeling") == "OK revised"
     expect office("REDRAW ann") == "OK"
+    expect put("product/tea", body: "Assam") == "OK revised"
     expect reps.ann.sync() == "DONE"
 
     expect reps.cy.sync() == "DONE"
@@ -139,6 +136,7 @@ test "covered customers are sent after a representative's own, by id" {
     expect put("customer/zoo") == "OK added"
     set_territory("bob", "customer/pub customer/inn customer/cafe")
     expect reps.bob.sync() == gets_cafe
+    expect put("product/tea") == "OK revised"  // So Ann's copy of the cafe isn't enough.
     expect office("REDRAW bob customer/inn cy customer/pub") == "OK"
     expect office("REDRAW bob customer/zoo cy customer/pub customer/inn") == "OK"
 

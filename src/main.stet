@@ -9,6 +9,7 @@ import server/config
 import server/listener
 import server/saved_state
 import server/saved_state_disk
+import ./arrivals
 import ./batches { MaxSteps }
 import ./catalog { Catalog }
 import ./moves { Move }
@@ -22,7 +23,8 @@ import ./talk
 claim never uses Catalog.put except [office.answer]
 claim never uses Catalog.delete except [office.answer]
 claim never uses Catalog.set_territory except [office.answer]
-claim never uses Catalog.redraw except [office.answer]
+claim never uses Catalog.redraw except [arrivals.make_redraw]
+claim never uses arrivals.make_redraw except [office.answer]
 claim never uses office.answer except [talk.converse]
 
 // Apart from the office's requests, only a tablet that's done ends a cover.

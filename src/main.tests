@@ -279,11 +279,21 @@ fn World.change_what_ann_needs(edit self) {
     0 => @office.put(one_of(edit @rng, layers[level]), random_record(edit @rng, level))
     1..=2 => @office.assign("ann", some_of(edit @rng, layers[3]))
     3 => @tablets[0].ordered = some_of(edit @rng, @tablets[0].held.keys())
-    4 => @office.redraw(Map.of_pairs([("ann", some_of(edit @rng, layers[3])), ("cy", layers[3])]))
+    4 => @redraw_ann(some_of(edit @rng, layers[3]))
     else => {}
   }
 
   @office.confirmed["ann"] = @tablets[0].held  // Her next request will confirm this.
+}
+
+// Bo first gives up the customers that Ann is to lose, since she may learn when a cover ends.
+fn World.redraw_ann(edit self, customers: List<Text>) {
+  lost = @office.own("ann").filter(id => not customers.has(id))
+  if @office.own("bo").any(id => lost.has(id)) {
+    @office.assign("bo", @office.own("bo").filter(id => not lost.has(id)))
+  }
+
+  @office.redraw(Map.of_pairs([("ann", customers), ("cy", layers[3])]))
 }
 
 // Revises records outside Ann's territory, even those that she still holds. Bo has a customer of

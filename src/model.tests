@@ -15,6 +15,7 @@ pub data Office {
   territories: Territories = Map(),
   leaving: Set<(Text, Text)> = Set(),     // A customer, and whom it's leaving.
   confirmed: Map<Text, Records> = Map(),  // What each tablet held at its last request.
+  last_replies: Map<Text, Text> = Map(),  // What each was told then.
 }
 
 pub fn Office.put(edit self, id: Str, record: Record) {
@@ -47,9 +48,17 @@ pub fn Office.redraw(edit self, territories: Territories) {
   var redrawn = copy self, words = "", preview = "OK"
   for rep, customers in territories {
     words.add(" {rep} {customers.join(" ")}")
-    for id in @own(rep) { redrawn.leaving.add((id, rep)) }
-    for id in customers { redrawn.leaving.swap_remove((id, rep)) }
     redrawn.territories[rep] = customers
+  }
+
+  for rep, customers in territories {
+    for id in @own(rep) {
+      if not redrawn.owners(id).any(owner => @already_has(owner, id)) {
+        redrawn.leaving.add((id, rep))
+      }
+    }
+
+    for id in customers { redrawn.leaving.swap_remove((id, rep)) }
 
     held = @confirmed.get(rep) else Records()
     puts = redrawn.working_set(rep).filter((id, record) => held.get(id) != some(record))
@@ -67,12 +76,22 @@ pub fn Office.redraw(edit self, territories: Territories) {
   self = redrawn
 }
 
+// The tablet has confirmed the customer and all that it needs, up to date, and can't have removed
+// any of them since.
+fn Office.already_has(self, rep: Str, customer: Str) -> Bool {
+  held = @confirmed.get(rep) else return false
+  reply = @last_replies.get(rep) else ""
+  reachable(@catalog, [copy customer]).all((id, record) => {
+    held.get(id) == some(record) and not reply.lines().has("REMOVE {id}")
+  })
+}
+
 pub fn Office.check_covers(self) {
   lines = @covers().map(((id, rep)) => "\n{id} {rep} {@owners(id).join(" ")}")
   expect send("office", "COVERS") == "OK {lines.size}{lines.join("")}"
 }
 
-fn Office.own(self, rep: Str) -> List<Text> { @territories.get(rep) else [] }
+pub fn Office.own(self, rep: Str) -> List<Text> { @territories.get(rep) else [] }
 
 pub fn Office.owners(self, id: Str) -> List<Text> {
   @territories.keys().filter(rep => @own(rep).has(id)).sorted()
@@ -91,6 +110,7 @@ pub fn Office.working_set(self, rep: Str) -> Records {
 pub fn Office.serve(edit self, tablet: Tablet) -> Text {
   reply = tablet.ask()
   @confirmed[tablet.rep] = tablet.held
+  @last_replies[tablet.rep] = reply
   own = @own(tablet.rep)
   if reply.starts_with("DONE") { @leaving.retain(((id, _)) => not own.has(id)) }
   reply

@@ -1,6 +1,7 @@
 // Answers the office, which maintains the catalog and draws the territories.
 import server/listener
 import server/store
+import ./arrivals
 import ./catalog { Redraw }
 import ./protocol
 import ./records { BodySize, Contents, Name }
@@ -24,7 +25,7 @@ pub fn answer(edit connection: listener.Connection, line: [u8], known_reps: Set<
       connection.send("OK\n")
     }
     :redraw(redraw) => {
-      state.change(draft => draft.catalog.redraw(redraw, known_reps))
+      state.change(draft => arrivals.make_redraw(edit draft, redraw, known_reps))
       connection.send("OK\n")
     }
     :preview(redraw) => {
@@ -47,7 +48,7 @@ fn preview(saved: State, redraw: Redraw, known_reps: Set<Text>) -> Text {
   var redrawn = copy saved, reply = "OK"
 
   // allow(lost-edit): this is a dry run, on a copy that shares the saved rows.
-  redrawn.catalog.redraw(redraw, known_reps)
+  arrivals.make_redraw(edit redrawn, redraw, known_reps)
   for rep, _ in redraw {
     sizes = redrawn.plan_for(rep, ordered: []).steps.filter_map(step => step.body_size())
     reply.add(" {rep} {sizes.size} {sizes.sum()}")

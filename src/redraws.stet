@@ -28,8 +28,9 @@ pub fn Catalog.is_entrusted_to(self, rep: Name, id: Id) -> Bool {
 
 // ## Redrawing
 
-// `known_reps` is those who have a tablet token.
-pub fn Catalog.redraw(edit self, redraw: Redraw, known_reps: Set<Text>) {
+// `known_reps` is those who have a tablet token, and `arrived` is the customers that a new
+// representative already has.
+pub fn Catalog.redraw(edit self, redraw: Redraw, known_reps: Set<Text>, arrived: Set<Id>) {
   claim if (old self).is_valid() { @is_valid() }
   claim @changes_only_reps(old self)
   claim succeeds
@@ -41,13 +42,13 @@ pub fn Catalog.redraw(edit self, redraw: Redraw, known_reps: Set<Text>) {
   claim if fails { identical(self, old self) }
   claim every rep: Name { redraw.has(rep) or @has_same_lists(rep, old self) }
   claim if succeeds {
-    every rep, customers in redraw { @was_redrawn(rep, customers, old self) }
+    every rep, customers in redraw { @was_redrawn(rep, customers, arrived, old self) }
   }
 
-  // Nobody loses a customer outright, and no customer loses its last representative.
+  // Nobody loses a customer outright unless it has arrived, and none loses its last representative.
   claim every rep: Name {
     every id: Id {
-      if (old self).entrusts(rep, id) { @entrusts(rep, id) }
+      if (old self).entrusts(rep, id) { @entrusts(rep, id) or arrived.has(id) }
     }
   }
 
@@ -61,14 +62,14 @@ pub fn Catalog.redraw(edit self, redraw: Redraw, known_reps: Set<Text>) {
   }
 
   if @orphans_of(redraw).min() is some(id) { fail Rejection.orphan(id) }
-  @assign_all(redraw)
+  @assign_all(redraw, arrived)
 }
 
-fn Catalog.assign_all(edit self, redraw: Redraw) {
+fn Catalog.assign_all(edit self, redraw: Redraw, arrived: Set<Id>) {
   claim @changes_only_reps(old self)
   claim every rep: Name {
     if redraw.get(rep) is some(customers) {
-      @was_redrawn(rep, customers, old self)
+      @was_redrawn(rep, customers, arrived, old self)
     } else {
       @has_same_lists(rep, old self)
     }
@@ -78,24 +79,57 @@ fn Catalog.assign_all(edit self, redraw: Redraw) {
     invariant @changes_only_reps(old self)
     invariant every other: Name {
       if redraw.get(other) is some(listed) and not _rest.has(other) {
-        @was_redrawn(other, listed, old self)
+        @was_redrawn(other, listed, arrived, old self)
       } else {
         @has_same_lists(other, old self)
       }
     }
 
     staying = Set.of(customers)
-    leaving = (@customers_of(rep) + @customers_leaving(rep)).filter(id => not staying.has(id))
+    awaited = @customers_of(rep).filter(id => not arrived.has(id))
+    leaving = (awaited + @customers_leaving(rep)).filter(id => not staying.has(id))
     @assign(rep, customers, leaving.sorted())
   }
 }
 
-// The territory is just these customers, and the others that it had or was losing are leaving it.
-spec fn Catalog.was_redrawn(self, rep: Name, customers: [Id], before: Catalog) -> Bool {
+// The territory is just these customers. The others that it was losing are still leaving it, and so
+// are those that it had, unless they've arrived.
+spec fn Catalog.was_redrawn(
+  self,
+  rep: Name,
+  customers: [Id],
+  arrived: Set<Id>,
+  before: Catalog,
+) -> Bool {
   every id: Id {
     @territory(rep).has(id) == customers.has(id)
-      and @leaving(rep).has(id) == (before.entrusts(rep, id) and not customers.has(id))
+      and @leaving(rep).has(id)
+        == (not customers.has(id)
+          and (before.leaving(rep).has(id)
+            or (before.territory(rep).has(id) and not arrived.has(id))))
   }
+}
+
+// Returns the customers that the redraw would take from someone's own list.
+pub fn Catalog.taken_by(self, redraw: Redraw) -> Set<Id> {
+  var taken = Set<Id>()
+  for rep, customers in redraw {
+    staying = Set.of(customers)
+    taken.extend(@customers_of(rep).filter(id => not staying.has(id)))
+  }
+
+  taken
+}
+
+// Returns everyone who might list one of these customers after the redraw.
+pub fn Catalog.possible_owners(self, customers: Set<Id>, redraw: Redraw) -> Set<Name> {
+  var owners = Set.of(redraw.keys())
+  for id in customers { owners.extend(@owners_of(id)) }
+  owners
+}
+
+pub fn Catalog.customers_after(self, redraw: Redraw, rep: Name) -> List<Id> {
+  redraw.get(rep) else @customers_of(rep)
 }
 
 spec fn Catalog.would_orphan(self, redraw: Redraw, id: Id) -> Bool {

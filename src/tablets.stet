@@ -93,6 +93,12 @@ pub fn Tablets.holds(self, rep: Name, id: Id) -> Bool {
   @confirmed_by(rep) != 0 and @holdings.has((rep, id))
 }
 
+pub fn Tablets.holds_version(self, rep: Name, id: Id, version: Version) -> Bool {
+  claim result == (@held(rep, id) == some(version))
+
+  @confirmed_by(rep) != 0 and @holdings.get((rep, id)) == some(version)
+}
+
 // Returns what the tablet held after its last confirmed batch.
 pub fn Tablets.held_by(self, rep: Name) -> Versions {
   claim every id: Id { result.get(id) == @held(rep, id) }

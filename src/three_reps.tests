@@ -1,5 +1,5 @@
 // The scene that the tests of redraws begin with.
-import server/scenarios { close }
+import server/scenarios { close, kill, start }
 import ./model { Tablet }
 import ./scenes { connect_office, put, send, set_territory, with_server }
 
@@ -38,6 +38,12 @@ pub fn Reps.reconnect(edit self) {
   @ann.connect()
   @bob.connect()
   @cy.connect()
+}
+
+pub fn Reps.restart(edit self) {
+  kill()
+  start([])
+  @reconnect()
 }
 
 pub fn office(line: Str) -> Text { send("office", line) }
