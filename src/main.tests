@@ -1,7 +1,7 @@
 // Starting up, whole moves against the tablet and the office in model.tests, and privacy.
 import random { Rng }
 import tasks
-import server/scenarios { close, power_loss, run_command, start }
+import server/scenarios { close, power_loss, run_command, set_disk_fault, start, wait }
 import ./model { Office, Record, Tablet, Territories }
 import ./scenes { connect_office, send, with_server }
 
@@ -73,7 +73,7 @@ fn World.act_as_office(edit self) {
 }
 
 // Names some of the representatives. Most customers go to one of them, and a few to two or none.
-fn World.redraw(edit self) {
+fn World.random_redraw(edit self) -> Territories {
   var reps = @tablets.map(tablet => copy tablet.rep)
   @rng.shuffle(edit reps)
   reps.truncate(reps.size - @rng.below(2))
@@ -83,8 +83,10 @@ fn World.redraw(edit self) {
     for _ in 0..[0, 1, 1, 1, 1, 2][@rng.below(6)] { territories[one_of(edit @rng, reps)].push(id) }
   }
 
-  @office.redraw(territories)
+  territories
 }
+
+fn World.redraw(edit self) { @office.redraw(@random_redraw()) }
 
 fn World.act_as_tablet(edit self) {
   edit tablet = @tablets[@rng.below(@tablets.size)]
@@ -154,6 +156,43 @@ test "among three representatives, covers begin and end just when they should" (
     }
 
     world.settle()
+  })
+}
+
+// Each tablet confirms its last batch, and applies the next or loses it.
+fn take_turns(edit tablets: [Tablet], loses_batch: [Bool]) {
+  tasks.each(edit tablets, (i, tablet) => {
+    _ = if loses_batch[i] { tablet.ask() } else { tablet.take_batch() }
+  })
+}
+
+// This looks only at what's on the tablets, and not at the model's rule for covers. The disk is
+// slow, so each redraw is made in the middle of the tablets' requests, or just before or after.
+test "no mix of redraws and unconfirmed batches takes a customer off every tablet" (seed: u32) {
+  reps: List<Str> = ["ann", "bo", "cy"]
+  with_server(reps: reps, () => {
+    var world = World(seed, reps)
+    world.office.assign("ann", layers[3])
+    world.settle()
+
+    var tablets = copy world.tablets
+    set_disk_fault(:slow(100ms))
+    for _ in 0..40 {
+      words = world.random_redraw().map((rep, customers) => "{rep} {customers.join(" ")}")
+      loses_batch = reps.map(_ => world.rng.below(5) == 0)
+      delay = Duration.from_ms(world.rng.below(300))
+      (_, reply) = tasks.all(
+        () => take_turns(edit tablets, loses_batch),
+        () => {
+          wait(delay)
+          send("office", "REDRAW {words.join(" ")}")
+        },
+      )
+      expect reply == "OK" or reply.starts_with("ERR orphan")
+      expect layers[3].all(id => tablets.any(tablet => tablet.held.has(id)))
+    }
+
+    set_disk_fault(:ok)
   })
 }
 
