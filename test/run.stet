@@ -211,7 +211,8 @@ fn check_abandoned_connections(port: net.Port) {
   _ = connect_office(port)
 }
 
-// Passes as many of the longest ids as fit in a line from Ann to Bob.
+// Passes as many of the longest ids as fit in a line from Ann to Bob. Then they share them, and Bob
+// gives them up, which needs no cover.
 fn check_largest_redraw(port: net.Port, edit office: Client, edit ann: Tablet) {
   count = 56_650
   customers = List.filled_by(count, i => "customer/{i.zero_pad(64)}")
@@ -240,6 +241,14 @@ fn check_largest_redraw(port: net.Port, edit office: Client, edit ann: Tablet) {
   ann.sync(port)
   bob.expect_size(count)
   ann.expect_size(0)
+
+  office.expect_ok("TERRITORY ann {customers.join(" ")}")
+  ann.sync(port)
+  office.expect_reply("PREVIEW bob ann {customers.join(" ")}", "OK bob 0 0 ann 0 0")
+  office.expect_reply("REDRAW bob ann {customers.join(" ")}", "OK")
+  office.expect_reply("COVERS", "OK 0")
+  bob.sync(port)
+  bob.expect_size(0)
 }
 
 fn main() {
