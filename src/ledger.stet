@@ -34,6 +34,13 @@ pub spec fn Tablets.held_at(self, rep: Name, batch: BatchNumber, id: Id) -> Vers
   }
 }
 
+// The tablet has been told to remove this record, and hasn't said whether it did.
+pub spec fn Tablets.may_have_removed(self, rep: Name, id: Id) -> Bool {
+  not @progress_of(rep).has_discarded_removals
+    and @offers.row(rep) is some(offer)
+    and offer.steps.has(:remove(id))
+}
+
 // Every change is proved to keep this true (`State.rules`).
 pub spec fn Tablets.is_valid(self) -> Bool {
   every rep: Name {

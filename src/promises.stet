@@ -67,7 +67,7 @@ spec fn has_arrived(saved: State, rep: Name) -> Bool {
 }
 
 // `depth` bounds a chain of links, which is never longer than the number of kinds.
-spec fn is_complete(saved: State, rep: Name, id: Id, depth: Int) -> Bool {
+pub spec fn is_complete(saved: State, rep: Name, id: Id, depth: Int) -> Bool {
   depth <= 0
     or (saved.tablets.held(rep, id) is some(version)
       and saved.catalog.versions.row(id) == some(version)

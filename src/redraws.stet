@@ -88,7 +88,15 @@ fn Catalog.assign_all(edit self, redraw: Redraw, arrived: Set<Id>) {
     staying = Set.of(customers)
     awaited = @customers_of(rep).filter(id => not arrived.has(id))
     leaving = (awaited + @customers_leaving(rep)).filter(id => not staying.has(id))
+    prove every id: Id {
+      leaving.has(id)
+        == (not customers.has(id)
+          and ((old self).leaving(rep).has(id)
+            or ((old self).territory(rep).has(id) and not arrived.has(id))))
+    }
+
     @assign(rep, customers, leaving.sorted())
+    prove @was_redrawn(rep, customers, arrived, old self)
   }
 }
 
@@ -110,10 +118,26 @@ spec fn Catalog.was_redrawn(
   }
 }
 
-// Returns the customers that the redraw would take from someone's own list.
+// The redraw would take the customer from this representative's own list.
+pub spec fn Catalog.would_take(self, redraw: Redraw, rep: Name, id: Id) -> Bool {
+  @territory(rep).has(id) and not @would_list(redraw, rep, id)
+}
+
+pub spec fn Catalog.would_list(self, redraw: Redraw, rep: Name, id: Id) -> Bool {
+  if redraw.get(rep) is some(customers) { customers.has(id) } else { @territory(rep).has(id) }
+}
+
 pub fn Catalog.taken_by(self, redraw: Redraw) -> Set<Id> {
+  claim every id: Id {
+    result.has(id) == any rep: Name { @would_take(redraw, rep, id) }
+  }
+
   var taken = Set<Id>()
   for rep, customers in redraw {
+    invariant every id: Id {
+      taken.has(id) == any other: Name { not _rest.has(other) and @would_take(redraw, other, id) }
+    }
+
     staying = Set.of(customers)
     taken.extend(@customers_of(rep).filter(id => not staying.has(id)))
   }
@@ -123,12 +147,20 @@ pub fn Catalog.taken_by(self, redraw: Redraw) -> Set<Id> {
 
 // Returns everyone who might list one of these customers after the redraw.
 pub fn Catalog.possible_owners(self, customers: Set<Id>, redraw: Redraw) -> Set<Name> {
+  claim every id in customers {
+    every rep: Name {
+      if @would_list(redraw, rep, id) { result.has(rep) }
+    }
+  }
+
   var owners = Set.of(redraw.keys())
   for id in customers { owners.extend(@owners_of(id)) }
   owners
 }
 
 pub fn Catalog.customers_after(self, redraw: Redraw, rep: Name) -> List<Id> {
+  claim every id: Id { result.has(id) == @would_list(redraw, rep, id) }
+
   redraw.get(rep) else @customers_of(rep)
 }
 

@@ -55,6 +55,9 @@ pub fn Tablets.sign_in(edit self, rep: Name) -> Session {
   claim @is_latest(result) and not (old self).is_latest(result)
   claim result.rep == rep and @is_fair_change(rep, old self)
   claim every batch: BatchNumber { @knows(rep, batch) == (old self).knows(rep, batch) }
+  claim every id: Id {
+    @may_have_removed(rep, id) == (old self).may_have_removed(rep, id)
+  }
 
   var progress = @progress.get(rep) else Progress {}
   progress.session += 1
@@ -128,6 +131,8 @@ pub fn Tablets.held_by(self, rep: Name) -> Versions {
 
 // Returns the records that the tablet has been told to remove, if it hasn't said whether it did.
 pub fn Tablets.unanswered_removals(self, rep: Name) -> Set<Id> {
+  claim every id: Id { result.has(id) == @may_have_removed(rep, id) }
+
   if @progress.get(rep)?.has_discarded_removals == some(true) { return Set() }
 
   offer = @offers.get(rep) else return Set()
@@ -139,6 +144,11 @@ pub fn Tablets.confirm(edit self, session: Session, applied: BatchNumber) {
   claim succeeds == ((old self).is_latest(session) and (old self).knows(session.rep, applied))
   claim if succeeds { @confirmed(session.rep) == applied } else { identical(self, old self) }
   claim @is_fair_change(session.rep, old self)
+
+  // That answers any removals that it was sent.
+  claim if succeeds {
+    every id: Id { not @may_have_removed(session.rep, id) }
+  }
 
   // The holdings become the old ones, with just the steps that were offered under that number.
   claim if succeeds and (old self).is_valid() {
@@ -211,6 +221,11 @@ pub fn Tablets.offer(edit self, session: Session, steps: [Step]) -> BatchNumber 
       and result == @last_offered(session.rep)
       and (result > (old self).last_offered(session.rep))
         == not (old self).has_offered(session.rep, steps)
+  }
+
+  // Its removals are unanswered, even if the tablet has discarded them before.
+  claim if succeeds {
+    every id: Id { @may_have_removed(session.rep, id) == steps.has(:remove(id)) }
   }
 
   // A new number is the next of this representative's own, whatever the last one was.
