@@ -33,8 +33,7 @@ A customer that I cover counts as part of my territory in all of these.
 - A record that an order keeps stays on the tablet even if the office deletes it.
 - A link goes from a customer to a price list to a product to a picture, and may skip steps. So there are no cycles, and no price list is based on another.
 - A customer can be in two territories.
-- A customer that a redraw takes from my own list isn't leaving me if a new representative already has it: their own territory lists it after the redraw, and as of their confirmed batch their tablet holds it and all that it needs, up to date. That's judged once, for each customer, and doesn't end a cover from an earlier redraw.
-- A tablet that's been sent a customer's removal doesn't count as having it, until its next `SYNC` shows that it didn't apply that batch. Other unconfirmed steps make no difference.
+- A tablet that has discarded a customer's removal counts as having the customer again from its next `SYNC`, unless it's sent that removal again. Other unconfirmed steps make no difference to a redraw.
 - A removal that was planned just before the office gave the customer back isn't sent.
 - A representative who has lost their token still counts as having what their tablet last confirmed.
 - A cover doesn't save a customer from being an orphan. Only a representative's own list does, even if they have no token.

@@ -123,13 +123,21 @@ The office may send requests without waiting, but it has to read the replies as 
 
 ### Covering
 
-A customer that a `REDRAW` takes from Ann is *leaving* her. She *covers* it while it's leaving her and her tablet holds it, as of her confirmed batch. It then counts as part of her territory, so it stays and gets revisions, and `DONE` doesn't list it. A leaving customer that she doesn't hold is never sent to her. It stops leaving her only when:
+A customer that a `REDRAW` takes from Ann's own list is *leaving* her, unless a new representative already has it. That takes one representative, named in the redraw or not, of whom all of these are true:
+
+- Their own territory lists the customer once the redraw is made.
+- As of their confirmed batch, their tablet holds it and all that it needs, up to date. It doesn't matter why, or what else the tablet is missing.
+- The reply to their latest `SYNC` wasn't a batch that removes it. The tablet may have applied that, and the customer would then be on no tablet.
+
+This is judged once, when the redraw is made, for each customer on its own. One that a new representative has is removed from Ann's tablet by the ordinary rules, so an unsent order still keeps it. Covers from earlier redraws aren't judged again.
+
+Ann *covers* a customer while it's leaving her and her tablet holds it, as of her confirmed batch. It then counts as part of her territory, so it stays and gets revisions, and `DONE` doesn't list it. A leaving customer that she doesn't hold is never sent to her. It stops leaving her only when:
 
 - a representative whose own territory lists it is told `DONE`, which covers never hold up
 - a `REDRAW` gives it back to her
 - `TERRITORY` names her, or leaves the customer in nobody's territory.
 
-So if the new representative never calls in, the cover lasts until the office passes the customer on, or overrides it by `TERRITORY`. An earlier build won't open the data while a customer is leaving anyone.
+So once a cover has begun, if the new representative never calls in, it lasts until the office passes the customer on, or overrides it by `TERRITORY`. A build from before `REDRAW` won't open the data while a customer is leaving anyone. No earlier build opens it from when a tablet discards a batch of removals until that tablet is next sent a batch.
 
 ### A tablet
 
@@ -184,7 +192,8 @@ These hold from an empty store onward. Nothing checks them of data that an earli
 **For the functions that decide:**
 
 - **The office's edits** are accepted exactly when the protocol says, and leave the other records and territories alone (src/catalog.stet).
-- **A redraw** is accepted exactly when its names and customers are good and it leaves no orphan. Then everyone named has just their list, and every other customer that they had or were losing is leaving them. It changes nothing for anyone else, and a refused one changes nothing at all (src/redraws.stet).
+- **A redraw** is accepted exactly when its names and customers are good and it leaves no orphan. Then everyone named has just their list, and every other customer that they were losing is still leaving them. It changes nothing for anyone else, and a refused one changes nothing at all (src/redraws.stet).
+- **A customer that a redraw takes away** is leaving exactly when no new representative already has it, by the saved holdings and the three conditions under Covering (src/arrivals.stet). A removal counts as unanswered from each time that it's offered until the tablet next confirms a batch, old or new, and signing in doesn't change that (src/tablets.stet).
 - **A cover** is ended by a tablet only in a change that finds all of that representative's own customers confirmed, with all that they require, up to date. Just those customers then stop leaving, for everyone (`finish` in src/moves.stet). `TERRITORY` ends just those that are listed under Covering, and `PUT` and `DELETE` end none.
 - **The working set** of a list of customers is those customers and all that they require, at the catalog's versions, and nothing else. Each record comes after those that it requires (src/working_set.stet).
 - **A plan** (src/plan.stet, in the terms of src/safety.stet):
@@ -193,7 +202,7 @@ These hold from an empty store onward. Nothing checks them of data that an earli
   - sends a customer only when all that it requires is there and up to date
   - sends nothing from outside the working set, and no version that's already held
   - removes nothing until every addition and revision has been made.
-- **A batch** is within its limit of records, isn't empty while steps remain, and doesn't mix removals with puts. One with several records is at most 1 MiB as `encoded_size` counts it, and that count is only tested.
+- **A batch** is within its limit of records, isn't empty while steps remain, and doesn't mix removals with puts. One with several records is at most 1 MiB as `encoded_size` counts it, and that count is only tested. It's never offered if it removes a customer that's then in the representative's territory or leaving them, however old its plan is (`Move.offer`).
 - **Confirming a batch** makes the saved holdings the old ones plus exactly the steps that were offered under that number. It succeeds exactly when the session is the latest, and the batch is the confirmed one or the one on offer. A refusal changes nothing. Only the latest session can plan a move, be offered a batch or start over. None of these changes another representative's rows (src/tablets.stet).
 - **A new batch's number** is one more than its representative's last, or their starting number if that's higher. Each starting number is from 2^51 up to 2^52, so it would take 2^52 batches to reach 2^53. That different names start far apart is only tested.
 - **A move** is planned from the saved holdings and territory. One that's kept between batches only goes on while it's still right for them, so it keeps all of a plan's promises (src/moves.stet).
@@ -202,14 +211,14 @@ These hold from an empty store onward. Nothing checks them of data that an earli
 - **Signing in.** The office's requests are only answered after one of its tokens was verified, and no other code calls the catalog's four edits. A tablet is signed in as its token's owner (src/talk.stet and src/main.stet).
 - **Parsing** drops no link, customer or ordered id from the line of a `PUT`, a `TERRITORY` or a `SYNC`.
 
-**Where the proofs stop.** One `SYNC` makes several calls to the store, and no proof follows `Syncer.answer` from one to the next. So the claims about a move, what a tablet is told and whole holdings suppose that it makes those calls in order, and that each sees a state no older than the last one did. They do allow for any other changes in between. The claim about ending a cover needs none of that, since it's about a single change.
+**Where the proofs stop.** One `SYNC` makes several calls to the store, and no proof follows `Syncer.answer` from one to the next. So the claims about a move, what a tablet is told and whole holdings suppose that it makes those calls in order, and that each sees a state no older than the last one did. They do allow for any other changes in between. The claims about a redraw, ending a cover and which removals are offered need none of that, since each is about a single change.
 
 **Checked at run time:** that the holdings are whole each time that a plan is made, that an offer follows the confirmed batch and a finished start-over, and that a body is sent only for the catalog's version. A failure there ends that connection.
 
 **Only tested:**
 
 - That each request calls those functions with the right data, and that the saved holdings match the tablet's. Most of that is tested against a model tablet (src/model.tests), which checks the rules after each step.
-- That every `DONE` ends the covers that it should, and that no customer is ever off every tablet through races, crashes and a ring of twenty territories (src/covers.tests and src/gaps.tests).
+- That every `DONE` ends the covers that it should, and that no customer is ever off every tablet through races, crashes, unconfirmed batches and a ring of twenty territories (src/covers.tests, src/arrivals.tests, src/gaps.tests and src/main.tests).
 - How a redraw's line is read, which refusal it gets, and the replies to `PREVIEW` and `COVERS`.
 - That a tablet which has changed hands is refused, and that tablets go on from an earlier build's data (src/handover.tests and src/main.tests).
 - That a plan is kept through edits that don't affect it, that it has the very same steps as a fresh one, and that customers come in the territory's order, with covered ones last.
@@ -220,4 +229,4 @@ These hold from an empty store onward. Nothing checks them of data that an earli
 
 Bodies and tablets' holdings are on disk, and the catalog's ids and links are in memory. With a catalog of 220,000 records, a move of 90,000 took about a second on loopback, in under 200 MB. Allow about 45 MB for each tablet that makes such a move at the same time. A move is planned again, which takes about 0.1 s at that size, when the tablet signs in or its orders change, when its territory or a record in it is edited, when a customer stops leaving it, and once in 10,000 other edits. test/run.stet moves a tablet across 110,000 records.
 
-A redraw of 56,000 customers with the longest ids, which fills a line, takes about 0.25 s, and so does its preview. A `DONE` that ends covers makes one more plan, and other changes wait for it. A redraw is one change to the store, which may write 64 MiB. So one that would leave more than about 800,000 such ids leaving those named gets `ERR unavailable` and isn't saved. That takes many large territories that overlap, and one near that size takes 4 s and 800 MB.
+A redraw of 56,000 customers with the longest ids, which fills a line, takes about 0.4 s, and its preview about 0.7 s. That includes looking for them on each new representative's tablet. If a tablet holds them, along with 50,000 records that they need, that adds about 0.45 s, until one is found that's up to date. So forty such tablets that were all behind took 19 s, while other changes waited. A `DONE` that ends covers makes one more plan, and other changes wait for it. A redraw is one change to the store, which may write 64 MiB. So one that would leave more than about 800,000 such ids leaving those named gets `ERR unavailable` and isn't saved. That takes many large territories that overlap, and one near that size takes 4 s and 800 MB.

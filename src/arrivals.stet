@@ -5,8 +5,7 @@ import ./records { Id, Name, Versions }
 import ./state { State }
 import ./working_set
 
-// The tablet has confirmed the customer and all that it needs, up to date, and can't have removed
-// it.
+// The tablet has confirmed the customer and all that it needs, up to date, and hasn't let it go.
 spec fn already_has(saved: State, rep: Name, id: Id) -> Bool {
   is_complete(saved, rep, id, records.level_count) and not saved.tablets.may_have_removed(rep, id)
 }
@@ -25,8 +24,7 @@ pub fn make_redraw(edit saved: State, redraw: Redraw, known_reps: Set<Text>) {
   claim identical(saved.tablets, before.tablets)
   claim if fails { identical(saved, before) }
 
-  // A customer that's taken away is leaving unless it has arrived, and earlier covers are as
-  // before.
+  // A customer that's taken away is leaving unless it has arrived. Earlier covers aren't judged.
   claim if succeeds and before.is_valid() {
     every rep: Name {
       every id: Id {
