@@ -137,7 +137,7 @@ Ann *covers* a customer while it's leaving her and her tablet holds it, as of he
 - a `REDRAW` gives it back to her
 - `TERRITORY` names her, or leaves the customer in nobody's territory.
 
-So once a cover has begun, if the new representative never calls in, it lasts until the office passes the customer on, or overrides it by `TERRITORY`. A build from before `REDRAW` won't open the data while a customer is leaving anyone. No earlier build opens it from when a tablet discards a batch of removals until that tablet is next sent a batch.
+So once a cover has begun, if the new representative never calls in, it lasts until the office passes the customer on, or overrides it by `TERRITORY`. A build from before `REDRAW` won't open the data while a customer is leaving anyone. Once any tablet has asked again without applying a batch of removals, a build that always waits for `DONE` may refuse the data too, even after that tablet has moved on.
 
 ### A tablet
 
