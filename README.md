@@ -177,12 +177,14 @@ The server's promises depend on the tablet's keeping these rules:
 
 ## What's proved
 
-The proofs assume that the store works, and that two bodies are the same if their SHA-256 hashes are. In what they say of a move or a tablet, a territory includes the customers that its representative covers.
+The proofs assume that two bodies are the same if their SHA-256 hashes are, and that the store works and saves each change. In fact it refuses a change of over 64 MiB, and that can stop a `REDRAW`, a `TERRITORY` or a `DONE` that the rules below allow (see Size, and REVIEWS.md).
+
+The proofs know a tablet only by its *saved holdings*: the server's list of what it held at its confirmed batch. So one that has since been lost, wiped or restored from a backup still counts as holding all of that, until it starts over. In what they say of a move or a tablet, a territory includes the customers that its representative covers.
 
 **For every change to the saved data,** including any that's added later (`State.rules` in src/state.stet):
 
 - No link in the catalog dangles, and each leads to a lower kind. A territory has only customers that exist. Every record has the body that its version describes. So the two panics in src/catalog.stet can't be reached.
-- A customer that's leaving someone is in another's own territory, and not in theirs. So it can't be deleted, and there's someone whose `DONE` would end its cover.
+- A customer that's leaving someone is in another's own territory, and not in theirs. So it can't be deleted, and there's someone whose `DONE` would end its cover, though they may have no token.
 - Any change to a record, a territory or the customers leaving it is noted as an edit, so a plan that rests on it is dropped.
 - The catalog remembers its last 10,000 edits at most.
 - A batch's number stands for the same steps and the same holdings for ever (src/ledger.stet).
@@ -192,9 +194,9 @@ These hold from an empty store onward. Nothing checks them of data that an earli
 **For the functions that decide:**
 
 - **The office's edits** are accepted exactly when the protocol says, and leave the other records and territories alone (src/catalog.stet).
-- **A redraw** is accepted exactly when its names and customers are good and it leaves no orphan. Then everyone named has just their list, and every other customer that they were losing is still leaving them. It changes nothing for anyone else, and a refused one changes nothing at all (src/redraws.stet).
-- **A customer that a redraw takes away** is leaving exactly when no new representative already has it, by the saved holdings and the three conditions under Covering (src/arrivals.stet). A removal counts as unanswered from each time that it's offered until the tablet next confirms a batch, old or new, and signing in doesn't change that (src/tablets.stet).
-- **A cover** is ended by a tablet only in a change that finds all of that representative's own customers confirmed, with all that they require, up to date. Just those customers then stop leaving, for everyone (`finish` in src/moves.stet). `TERRITORY` ends just those that are listed under Covering, and `PUT` and `DELETE` end none.
+- **A redraw** is accepted exactly when its names and customers are good and it leaves no orphan. Then everyone named has just their new list, and a customer that was already leaving them still is, unless that list gives it back. It changes nothing for anyone else, and a refused one changes nothing at all (src/redraws.stet).
+- **A customer that a redraw takes away** is leaving exactly when no new representative already has it, by the saved holdings and the three conditions under Covering (src/arrivals.stet). A tablet that's sent a customer's removal doesn't count as having it until it next confirms a batch, even if it signs in again (src/tablets.stet).
+- **A tablet ends covers** only if, at that moment, it holds all of its representative's own customers and all that they require, up to date. Just those customers then stop leaving, for everyone (`finish` in src/moves.stet). `TERRITORY` ends just those that are listed under Covering, and `PUT` and `DELETE` end none.
 - **The working set** of a list of customers is those customers and all that they require, at the catalog's versions, and nothing else. Each record comes after those that it requires (src/working_set.stet).
 - **A plan** (src/plan.stet, in the terms of src/safety.stet):
   - ends with exactly the working set, plus the held records outside it that the named orders need
@@ -205,13 +207,13 @@ These hold from an empty store onward. Nothing checks them of data that an earli
 - **A batch** is within its limit of records, isn't empty while steps remain, and doesn't mix removals with puts. One with several records is at most 1 MiB as `encoded_size` counts it, and that count is only tested. It's never offered if it removes a customer that's then in the representative's territory or leaving them, however old its plan is (`Move.offer`).
 - **Confirming a batch** makes the saved holdings the old ones plus exactly the steps that were offered under that number. It succeeds exactly when the session is the latest, and the batch is the confirmed one or the one on offer. A refusal changes nothing. Only the latest session can plan a move, be offered a batch or start over. None of these changes another representative's rows (src/tablets.stet).
 - **A new batch's number** is one more than its representative's last, or their starting number if that's higher. Each starting number is from 2^51 up to 2^52, so it would take 2^52 batches to reach 2^53. That different names start far apart is only tested.
-- **A move** is planned from the saved holdings and territory. One that's kept between batches only goes on while it's still right for them, so it keeps all of a plan's promises (src/moves.stet).
-- **A tablet is told** only of records that its territory needs, or that it holds. When its move is done, its saved holdings are the working set and the records that are listed as kept (src/promises.stet).
+- **A move** is planned from the saved holdings and territory. Its plan is reused for the next batch only while it's still right for them, so the whole move keeps a plan's promises (src/moves.stet).
+- **A tablet is told** only of records that its territory needs, or that it holds. When its move is done, its saved holdings are the working set and the records that `DONE` lists (src/promises.stet). The list in a `DONE` that ends covers is only tested.
 - **The saved holdings stay whole:** each link leads to a held record of a lower kind. Only a new batch could break that, and a move's batches don't.
 - **Signing in.** The office's requests are only answered after one of its tokens was verified, and no other code calls the catalog's four edits. A tablet is signed in as its token's owner (src/talk.stet and src/main.stet).
 - **Parsing** drops no link, customer or ordered id from the line of a `PUT`, a `TERRITORY` or a `SYNC`.
 
-**Where the proofs stop.** One `SYNC` makes several calls to the store, and no proof follows `Syncer.answer` from one to the next. So the claims about a move, what a tablet is told and whole holdings suppose that it makes those calls in order, and that each sees a state no older than the last one did. They do allow for any other changes in between. The claims about a redraw, ending a cover and which removals are offered need none of that, since each is about a single change.
+**Where the proofs stop.** One `SYNC` makes several calls to the store, and no proof follows `Syncer.answer` from one to the next. So the claims about a move, what a tablet is told and whole holdings suppose that it makes those calls in order, and that each sees a state no older than the last one did. They do allow for any other changes in between. Three things need none of that, since each is about a single change: what a redraw does, when a cover ends, and that a representative's own or leaving customer is never offered for removal.
 
 **Checked at run time:** that the holdings are whole each time that a plan is made, that an offer follows the confirmed batch and a finished start-over, and that a body is sent only for the catalog's version. A failure there ends that connection.
 
@@ -219,7 +221,8 @@ These hold from an empty store onward. Nothing checks them of data that an earli
 
 - That each request calls those functions with the right data, and that the saved holdings match the tablet's. Most of that is tested against a model tablet (src/model.tests), which checks the rules after each step.
 - That every `DONE` ends the covers that it should, and that no customer is ever off every tablet through races, crashes, unconfirmed batches and a ring of twenty territories (src/covers.tests, src/arrivals.tests, src/gaps.tests and src/main.tests).
-- How a redraw's line is read, which refusal it gets, and the replies to `PREVIEW` and `COVERS`.
+- How a redraw's line is read, which refusal a request gets, and the replies to `PUT`, `STATUS`, `PREVIEW` and `COVERS`.
+- That a record whose links were only reordered or repeated counts as unchanged, and so isn't resent.
 - That a tablet which has changed hands is refused, and that tablets go on from an earlier build's data (src/handover.tests and src/main.tests).
 - That a plan is kept through edits that don't affect it, that it has the very same steps as a fresh one, and that customers come in the territory's order, with covered ones last.
 - That a tablet's replies, with their counts, numbers and order, don't depend on records outside its territory or on other tablets, beyond the end of a cover. A test compares them with and without such records. It doesn't compare how long they take.
