@@ -1,7 +1,7 @@
 # Notes
 
 ## Open questions about the spec
-- Should a redraw wait for a tablet that has been sent the customer's removal and hasn't answered? As of its confirmed batch it has the customer, so the ticket would end the cover at once. But it may have applied the removal, and the customer would then be on no tablet. Rule 10 outranks that, so for now the redraw waits.
+None.
 
 ## Rules that must always hold
 A customer that I cover counts as part of my territory in all of these.
