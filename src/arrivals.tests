@@ -181,3 +181,33 @@ test "a tablet isn't waited for because of any other step that it hasn't confirm
     expect office("COVERS") == "OK 0"
   })
 }
+
+// ## Tablets that can't be counted on
+
+test "a customer is covered if the only other tablet that has it has no token" {
+  with_inn_shared(reps => {
+    reps.restart(bob_has_token: false)
+    expect office("REDRAW ann customer/cafe") == "OK"
+    expect office("COVERS") == "OK 1\ncustomer/inn ann bob"
+    expect office("STATUS ann") == "OK {reps.ann.applied} 0 0"
+    expect reps.ann.sync() == "DONE"
+
+    reps.restart()
+    expect reps.bob.sync() == "DONE"
+    expect office("COVERS") == "OK 0"
+    expect reps.ann.sync() == drops_inn
+  })
+}
+
+test "a preview doesn't count on a tablet that has no token, but does on another beside it" {
+  with_inn_shared(reps => {
+    expect put("product/ale", body: "Bitter") == "OK revised"
+    expect reps.bob.sync() == "+product/ale, DONE"
+    reps.restart(bob_has_token: false)
+    expect office("PREVIEW ann customer/cafe") == "OK ann 1 6"
+
+    set_territory("cy", "customer/inn")
+    expect reps.cy.sync() == "+product/ale +customer/inn, DONE"
+    expect office("PREVIEW ann customer/cafe") == "OK ann 0 0"
+  })
+}

@@ -13,7 +13,7 @@ pub fn with_server(
   scene: fn(),
 ) {
   batch_option = "--batch-size={batch_size}"
-  tablet_tokens = "TABLET_TOKENS=" + reps.map(rep => "{rep}:{token_of(rep)}").join(",")
+  tablet_tokens = tokens_for(reps)
   settings: List<Str> = [
     "--listen=127.0.0.1:8090",
     batch_option,
@@ -28,6 +28,11 @@ pub fn with_server(
 
 pub fn connect_office(connection: Str = "office") {
   expect send(connection, "OFFICE {office_token}") == "OK"
+}
+
+// The setting that gives just these representatives a token.
+pub fn tokens_for(reps: [Str]) -> Text {
+  "TABLET_TOKENS=" + reps.map(rep => "{rep}:{token_of(rep)}").join(",")
 }
 
 pub fn token_of(rep: Str) -> Text { "tablet-token-of-{rep}" }

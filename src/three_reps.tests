@@ -1,7 +1,7 @@
 // The scene that the tests of redraws begin with.
 import server/scenarios { close, kill, start }
 import ./model { Tablet }
-import ./scenes { connect_office, put, send, set_territory, with_server }
+import ./scenes { connect_office, put, send, set_territory, tokens_for, with_server }
 
 pub data Reps { ann: Tablet, bob: Tablet, cy: Tablet }
 
@@ -32,18 +32,18 @@ fn synced(rep: Str) -> Tablet {
   tablet
 }
 
-pub fn Reps.reconnect(edit self) {
+pub fn Reps.reconnect(edit self, bob_has_token: Bool = true) {
   close("office")
   connect_office()
   @ann.connect()
-  @bob.connect()
+  if bob_has_token { @bob.connect() }
   @cy.connect()
 }
 
-pub fn Reps.restart(edit self) {
+pub fn Reps.restart(edit self, bob_has_token: Bool = true) {
   kill()
-  start([])
-  @reconnect()
+  start([if bob_has_token { tokens_for(["ann", "bob", "cy"]) } else { tokens_for(["ann", "cy"]) }])
+  @reconnect(bob_has_token)
 }
 
 pub fn office(line: Str) -> Text { send("office", line) }
