@@ -38,13 +38,15 @@ pub fn make_redraw(edit saved: State, redraw: Redraw, known_reps: Set<Text>) {
     }
   }
 
-  // Nobody is let off a customer unless someone who now lists it has it on their tablet.
+  // Nobody is let off a customer unless someone who now lists it has it on a tablet that works.
   claim if before.is_valid() {
     every rep: Name {
       every id: Id {
         if before.catalog.entrusts(rep, id) and not saved.catalog.entrusts(rep, id) {
           any owner: Name {
-            saved.catalog.territory(owner).has(id) and already_has(before, owner, id)
+            saved.catalog.territory(owner).has(id)
+              and known_reps.has(owner)
+              and already_has(before, owner, id)
           }
         }
       }

@@ -127,11 +127,7 @@ test "the rules hold through any mix of edits, redraws, orders, lost batches and
     var world = World(seed)
     for _ in 0..80 {
       match world.rng.below(60) {
-        0 => {
-          power_loss()
-          start([])
-          world.reconnect()
-        }
+        0 => world.restart()
         1..=20 => world.act_as_office()
         else => world.act_as_tablet()
       }
@@ -153,6 +149,55 @@ test "among three representatives, covers begin and end just when they should" (
       }
 
       world.office.check_covers()
+    }
+
+    world.settle()
+  })
+}
+
+// Takes some customers from one representative and gives them to nobody, so it rests on the others.
+fn World.shrink_territory(edit self) {
+  rep = @tablets[@rng.below(@tablets.size)].rep
+  @office.redraw(Map.of_pairs([(copy rep, some_of(edit @rng, @office.own(rep)))]))
+  @office.check_covers()
+}
+
+// Restarts the server without one tablet's token for a redraw, and then gives the token back.
+fn World.redraw_without_one_token(edit self) {
+  locked_out = @tablets.remove(@rng.below(@tablets.size))
+  @office.without_token.add(locked_out.rep)
+  @restart()
+  @shrink_territory()
+
+  @office.without_token.clear()
+  @tablets.push(locked_out)
+  @restart()
+}
+
+// Only the representatives in `tablets` get a token.
+fn World.restart(edit self) {
+  power_loss()
+  start([scenes.tokens_for(@tablets.map(tablet => tablet.rep[..]))])
+  @reconnect()
+}
+
+test "whichever tablets are out of action, a redraw counts on just those that work" (seed: u32) {
+  reps: List<Str> = ["ann", "bo", "cy"]
+  with_server(reps: reps, () => {
+    var world = World(seed, reps)
+    for _ in 0..3 {
+      for rep in reps {
+        world.office.assign(rep, layers[3].filter(_ => world.rng.below(4) > 0))
+      }
+
+      world.settle()
+      for _ in 0..6 {
+        match world.rng.below(6) {
+          0 => world.redraw_without_one_token()
+          1 => world.shrink_territory()
+          else => world.act_as_tablet()
+        }
+      }
     }
 
     world.settle()

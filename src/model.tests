@@ -16,6 +16,7 @@ pub data Office {
   leaving: Set<(Text, Text)> = Set(),     // A customer, and whom it's leaving.
   confirmed: Map<Text, Records> = Map(),  // What each tablet held at its last request.
   last_replies: Map<Text, Text> = Map(),  // What each was told then.
+  without_token: Set<Text> = Set(),
 }
 
 pub fn Office.put(edit self, id: Str, record: Record) {
@@ -76,9 +77,11 @@ pub fn Office.redraw(edit self, territories: Territories) {
   self = redrawn
 }
 
-// The tablet has confirmed the customer and all that it needs, up to date, and can't have removed
-// any of them since.
+// The tablet works, has confirmed the customer and all that it needs, up to date, and can't have
+// removed any of them since.
 fn Office.already_has(self, rep: Str, customer: Str) -> Bool {
+  if @without_token.has(rep) { return false }
+
   held = @confirmed.get(rep) else return false
   reply = @last_replies.get(rep) else ""
   reachable(@catalog, [copy customer]).all((id, record) => {
