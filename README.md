@@ -126,6 +126,7 @@ The office may send requests without waiting, but it has to read the replies as 
 A customer that a `REDRAW` takes from Ann's own list is *leaving* her, unless a new representative already has it. That takes one representative, named in the redraw or not, of whom all of these are true:
 
 - Their own territory lists the customer once the redraw is made.
+- They have a token. The list of someone who has none still saves a customer from being an orphan.
 - As of their confirmed batch, their tablet holds it and all that it needs, up to date. It doesn't matter why, or what else the tablet is missing.
 - The reply to their latest `SYNC` wasn't a batch that removes it. The tablet may have applied that, and the customer would then be on no tablet.
 
@@ -195,7 +196,7 @@ These hold from an empty store onward. Nothing checks them of data that an earli
 
 - **The office's edits** are accepted exactly when the protocol says, and leave the other records and territories alone (src/catalog.stet).
 - **A redraw** is accepted exactly when its names and customers are good and it leaves no orphan. Then everyone named has just their new list, and a customer that was already leaving them still is, unless that list gives it back. It changes nothing for anyone else, and a refused one changes nothing at all (src/redraws.stet).
-- **A customer that a redraw takes away** is leaving exactly when no new representative already has it, by the saved holdings and the three conditions under Covering (src/arrivals.stet). A tablet that's sent a customer's removal doesn't count as having it until it next confirms a batch, even if it signs in again (src/tablets.stet).
+- **A customer that a redraw takes away** is leaving exactly when no new representative already has it, by the saved holdings and the conditions under Covering (src/arrivals.stet). A tablet that's sent a customer's removal doesn't count as having it until it next confirms a batch, even if it signs in again (src/tablets.stet).
 - **A tablet ends covers** only if, at that moment, it holds all of its representative's own customers and all that they require, up to date. Just those customers then stop leaving, for everyone (`finish` in src/moves.stet). `TERRITORY` ends just those that are listed under Covering, and `PUT` and `DELETE` end none.
 - **The working set** of a list of customers is those customers and all that they require, at the catalog's versions, and nothing else. Each record comes after those that it requires (src/working_set.stet).
 - **A plan** (src/plan.stet, in the terms of src/safety.stet):

@@ -10,10 +10,12 @@ spec fn already_has(saved: State, rep: Name, id: Id) -> Bool {
   is_complete(saved, rep, id, records.level_count) and not saved.tablets.may_have_removed(rep, id)
 }
 
-// Someone who would list the customer after the redraw already has it.
-spec fn has_arrived(saved: State, redraw: Redraw, id: Id) -> Bool {
+// Someone who would list the customer after the redraw has a token, and already has the customer.
+spec fn has_arrived(saved: State, redraw: Redraw, known_reps: Set<Text>, id: Id) -> Bool {
   any owner: Name {
-    saved.catalog.would_list(redraw, owner, id) and already_has(saved, owner, id)
+    saved.catalog.would_list(redraw, owner, id)
+      and known_reps.has(owner)
+      and already_has(saved, owner, id)
   }
 }
 
@@ -30,7 +32,7 @@ pub fn make_redraw(edit saved: State, redraw: Redraw, known_reps: Set<Text>) {
       every id: Id {
         saved.catalog.leaving(rep).has(id)
           == if before.catalog.would_take(redraw, rep, id) {
-            not has_arrived(before, redraw, id)
+            not has_arrived(before, redraw, known_reps, id)
           } else {
             before.catalog.leaving(rep).has(id) and not saved.catalog.territory(rep).has(id)
           }
@@ -53,22 +55,22 @@ pub fn make_redraw(edit saved: State, redraw: Redraw, known_reps: Set<Text>) {
     }
   }
 
-  saved.catalog.redraw(redraw, known_reps, arrived_customers(saved, redraw))
+  saved.catalog.redraw(redraw, known_reps, arrived_customers(saved, redraw, known_reps))
 }
 
 // Returns the customers that the redraw takes from someone, and that a new representative has.
-fn arrived_customers(saved: State, redraw: Redraw) -> Set<Id> {
+fn arrived_customers(saved: State, redraw: Redraw, known_reps: Set<Text>) -> Set<Id> {
   claim if saved.catalog.is_valid() {
     every id: Id {
       result.has(id)
         == ((any rep: Name { saved.catalog.would_take(redraw, rep, id) })
-          and has_arrived(saved, redraw, id))
+          and has_arrived(saved, redraw, known_reps, id))
     }
   }
 
   taken = saved.catalog.taken_by(redraw)
   var arrived = Set<Id>()
-  owners = saved.catalog.possible_owners(taken, redraw)
+  owners = saved.catalog.possible_owners(taken, redraw).filter(rep => known_reps.has(rep))
   for rep in owners {
     invariant if saved.catalog.is_valid() {
       every id: Id {
