@@ -1,5 +1,6 @@
 // A redraw doesn't wait for a tablet that already has the customer.
 import server/scenarios
+import ./model { Tablet }
 import ./scenes { put, set_territory }
 import ./three_reps { office, Reps, with_three_reps }
 
@@ -209,5 +210,40 @@ test "a preview doesn't count on a tablet that has no token, but does on another
     set_territory("cy", "customer/inn")
     expect reps.cy.sync() == "+product/ale +customer/inn, DONE"
     expect office("PREVIEW ann customer/cafe") == "OK ann 0 0"
+  })
+}
+
+test "a customer is covered if the only other tablet that had it was refused, even after a restart" {
+  with_inn_shared(reps => {
+    set_territory("bob", "customer/pub")
+    expect reps.bob.sync() == "-customer/inn, DONE"
+    backup = copy reps.bob
+    set_territory("bob", "customer/inn customer/pub")
+    expect reps.bob.sync() == "+customer/inn, DONE"
+    reps.bob = backup
+    expect reps.bob.ask() == "ERR unknown-batch"
+
+    reps.restart()
+    expect office("REDRAW ann customer/cafe") == "OK"
+    expect office("COVERS") == "OK 1\ncustomer/inn ann bob"
+    expect reps.ann.sync() == "DONE"
+
+    reps.bob = Tablet { rep: "bob", session: reps.bob.session }
+    expect reps.bob.sync() == "+product/ale +customer/inn +customer/pub, DONE"
+    expect reps.ann.sync() == drops_inn
+  })
+}
+
+test "a refused tablet counts again once one of its requests is accepted" {
+  with_inn_shared(reps => {
+    expect put("product/ale", body: "Bitter") == "OK revised"
+    expect reps.bob.take_batch() == "+product/ale"
+    if each(true, false) { expect reps.bob.ask() == "DONE" }
+
+    expect Tablet { ..reps.bob, applied: 5 }.ask() == "ERR unknown-batch"
+    expect office("PREVIEW ann customer/cafe") == "OK ann 1 6"
+    expect reps.bob.ask() == "DONE"
+    expect office("REDRAW ann customer/cafe") == "OK"
+    expect office("COVERS") == "OK 0"
   })
 }
