@@ -191,10 +191,11 @@ test "whichever tablets are out of action, a redraw counts on just those that wo
       }
 
       world.settle()
-      for _ in 0..6 {
-        match world.rng.below(6) {
+      for _ in 0..10 {
+        match world.rng.below(10) {
           0 => world.redraw_without_one_token()
-          1 => world.shrink_territory()
+          1..=2 => world.office.refuse(world.tablets[world.rng.below(3)])
+          3..=4 => world.shrink_territory()
           else => world.act_as_tablet()
         }
       }

@@ -17,6 +17,7 @@ pub data Office {
   confirmed: Map<Text, Records> = Map(),  // What each tablet held at its last request.
   last_replies: Map<Text, Text> = Map(),  // What each was told then.
   without_token: Set<Text> = Set(),
+  refused: Set<Text> = Set(),  // Those whose last request had the wrong batch number.
 }
 
 pub fn Office.put(edit self, id: Str, record: Record) {
@@ -80,10 +81,10 @@ pub fn Office.redraw(edit self, territories: Territories) {
 // The tablet works, has confirmed the customer and all that it needs, up to date, and can't have
 // removed any of them since.
 fn Office.already_has(self, rep: Str, customer: Str) -> Bool {
-  if @without_token.has(rep) { return false }
-
   held = @confirmed.get(rep) else return false
   reply = @last_replies.get(rep) else ""
+  if @without_token.has(rep) or @refused.has(rep) { return false }
+
   reachable(@catalog, [copy customer]).all((id, record) => {
     held.get(id) == some(record) and not reply.lines().has("REMOVE {id}")
   })
@@ -114,9 +115,18 @@ pub fn Office.serve(edit self, tablet: Tablet) -> Text {
   reply = tablet.ask()
   @confirmed[tablet.rep] = tablet.held
   @last_replies[tablet.rep] = reply
+  @refused.swap_remove(tablet.rep)
   own = @own(tablet.rep)
   if reply.starts_with("DONE") { @leaving.retain(((id, _)) => not own.has(id)) }
   reply
+}
+
+// Sends a request with a number that the tablet was never sent.
+pub fn Office.refuse(edit self, tablet: Tablet) {
+  status = send("office", "STATUS {tablet.rep}")
+  expect Tablet { ..tablet, applied: 5 }.ask() == "ERR unknown-batch"
+  expect send("office", "STATUS {tablet.rep}") == status
+  @refused.add(tablet.rep)
 }
 
 fn reachable(records: Records, roots: [Text]) -> Records {
