@@ -15,7 +15,7 @@ A customer that I cover counts as part of my territory in all of these.
 7. I'm never sent a record from outside my territory, and only the office can change the catalog or a territory.
 8. My tablet is never told that it's done, or sent a batch, on the strength of a number that was sent to someone else. The exceptions are equal numbers from builds that counted from 1, and a chance match, which has to be rarer than one handover in a billion.
 9. A refused number never costs the rightful tablet its place.
-10. A redraw never takes a customer off every tablet. However requests overlap, I'm not told to remove it until a new representative's tablet has it with all that it needs, unless the office overrides that by `TERRITORY`. A tablet that has no token doesn't count.
+10. A redraw never takes a customer off every tablet. However requests overlap, I'm not told to remove it until a new representative's tablet has it with all that it needs, unless the office overrides that by `TERRITORY`. A tablet that has no token, or stands refused, doesn't count.
 11. A redraw takes effect for everyone at once or for nobody, even through a crash.
 12. Once every representative has been told `DONE` since the territories last changed, nobody covers anything.
 13. Beyond the end of a cover, my tablet's replies reveal nothing of other tablets.
@@ -37,6 +37,7 @@ A customer that I cover counts as part of my territory in all of these.
 - A removal that was planned just before the office gave the customer back isn't sent.
 - A cover doesn't save a customer from being an orphan. Only a representative's own list does, even if they have no token.
 - A `REDRAW` or `PREVIEW` line that's malformed anywhere gets `ERR malformed`, whatever other faults come before that.
+- A refusal is saved before its `ERR unknown-batch` is sent. If the disk won't take it, the reply is `ERR unavailable`.
 - A cover's end is saved before the `DONE` that ends it is sent, so it stands even if that reply is lost.
 - A representative has one tablet. Their territory can be set before they have a token, and cleared after they've lost it.
 - A tablet can change hands. It still has to be wiped, but the server notices when it wasn't.

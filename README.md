@@ -127,8 +127,11 @@ A customer that a `REDRAW` takes from Ann's own list is *leaving* her, unless a 
 
 - Their own territory lists the customer once the redraw is made.
 - They have a token. The list of someone who has none still saves a customer from being an orphan.
+- They don't *stand refused*, as they do from an `ERR unknown-batch` until one of their `SYNC`s is accepted, even through sign-ins and restarts.
 - As of their confirmed batch, their tablet holds it and all that it needs, up to date. It doesn't matter why, or what else the tablet is missing.
 - The reply to their latest `SYNC` wasn't a batch that removes it. The tablet may have applied that, and the customer would then be on no tablet.
+
+**The server can't know that a tablet was restored from a backup until it calls in.** Until then a redraw counts on what it last confirmed, so have a restored or wiped tablet send a `SYNC` before you redraw.
 
 This is judged once, when the redraw is made, for each customer on its own. One that a new representative has is removed from Ann's tablet by the ordinary rules, so an unsent order still keeps it. Covers from earlier redraws aren't judged again.
 
@@ -138,7 +141,7 @@ Ann *covers* a customer while it's leaving her and her tablet holds it, as of he
 - a `REDRAW` gives it back to her
 - `TERRITORY` names her, or leaves the customer in nobody's territory.
 
-So once a cover has begun, if the new representative never calls in, it lasts until the office passes the customer on, or overrides it by `TERRITORY`. A build from before `REDRAW` won't open the data while a customer is leaving anyone. Once any tablet has asked again without applying a batch of removals, a build that always waits for `DONE` may refuse the data too, even after that tablet has moved on.
+So once a cover has begun, if the new representative never calls in, it lasts until the office passes the customer on, or overrides it by `TERRITORY`. A build from before `REDRAW` won't open the data while a customer is leaving anyone. Once any tablet has asked again without applying a batch of removals, a build that always waits for `DONE` may refuse the data too, even after that tablet has moved on. So may a build that doesn't save refusals, once any tablet has been refused.
 
 ### A tablet
 
@@ -149,7 +152,7 @@ So once a cover has begun, if the new representative never calls in, it lasts un
 
 A step is a `PUT`, written as the office writes it, or `REMOVE id`. `DONE` lists the records that are kept only for orders. The server doesn't push, so a tablet sends `SYNC` until it gets `DONE`, and again whenever it wants news.
 
-A batch number is good only for the representative to whom it was sent. From anyone else it gets `ERR unknown-batch`, which changes nothing, so the rightful tablet can still go on. Each representative's numbers start from a hash of their name, and about one handover in 10^15 matches by chance. They have 16 digits and stay below 2^53, so a tablet needs a 64-bit integer or a double for them.
+A batch number is good only for the representative to whom it was sent. From anyone else it gets `ERR unknown-batch`. The representative then stands refused (see Covering), but nothing else changes, so the rightful tablet can still go on. Each representative's numbers start from a hash of their name, and about one handover in 10^15 matches by chance. They have 16 digits and stay below 2^53, so a tablet needs a 64-bit integer or a double for them.
 
 **Numbers from earlier builds aren't protected from each other.** Those builds counted everyone's batches from 1, and equal numbers can't be told apart. A tablet goes on from such a number with no wipe, and an unconfirmed batch that's sent again keeps it. It's protected once it has applied a batch with a new number, so take care to wipe one that changes hands before then.
 
@@ -180,7 +183,7 @@ The server's promises depend on the tablet's keeping these rules:
 
 The proofs assume that two bodies are the same if their SHA-256 hashes are, and that the store works and saves each change. In fact it refuses a change of over 64 MiB, and that can stop a `REDRAW`, a `TERRITORY` or a `DONE` that the rules below allow (see Size, and REVIEWS.md).
 
-The proofs know a tablet only by its *saved holdings*: the server's list of what it held at its confirmed batch. So one that has since been lost, wiped or restored from a backup still counts as holding all of that, until it starts over. In what they say of a move or a tablet, a territory includes the customers that its representative covers.
+The proofs know a tablet only by its *saved holdings*: the server's list of what it held at its confirmed batch. So one that has since been lost, wiped or restored from a backup still counts as holding all of that, until it starts over, though a redraw stops counting on it once it's refused. In what they say of a move or a tablet, a territory includes the customers that its representative covers.
 
 **For every change to the saved data,** including any that's added later (`State.rules` in src/state.stet):
 
@@ -206,7 +209,7 @@ These hold from an empty store onward. Nothing checks them of data that an earli
   - sends nothing from outside the working set, and no version that's already held
   - removes nothing until every addition and revision has been made.
 - **A batch** is within its limit of records, isn't empty while steps remain, and doesn't mix removals with puts. One with several records is at most 1 MiB as `encoded_size` counts it, and that count is only tested. It's never offered if it removes a customer that's then in the representative's territory or leaving them, however old its plan is (`Move.offer`).
-- **Confirming a batch** makes the saved holdings the old ones plus exactly the steps that were offered under that number. It succeeds exactly when the session is the latest, and the batch is the confirmed one or the one on offer. A refusal changes nothing. Only the latest session can plan a move, be offered a batch or start over. None of these changes another representative's rows (src/tablets.stet).
+- **Confirming a batch** makes the saved holdings the old ones plus exactly the steps that were offered under that number. It succeeds exactly when the session is the latest, and the batch is the confirmed one or the one on offer. Any other number from the latest session only marks the tablet as refused. Signing in doesn't clear that, and confirming a batch or starting over does. Only the latest session can plan a move, be offered a batch or start over. None of these changes another representative's rows (src/tablets.stet).
 - **A new batch's number** is one more than its representative's last, or their starting number if that's higher. Each starting number is from 2^51 up to 2^52, so it would take 2^52 batches to reach 2^53. That different names start far apart is only tested.
 - **A move** is planned from the saved holdings and territory. Its plan is reused for the next batch only while it's still right for them, so the whole move keeps a plan's promises (src/moves.stet).
 - **A tablet is told** only of records that its territory needs, or that it holds. When its move is done, its saved holdings are the working set and the records that `DONE` lists (src/promises.stet). The list in a `DONE` that ends covers is only tested.

@@ -10,11 +10,15 @@ spec fn already_has(saved: State, rep: Name, id: Id) -> Bool {
   is_complete(saved, rep, id, records.level_count) and not saved.tablets.may_have_removed(rep, id)
 }
 
-// Someone who would list the customer after the redraw has a token, and already has the customer.
+spec fn works(saved: State, known_reps: Set<Text>, rep: Name) -> Bool {
+  known_reps.has(rep) and not saved.tablets.stands_refused(rep)
+}
+
+// Someone who would list the customer after the redraw already has it, on a tablet that works.
 spec fn has_arrived(saved: State, redraw: Redraw, known_reps: Set<Text>, id: Id) -> Bool {
   any owner: Name {
     saved.catalog.would_list(redraw, owner, id)
-      and known_reps.has(owner)
+      and works(saved, known_reps, owner)
       and already_has(saved, owner, id)
   }
 }
@@ -48,6 +52,7 @@ pub fn make_redraw(edit saved: State, redraw: Redraw, known_reps: Set<Text>) {
           any owner: Name {
             saved.catalog.territory(owner).has(id)
               and known_reps.has(owner)
+              and not before.tablets.stands_refused(owner)
               and already_has(before, owner, id)
           }
         }
@@ -70,7 +75,8 @@ fn arrived_customers(saved: State, redraw: Redraw, known_reps: Set<Text>) -> Set
 
   taken = saved.catalog.taken_by(redraw)
   var arrived = Set<Id>()
-  owners = saved.catalog.possible_owners(taken, redraw).filter(rep => known_reps.has(rep))
+  owners = saved.catalog.possible_owners(taken, redraw)
+    .filter(rep => known_reps.has(rep) and not saved.tablets.is_refused(rep))
   for rep in owners {
     invariant if saved.catalog.is_valid() {
       every id: Id {

@@ -41,6 +41,17 @@ pub spec fn Tablets.may_have_removed(self, rep: Name, id: Id) -> Bool {
     and offer.steps.has(:remove(id))
 }
 
+// The tablet has sent a batch number that the server didn't know, and no good one since.
+pub spec fn Tablets.stands_refused(self, rep: Name) -> Bool { @progress_of(rep).is_refused }
+
+// Nothing has changed but whether the tablet stands refused.
+spec fn Tablets.keeps_place(self, rep: Name, before: Tablets) -> Bool {
+  identical(@offers, before.offers)
+    and identical(@holdings, before.holdings)
+    and @progress_of(rep)
+      == Progress { ..before.progress_of(rep), is_refused: @stands_refused(rep) }
+}
+
 // Every change is proved to keep this true (`State.rules`).
 pub spec fn Tablets.is_valid(self) -> Bool {
   every rep: Name {

@@ -58,8 +58,8 @@ fn Syncer.try_to_reply(edit self, edit connection: listener.Connection, ordered:
 fn record_progress(session: Session, applied: BatchNumber) {
   if applied == 0 {
     while not state.change(draft => draft.tablets.start_over(session)) {}
-  } else {
-    state.change(draft => draft.tablets.confirm(session, applied))
+  } else if not state.change(draft => draft.tablets.confirm(session, applied)) {
+    fail Rejection.unknown_batch  // Failing inside the change would undo its note of the refusal.
   }
 }
 

@@ -34,6 +34,9 @@ data Progress {
   // The tablet has asked again without applying the removals on offer. So it won't apply them
   // unless they're sent again.
   has_discarded_removals: Bool = false,
+
+  // Its last request had a batch number that the server doesn't know, so it may hold anything.
+  is_refused: Bool = false,
 }
 
 // A batch that has been sent and not confirmed. Its number is its tablet's `last_offered`.
@@ -59,6 +62,8 @@ pub fn Tablets.sign_in(edit self, rep: Name) -> Session {
     @may_have_removed(rep, id) == (old self).may_have_removed(rep, id)
   }
 
+  claim @stands_refused(rep) == (old self).stands_refused(rep)
+
   var progress = @progress.get(rep) else Progress {}
   progress.session += 1
   @progress.put(rep, progress)
@@ -69,6 +74,11 @@ fn Tablets.progress_in(self, session: Session) -> Progress {
   progress = @progress.get(session.rep) else fail Rejection.stale_session
   if progress.session != session.number { fail Rejection.stale_session }
   progress
+}
+
+// A request that changes nothing doesn't have to wait for the disk.
+fn Tablets.set_progress(edit self, rep: Name, progress: Progress) {
+  if @progress.get(rep) != some(progress) { @progress.put(rep, progress) }
 }
 
 pub fn Tablets.is_current(self, session: Session) -> Bool {
@@ -87,6 +97,12 @@ pub fn Tablets.confirmed_by(self, rep: Name) -> BatchNumber {
   claim result == @confirmed(rep)
 
   @progress.get(rep)?.confirmed else 0
+}
+
+pub fn Tablets.is_refused(self, rep: Name) -> Bool {
+  claim result == @stands_refused(rep)
+
+  @progress.get(rep)?.is_refused == some(true)
 }
 
 // Returns whether the tablet held this record after its last confirmed batch.
@@ -139,36 +155,47 @@ pub fn Tablets.unanswered_removals(self, rep: Name) -> Set<Id> {
   Set.of(offer.steps.filter_map(step => step.removed_id()))
 }
 
-// Records that `applied` is the last batch that the tablet has applied. It's safe to repeat.
-pub fn Tablets.confirm(edit self, session: Session, applied: BatchNumber) {
-  claim succeeds == ((old self).is_latest(session) and (old self).knows(session.rep, applied))
-  claim if succeeds { @confirmed(session.rep) == applied } else { identical(self, old self) }
+// Records that `applied` is the last batch that the tablet has applied. It's safe to repeat. If the
+// server doesn't know that batch, this only records the refusal, and returns false.
+pub fn Tablets.confirm(edit self, session: Session, applied: BatchNumber) -> Bool {
+  claim succeeds == (old self).is_latest(session)
+  claim if fails { identical(self, old self) }
+  claim if succeeds {
+    result == (old self).knows(session.rep, applied)
+      and @stands_refused(session.rep) == not result
+      and if result {
+        @confirmed(session.rep) == applied
+      } else {
+        @keeps_place(session.rep, old self)
+      }
+  }
+
   claim @is_fair_change(session.rep, old self)
 
   // That answers any removals that it was sent.
-  claim if succeeds {
+  claim if succeeds and result {
     every id: Id { not @may_have_removed(session.rep, id) }
   }
 
   // The holdings become the old ones, with just the steps that were offered under that number.
-  claim if succeeds and (old self).is_valid() {
+  claim if succeeds and result and (old self).is_valid() {
     every id: Id {
       @held(session.rep, id) == (old self).held_at(session.rep, applied, id)
     }
   }
 
-  progress = @progress_in(session)
+  var progress = Progress { ..@progress_in(session), is_refused: false }
   if applied == progress.confirmed {
-    if not @unanswered_removals(session.rep).is_empty() {
-      @progress.put(session.rep, Progress { ..progress, has_discarded_removals: true })
-    }
-
-    return
+    if not @unanswered_removals(session.rep).is_empty() { progress.has_discarded_removals = true }
+    @set_progress(session.rep, progress)
+    return true
   }
 
-  if applied != progress.last_offered { fail Rejection.unknown_batch }
+  offer = (if applied == progress.last_offered { @offers.get(session.rep) } else { none }) else {
+    @set_progress(session.rep, Progress { ..progress, is_refused: true })
+    return false
+  }
 
-  offer = @offers.get(session.rep) else fail Rejection.unknown_batch
   for done, step in offer.steps {
     invariant every rep: Name {
       every id: Id {
@@ -191,22 +218,23 @@ pub fn Tablets.confirm(edit self, session: Session, applied: BatchNumber) {
 
   @offers.remove(session.rep)
   @progress.put(session.rep, Progress { ..progress, confirmed: applied })
+  true
 }
 
 // Records that the tablet is empty, as it is when it's new or has been wiped. This forgets
 // `max_rows` of its records at most, so call it until it returns true, before making an offer.
 pub fn Tablets.start_over(edit self, session: Session, max_rows: Size = 5_000) -> Bool {
   claim succeeds == (old self).is_latest(session)
-  claim if succeeds { @confirmed(session.rep) == 0 }
+  claim if succeeds {
+    @confirmed(session.rep) == 0 and not @stands_refused(session.rep)
+  }
+
   claim if succeeds and result { not @has_leftovers(session.rep) }
   claim @is_fair_change(session.rep, old self)
 
   progress = @progress_in(session)
-  if progress.confirmed != 0 {
-    @offers.remove(session.rep)
-    @progress.put(session.rep, Progress { ..progress, confirmed: 0 })
-  }
-
+  if progress.confirmed != 0 { @offers.remove(session.rep) }
+  @set_progress(session.rep, Progress { ..progress, confirmed: 0, is_refused: false })
   @holdings.remove_range(:under(session.rep), max_rows).size < max_rows
 }
 
@@ -215,6 +243,7 @@ pub fn Tablets.start_over(edit self, session: Session, max_rows: Size = 5_000) -
 pub fn Tablets.offer(edit self, session: Session, steps: [Step]) -> BatchNumber {
   claim succeeds == (old self).is_latest(session)
   claim @confirmed(session.rep) == (old self).confirmed(session.rep)
+  claim @stands_refused(session.rep) == (old self).stands_refused(session.rep)
   claim @is_fair_change(session.rep, old self)
   claim if succeeds {
     @has_offered(session.rep, steps)

@@ -13,12 +13,12 @@ test "a batch counts as held once it's confirmed, however often that is" {
   expect tablets.offer(ann, adding(tea)) == anns_batch(1)
   expect tablets.held_by("ann").is_empty()
 
-  for _ in 0..2 { tablets.confirm(ann, anns_batch(1)) }
+  for _ in 0..2 { expect tablets.confirm(ann, anns_batch(1)) }
   expect tablets.held_by("ann").keys() == [tea]
   expect tablets.held_by("an").is_empty()
 
   expect tablets.offer(ann, [:remove(tea)]) == anns_batch(2)
-  tablets.confirm(ann, anns_batch(2))
+  expect tablets.confirm(ann, anns_batch(2))
   expect tablets.held_by("ann").is_empty()
 }
 
@@ -28,10 +28,10 @@ test "a repeated batch keeps its number, and a replaced one can't be confirmed" 
   expect tablets.offer(ann, adding(tea)) == anns_batch(1)
   expect tablets.offer(ann, adding(tea)) == anns_batch(1)
   expect tablets.offer(ann, adding(jam)) == anns_batch(2)
-  expect tablets.confirm(ann, anns_batch(1)) fails :unknown_batch
-  expect tablets.confirm(ann, anns_batch(3)) fails :unknown_batch
+  expect not tablets.confirm(ann, anns_batch(1))
+  expect not tablets.confirm(ann, anns_batch(3))
 
-  tablets.confirm(ann, anns_batch(2))
+  expect tablets.confirm(ann, anns_batch(2))
   expect tablets.held_by("ann").keys() == [jam]
 }
 
@@ -39,21 +39,36 @@ test "a removal is unanswered from each time that it's sent until the tablet's n
   var tablets = Tablets(), ann = tablets.sign_in("ann")
   expect tablets.offer(ann, adding(tea) + adding(jam)) == anns_batch(1)
   expect tablets.unanswered_removals("ann").is_empty()
-  tablets.confirm(ann, anns_batch(1))
+  expect tablets.confirm(ann, anns_batch(1))
 
   for _ in 0..2 {
     expect tablets.offer(ann, [:remove(tea)]) == anns_batch(2)
     ann = tablets.sign_in("ann")
     expect tablets.unanswered_removals("ann").keys() == [tea]
 
-    tablets.confirm(ann, anns_batch(1))
+    expect tablets.confirm(ann, anns_batch(1))
     expect tablets.unanswered_removals("ann").is_empty()
   }
 
   expect tablets.offer(ann, [:remove(jam)]) == anns_batch(3)
   expect tablets.unanswered_removals("ann").keys() == [jam]
-  tablets.confirm(ann, anns_batch(3))
+  expect tablets.confirm(ann, anns_batch(3))
   expect tablets.unanswered_removals("ann").is_empty()
+}
+
+test "a refusal stands through sign-ins, until a number is accepted or the tablet starts over" {
+  var tablets = Tablets(), ann = tablets.sign_in("ann")
+  expect tablets.confirm(ann, tablets.offer(ann, adding(tea)))
+  expect tablets.offer(ann, [:remove(tea)]) == anns_batch(2)
+  expect not tablets.is_refused("ann") and not tablets.confirm(ann, 5)
+
+  ann = tablets.sign_in("ann")
+  expect tablets.is_refused("ann") and not tablets.is_refused("bo")
+  expect tablets.held_by("ann").keys() == [tea] and tablets.unanswered_removals("ann").has(tea)
+
+  nth = each(0, 1, 2)
+  expect if nth == 0 { tablets.start_over(ann) } else { tablets.confirm(ann, anns_batch(nth)) }
+  expect not tablets.is_refused("ann")
 }
 
 test "a new sign-in takes over from the old one, and can confirm its batch" {
@@ -64,7 +79,7 @@ test "a new sign-in takes over from the old one, and can confirm its batch" {
   second = tablets.sign_in("ann")
   expect tablets.offer(first, adding(jam)) fails :stale_session
   expect tablets.confirm(first, anns_batch(1)) fails :stale_session
-  tablets.confirm(second, anns_batch(1))
+  expect tablets.confirm(second, anns_batch(1))
   expect tablets.held_by("ann").keys() == [tea]
 }
 
@@ -72,17 +87,17 @@ test "a tablet is empty from the first step of starting over, and its old batche
   var tablets = Tablets()
   (ann, bo) = (tablets.sign_in("ann"), tablets.sign_in("bo"))
   for session in [copy ann, bo] {
-    tablets.confirm(session, tablets.offer(session, adding(tea) + adding(jam)))
+    expect tablets.confirm(session, tablets.offer(session, adding(tea) + adding(jam)))
   }
 
   expect tablets.offer(ann, [:remove(tea)]) == anns_batch(2)
 
   expect not tablets.start_over(ann, max_rows: 1)
   expect tablets.held_by("ann").is_empty()
-  expect tablets.confirm(ann, anns_batch(each(1, 2))) fails :unknown_batch
+  expect not tablets.confirm(ann, anns_batch(each(1, 2)))
 
   while not tablets.start_over(ann, max_rows: 1) {}
-  tablets.confirm(ann, tablets.offer(ann, adding(jam)))
+  expect tablets.confirm(ann, tablets.offer(ann, adding(jam)))
   expect tablets.held_by("ann").keys() == [jam]
   expect tablets.held_by("bo").size == 2
 }
@@ -90,7 +105,7 @@ test "a tablet is empty from the first step of starting over, and its old batche
 test "no batch can be offered while rows are left from before starting over" {
   var tablets = Tablets()
   ann = tablets.sign_in("ann")
-  tablets.confirm(ann, tablets.offer(ann, adding(tea) + adding(jam)))
+  expect tablets.confirm(ann, tablets.offer(ann, adding(tea) + adding(jam)))
 
   expect not tablets.start_over(ann, max_rows: 1)
   sim.allow_panics(1)
