@@ -6,49 +6,13 @@ import exec
 import net
 import settings
 import tasks
-import server/listener { Connection }
+import ./clients { Client, connect_office, max_size, median, time_of, to_size }
 
 // Each region has 2,000 products with a picture each, a price list and 400 customers. Its price
 // list has the next region's products too, so neighboring territories share records.
 const regions = 25
 const products_per_region = 2_000
 const customers_per_region = 400
-const max_size = 4 << 20
-
-const office_token = "office-token-0123456789"
-const tablet_token = "tablet-token-0123456789"
-const bobs_token = "tablet-token-9876543210"
-
-type Client { socket: net.Conn, connection: Connection }
-
-fn Client.connect(port: net.Port) -> Client {
-  socket = net.connect("127.0.0.1", port)
-  connection = listener.wrap_outgoing(socket.id(), 60s)
-  Client { socket, connection }
-}
-
-fn Client.read_line(edit self) -> Text { @connection.read_line(2 * max_size).utf8_lossy() }
-
-fn Client.ask(edit self, line: Str) -> Text {
-  @connection.send("{line}\n")
-  @read_line()
-}
-
-fn Client.expect_ok(edit self, line: Str) {
-  reply = @ask(line)
-  if not reply.starts_with("OK") { panic("{line.first_bytes(40)} got {reply}") }
-}
-
-fn Client.expect_reply(edit self, line: Str, expected: Str) {
-  reply = @ask(line)
-  if reply != expected { panic("{line.first_bytes(40)} got {reply}, not {expected}") }
-}
-
-fn Client.sign_in(edit self, token: Str) -> Text { @ask("TABLET {token}").trim_prefix("OK ") }
-
-fn Client.put(edit self, id: Str, links: [Text], body_size: Size) {
-  @expect_ok("PUT {id} {body_size} {links.join(" ")}\n{"x".repeat(body_size)}")
-}
 
 // The names are as long as they may be.
 fn products_in(region: Int) -> List<Text> {
@@ -92,7 +56,7 @@ fn assign_regions(edit office: Client, first: Int, end: Int) {
 }
 
 type Tablet {
-  token: Text = tablet_token,
+  rep: Text = "ann",
   applied: Int = 0,
   held: Set<Text> = Set(),
   largest_batch: Size = 0,
@@ -101,7 +65,7 @@ type Tablet {
 // Signs in, and applies batches until the move is done or `max_batches` have come.
 fn Tablet.sync(edit self, port: net.Port, max_batches: Int = Int.max_value()) {
   var client = Client.connect(port)
-  session = client.sign_in(@token)
+  session = client.sign_in(@rep)
   for _ in 0..max_batches {
     reply = client.ask("SYNC {session} {@applied}")
     if reply == "DONE" { return }
@@ -115,7 +79,7 @@ fn Tablet.sync(edit self, port: net.Port, max_batches: Int = Int.max_value()) {
 fn Tablet.sync_beside_edits(edit self, port: net.Port, edit office: Client) {
   plan_time = time_of(() => office.expect_ok("STATUS ann"))
   var client = Client.connect(port), batch_waits = List<Duration>(), done_waits = List<Duration>()
-  session = client.sign_in(@token)
+  session = client.sign_in(@rep)
   while done_waits.size < 20 {
     save_time = time_of(() => office.put("picture/unused", [], batch_waits.size + done_waits.size))
     var reply = ""
@@ -133,14 +97,6 @@ fn Tablet.sync_beside_edits(edit self, port: net.Port, edit office: Client) {
     panic("a plan takes {plan_time}, a batch {batch_wait} and DONE {done_wait}")
   }
 }
-
-fn time_of(work: fn() fails listener.EndReason) -> Duration {
-  start = Clock.monotonic()
-  work()
-  Clock.monotonic() - start
-}
-
-fn median(times: [Duration]) -> Duration { times.sorted()[times.size / 2] }
 
 fn Tablet.apply_batch(edit self, edit client: Client, header: Str) {
   ["BATCH", number, count] = header.words().list()[..] else panic("not a batch: {header}")
@@ -163,48 +119,21 @@ fn Tablet.apply_step(edit self, edit client: Client) {
   }
 }
 
-fn to_size(word: Str) -> Size {
-  Size.of(word.to_int() else -1) else panic("not a size: {word}")
-}
-
 fn Tablet.expect_size(self, expected: Int) {
   if @held.size != expected {
     panic("the tablet holds {@held.size} records, not {expected}")
   }
 }
 
-fn start_server(port: net.Port) -> exec.Child {
-  program = Env.get("PROGRAM") else panic("PROGRAM isn't set")
-  command = exec.any_program(program, ["--listen", "127.0.0.1:{port}"])
-  :started(server) = exec.start(command, exec.Start {
-    output: :pipe,
-    error: :inherit,
-    settings: [
-      exec.EnvVar { name: "OFFICE_TOKENS", value: "office:office-token-0123456789" },
-      exec.EnvVar {
-        name: "TABLET_TOKENS",
-        value: "ann:tablet-token-0123456789,bob:tablet-token-9876543210",
-      },
-      exec.EnvVar { name: "STET_MEMORY", value: "1G" },  // This has room for 64 connections.
-    ],
-  }) else panic("the server didn't start")
-
-  if Exec.stream(server, :output)?.next() is none { panic("the server didn't start") }
-  server
-}
-
-fn connect_office(port: net.Port) -> Client {
-  var office = Client.connect(port)
-  office.expect_ok("OFFICE {office_token}")
-  office
-}
+// That much memory has room for 64 connections.
+fn start_server(port: net.Port) -> exec.Child { clients.start_server(port, ["ann", "bob"], "1G") }
 
 // A tablet on a bad line signs in again and again, and the server never sees it hang up.
 fn check_abandoned_connections(port: net.Port) {
   var abandoned = List<Client>()
   for _ in 0..150 {
     var client = Client.connect(port)
-    client.expect_ok("TABLET {tablet_token}")
+    client.expect_ok("TABLET {clients.token_of("ann")}")
     abandoned.push(client)
   }
 
@@ -232,7 +161,7 @@ fn check_largest_redraw(port: net.Port, edit office: Client, edit ann: Tablet) {
     if office.read_line() != "{id} ann bob" { panic("COVERS has the wrong line for {id}") }
   }
 
-  var bob = Tablet { token: bobs_token }
+  var bob = Tablet { rep: "bob" }
   bob.sync(port, max_batches: 100)
   ann.sync(port)
   ann.expect_size(count)
@@ -287,5 +216,5 @@ fn main() {
 
   check_largest_redraw(port, edit office, edit tablet)
 
-  if exec.stop(second_run, :term, 10s) is not :exited(0) { panic("the server didn't stop cleanly") }
+  clients.stop_server(second_run)
 }
