@@ -236,4 +236,8 @@ These hold from an empty store onward. Nothing checks them of data that an earli
 
 Bodies and tablets' holdings are on disk, and the catalog's ids and links are in memory. With a catalog of 220,000 records, a move of 90,000 took about a second on loopback, in under 200 MB. Allow about 45 MB for each tablet that makes such a move at the same time. A move is planned again, which takes about 0.1 s at that size, when the tablet signs in or its orders change, when its territory or a record in it is edited, when a customer stops leaving it, and once in 10,000 other edits. test/run.stet moves a tablet across 110,000 records.
 
-A redraw of 56,000 customers with the longest ids, which fills a line, takes about 0.4 s, and its preview about 0.7 s. That includes looking for them on each new representative's tablet. If a tablet holds them, along with 50,000 records that they need, that adds about 0.45 s, until one is found that's up to date. So forty such tablets that were all behind took 19 s, while other changes waited. A `DONE` that ends covers makes one more plan, and other changes wait for it. A redraw is one change to the store, which may write 64 MiB. So one that would leave more than about 800,000 such ids leaving those named gets `ERR unavailable` and isn't saved. That takes many large territories that overlap, and one near that size takes 4 s and 800 MB.
+A redraw of 56,000 customers with the longest ids, which fills a line, takes about 0.4 s, and its preview about 0.7 s. That includes looking for them on each new representative's tablet. Other changes wait meanwhile.
+
+Tablets that are behind take about one look through a customer's records between them, as long as there's some revision that they've all missed. With 200 tablets of 90,000 records that share a customer, its redraw took up to 0.3 s and its preview 0.6 s after any one product was revised, and under a second after the price list was (slow/key_account.stet). If each is wrong in a different record, as when edits that only one of them saw were put back, each can still take 0.2 s.
+
+A `DONE` that ends covers makes one more plan, and other changes wait for it. A redraw is one change to the store, which may write 64 MiB. So one that would leave more than about 800,000 such ids leaving those named gets `ERR unavailable` and isn't saved. That takes many large territories that overlap, and one near that size takes 4 s and 800 MB.

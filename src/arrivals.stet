@@ -1,9 +1,8 @@
 // Makes a redraw, which needn't wait for a customer that has already arrived on a new tablet.
 import ./catalog { Redraw }
 import ./moves { is_complete }
-import ./records { Id, Name, Versions }
+import ./records { Id, Name }
 import ./state { State }
-import ./working_set
 
 // The tablet has confirmed the customer and all that it needs, up to date, and hasn't let it go.
 spec fn already_has(saved: State, rep: Name, id: Id) -> Bool {
@@ -74,7 +73,7 @@ fn arrived_customers(saved: State, redraw: Redraw, known_reps: Set<Text>) -> Set
   }
 
   taken = saved.catalog.taken_by(redraw)
-  var arrived = Set<Id>()
+  var arrived = Set<Id>(), last_gaps = LastGaps()
   owners = saved.catalog.possible_owners(taken, redraw)
     .filter(rep => known_reps.has(rep) and not saved.tablets.is_refused(rep))
   for rep in owners {
@@ -90,14 +89,20 @@ fn arrived_customers(saved: State, redraw: Redraw, known_reps: Set<Text>) -> Set
     }
 
     own = saved.catalog.customers_after(redraw, rep)
-    arrived.extend(on_tablet(saved, rep, own.filter(id => taken.has(id) and not arrived.has(id))))
+    awaited = own.filter(id => taken.has(id) and not arrived.has(id))
+    arrived.extend(on_tablet(saved, rep, awaited, edit last_gaps))
   }
 
   arrived
 }
 
+// Where each record was last found wanting: the position of one of its links, or the one after
+// them for the record itself. Tablets that are behind have mostly missed the same latest revision,
+// so looking at each from where the last one failed takes about one pass for them all.
+type LastGaps = Map<Id, Size>
+
 // Returns those of these customers that the tablet has with all that they need, up to date.
-fn on_tablet(saved: State, rep: Name, customers: [Id]) -> List<Id> {
+fn on_tablet(saved: State, rep: Name, customers: [Id], edit last_gaps: LastGaps) -> List<Id> {
   proved require if saved.catalog.is_valid() {
     every id in customers { saved.catalog.has(id) }
   }
@@ -110,49 +115,80 @@ fn on_tablet(saved: State, rep: Name, customers: [Id]) -> List<Id> {
 
   // It may have applied a removal and not said so yet. A customer is removed before what it needs.
   in_doubt = saved.tablets.unanswered_removals(rep)
-  held = customers.filter(id => saved.tablets.holds(rep, id) and not in_doubt.has(id))
-
-  prove every id: Id {
-    held.has(id)
-      == (customers.has(id)
-        and saved.tablets.held(rep, id) is not none
-        and not saved.tablets.may_have_removed(rep, id))
-  }
-
-  complete = complete_records(saved, rep, working_set.of(saved.catalog, held))
-  held.filter(id => complete.has(id))
-}
-
-// Returns the records of a working set that the tablet holds with all that they need, up to date.
-fn complete_records(saved: State, rep: Name, needed: Versions) -> Set<Id> {
-  proved require working_set.is_current(needed, saved.catalog)
-    and working_set.links_come_first(needed)
-  claim if saved.catalog.is_valid() {
-    every id: Id {
-      result.has(id) == (needed.has(id) and is_complete(saved, rep, id, records.level_count))
-    }
-  }
-
-  // Each record comes after its links, so one that many customers share is looked up only once.
-  var complete = Set<Id>()
-  for id, version in needed {
+  var verdicts = Map<Id, Bool>(), found = List<Id>()
+  for done, id in customers {
+    invariant are_right(verdicts, saved, rep)
     invariant if saved.catalog.is_valid() {
       every other: Id {
-        complete.has(other)
-          == (needed.has(other)
-            and not _rest.has(other)
-            and is_complete(saved, rep, other, records.level_count))
+        found.has(other) == (customers[..done].has(other) and already_has(saved, rep, other))
       }
     }
 
-    proof if saved.catalog.is_valid() { depth_is_enough(saved, rep, id, records.level_count) }
-    if version.links.all(link => complete.has(link))
-        and saved.tablets.holds_version(rep, id, version) {
-      complete.add(id)
+    if saved.tablets.holds(rep, id)
+        and not in_doubt.has(id)
+        and holds_completely(saved, rep, id, edit verdicts, edit last_gaps) {
+      found.push(id)
     }
   }
 
-  complete
+  found
+}
+
+spec fn are_right(verdicts: Map<Id, Bool>, saved: State, rep: Name) -> Bool {
+  if saved.catalog.is_valid() {
+    every id, verdict in verdicts { verdict == is_complete(saved, rep, id, records.level_count) }
+  }
+}
+
+// Returns whether the tablet holds the record with all that it needs, up to date. `verdicts` has
+// this tablet's earlier answers, so a record that many customers share is looked up only once.
+fn holds_completely(
+  saved: State,
+  rep: Name,
+  id: Id,
+  edit verdicts: Map<Id, Bool>,
+  edit last_gaps: LastGaps,
+) -> Bool {
+  proved require if saved.catalog.is_valid() { saved.catalog.has(id) }
+  proved require are_right(verdicts, saved, rep)
+  claim are_right(verdicts, saved, rep)
+  claim if saved.catalog.is_valid() { result == is_complete(saved, rep, id, records.level_count) }
+
+  if verdicts.get(id) is some(verdict) { return verdict }
+
+  proof if saved.catalog.is_valid() { depth_is_enough(saved, rep, id, records.level_count) }
+  version = saved.catalog.version_of(id)
+  count = version.links.size + 1
+  first = (last_gaps.get(id) else 0) % count
+  for end in first..first + count {
+    invariant are_right(verdicts, saved, rep)
+    invariant if saved.catalog.is_valid() {
+      every i, link in version.links {
+        if first <= i < end or i + count < end {
+          is_complete(saved, rep, link, records.level_count)
+        }
+      }
+    }
+
+    invariant end < count or saved.tablets.held(rep, id) == some(version)
+
+    at = if end < count { end } else { end - count }
+    is_there = if version.links.get(at) is some(link) {
+      // allow(may-not-terminate): each link leads to a lower kind, and there are four kinds.
+      holds_completely(saved, rep, link, edit verdicts, edit last_gaps)
+    } else {
+      saved.tablets.holds_version(rep, id, version)
+    }
+
+    if not is_there {
+      last_gaps[id] = at
+      verdicts[id] = false
+      return false
+    }
+  }
+
+  verdicts[id] = true
+  true
 }
 
 // Links lead to lower kinds, so following them any further than this finds nothing more.
