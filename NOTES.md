@@ -19,6 +19,7 @@ A customer that I cover counts as part of my territory in all of these.
 11. A redraw takes effect for everyone at once or for nobody, even through a crash.
 12. Once every representative has been told `DONE` since the territories last changed, nobody covers anything.
 13. Beyond the end of a cover, my tablet's replies reveal nothing of other tablets.
+14. If the server accepted a redraw, its covers can be ended.
 
 ## Other rules that a user would notice
 - A record is unchanged if its body and its set of links are. One that's edited and put back, or deleted and made again, isn't resent.

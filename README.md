@@ -117,7 +117,7 @@ A record has an id, links to the records that it requires, and a body of up to 4
 | `COVERS` | `OK count`, and that many lines of `customer rep owner…` | Lists each covered customer, who covers it, and everyone whose own territory lists it, all sorted by bytes. |
 | `STATUS rep` | `OK batch puts removals` | Gives the last confirmed batch, and how many steps are left. The removals include those that orders are holding up. |
 
-In `REDRAW` and `PREVIEW`, a word with no slash begins the next representative, and a list may be empty. Naming nobody, naming someone twice or beginning with an id is malformed. Of the other refusals, the leftmost faulty word decides, and orphans are checked last.
+In `REDRAW` and `PREVIEW`, a word with no slash begins the next representative, and a list may be empty. Naming nobody, naming someone twice or beginning with an id is malformed. Of the other refusals, the leftmost faulty word decides, then orphans are checked, and last the limit on leaving customers.
 
 The office may send requests without waiting, but it has to read the replies as it goes. A connection whose replies back up for a minute is closed.
 
@@ -140,6 +140,8 @@ Ann *covers* a customer while it's leaving her and her tablet holds it, as of he
 - a representative whose own territory lists it is told `DONE`, which covers never hold up
 - a `REDRAW` gives it back to her
 - `TERRITORY` names her, or leaves the customer in nobody's territory.
+
+**The ids of leaving customers may total 64 MiB,** counted once for each representative whom they're leaving, whether or not that one holds them. That's about 919,000 of the longest ids. A redraw that would take the total over that gets `ERR unavailable` and changes nothing, and so does its `PREVIEW`. One that doesn't add to the total is never refused for it. Covers can be ended at any total, even one that an earlier build let grow further.
 
 So once a cover has begun, if the new representative never calls in, it lasts until the office passes the customer on, or overrides it by `TERRITORY`. A build from before `REDRAW` won't open the data while a customer is leaving anyone. Once any tablet has asked again without applying a batch of removals, a build that always waits for `DONE` may refuse the data too, even after that tablet has moved on. So may a build that doesn't save refusals, once any tablet has been refused.
 
@@ -177,11 +179,11 @@ The server's promises depend on the tablet's keeping these rules:
 | `ERR unknown-batch` | It's neither this representative's confirmed batch nor the latest one sent to them, as when a tablet has changed hands or was restored from a backup. Send the orders, wipe the tablet and start over. | |
 | `ERR malformed`, `ERR too-large`, `ERR denied` | The request is invalid or over a limit, or the token is wrong. | yes |
 | `ERR stale-session` | The session isn't this connection's, or the tablet has signed in again since. In that case it's sent without waiting for a request, unless a reply was cut off. | yes |
-| `ERR unavailable` | The server is full or its disk failed. The request may have been saved, and is safe to repeat. | yes |
+| `ERR unavailable` | The server is full or its disk failed. The request may have been saved, and is safe to repeat. A redraw that's over the limit on leaving customers gets this too. | yes |
 
 ## What's proved
 
-The proofs assume that two bodies are the same if their SHA-256 hashes are, and that the store works and saves each change. In fact it refuses a change of over 64 MiB, and that can stop a `REDRAW`, a `TERRITORY` or a `DONE` that the rules below allow (see Size, and REVIEWS.md).
+The proofs assume that two bodies are the same if their SHA-256 hashes are, and that the store works and saves each change. It has no limit on a change's size, but still needs the memory and the disk for it (see Size).
 
 The proofs know a tablet only by its *saved holdings*: the server's list of what it held at its confirmed batch. So one that has since been lost, wiped or restored from a backup still counts as holding all of that, until it starts over, though a redraw stops counting on it once it's refused. In what they say of a move or a tablet, a territory includes the customers that its representative covers.
 
@@ -198,7 +200,7 @@ These hold from an empty store onward. Nothing checks them of data that an earli
 **For the functions that decide:**
 
 - **The office's edits** are accepted exactly when the protocol says, and leave the other records and territories alone (src/catalog.stet).
-- **A redraw** is accepted exactly when its names and customers are good and it leaves no orphan. Then everyone named has just their new list, and a customer that was already leaving them still is, unless that list gives it back. It changes nothing for anyone else, and a refused one changes nothing at all (src/redraws.stet).
+- **A redraw** is accepted exactly when its names and customers are good, it leaves no orphan, and it's found to be within the limit on leaving customers. The sum that decides that is only tested. Then everyone named has just their new list, and a customer that was already leaving them still is, unless that list gives it back. It changes nothing for anyone else, and a refused one changes nothing at all (src/redraws.stet).
 - **A customer that a redraw takes away** is leaving exactly when no new representative already has it, by the saved holdings and the conditions under Covering (src/arrivals.stet). A tablet that's sent a customer's removal doesn't count as having it until it next confirms a batch, even if it signs in again (src/tablets.stet).
 - **A tablet ends covers** only if, at that moment, it holds all of its representative's own customers and all that they require, up to date. Just those customers then stop leaving, for everyone (`finish` in src/moves.stet). `TERRITORY` ends just those that are listed under Covering, and `PUT` and `DELETE` end none.
 - **The working set** of a list of customers is those customers and all that they require, at the catalog's versions, and nothing else. Each record comes after those that it requires (src/working_set.stet).
@@ -225,6 +227,7 @@ These hold from an empty store onward. Nothing checks them of data that an earli
 
 - That each request calls those functions with the right data, and that the saved holdings match the tablet's. Most of that is tested against a model tablet (src/model.tests), which checks the rules after each step.
 - That every `DONE` ends the covers that it should, and that no customer is ever off every tablet through races, crashes, unconfirmed batches and a ring of twenty territories (src/covers.tests, src/arrivals.tests, src/gaps.tests and src/main.tests).
+- That the covers of every accepted redraw can be ended (test/many_covers.stet and slow/many_covers.stet).
 - How a redraw's line is read, which refusal a request gets, and the replies to `PUT`, `STATUS`, `PREVIEW` and `COVERS`.
 - That a record whose links were only reordered or repeated counts as unchanged, and so isn't resent.
 - That a tablet which has changed hands is refused, and that tablets go on from an earlier build's data (src/handover.tests and src/main.tests).
@@ -240,4 +243,4 @@ A redraw of 56,000 customers with the longest ids, which fills a line, takes abo
 
 Tablets that are behind take about one look through a customer's records between them, as long as there's some revision that they've all missed. With 200 tablets of 90,000 records that share a customer, its redraw took up to 0.3 s and its preview 0.6 s after any one product was revised, and under a second after the price list was (slow/key_account.stet). If each is wrong in a different record, as when edits that only one of them saw were put back, each can still take 0.2 s.
 
-A `DONE` that ends covers makes one more plan, and other changes wait for it. A redraw is one change to the store, which may write 64 MiB. So one that would leave more than about 800,000 such ids leaving those named gets `ERR unavailable` and isn't saved. That takes many large territories that overlap, and one near that size takes 4 s and 800 MB.
+A `DONE` that ends covers makes one more plan, and other changes wait for it. Ending a cover rewrites each list of leaving customers that has it. At the limit (see Covering) that takes about 1 s and 200 MB more with the longest ids, and ending them all takes 4 s.

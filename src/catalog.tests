@@ -1,3 +1,4 @@
+import random
 import ./batches
 import ./moves { Move }
 import ./state { State }
@@ -25,4 +26,30 @@ test "after 30,000 revisions, 10,000 edits at most are remembered, and only the 
 
   expect saved.tablets.confirm(ann, number)
   expect Move(saved, ann, [], 3).batch().is_empty()
+}
+
+test "there's room for a redraw just when it leaves the limit's worth leaving at most, or no more" (
+  seed: u32,
+) {
+  var catalog = Catalog(), rng = random.new(seed)
+  customers: List<Id> = ["customer/a", "customer/bb", "customer/ccc", "customer/dddd"]
+  reps: List<Name> = ["ann", "bo", "cy"]
+  for id in customers { _ = catalog.put(id, Contents([], [])) }
+  catalog.set_territory("hq", customers)
+
+  for _ in 0..20 {
+    var redraw = Redraw()
+    for rep in reps {
+      if rng.below(2) == 0 { redraw[rep] = customers.filter(_ => rng.below(2) == 0) }
+    }
+
+    arrived = Set.of(customers.filter(_ => rng.below(4) == 0))
+    before = copy catalog
+    catalog.redraw(redraw, Set.of(["ann", "bo", "cy"]), arrived)
+
+    size_before = reps.sum(rep => before.customers_leaving(rep).join("").size)
+    size = reps.sum(rep => catalog.customers_leaving(rep).join("").size)
+    expect before.has_room_for(redraw, arrived, limit: size)
+    expect before.has_room_for(redraw, arrived, limit: max(size - 1, 0)) == (size <= size_before)
+  }
 }

@@ -75,7 +75,11 @@ fn main() {
   options = cli.read<Options>("territory")
   settings = read_settings(options)
   folder: Path = options.data?.path() else "data"
-  with saved_state.Store = saved_state_disk.open_in(database, folder) {
+
+  // The end of a cover mustn't be refused for its size, even in data that an earlier build saved.
+  // `max_leaving_size` bounds that, and the protocol bounds every other change.
+  store_options = saved_state.Options { max_change_bytes: system.no_limit }
+  with saved_state.Store = saved_state_disk.open_in(database, folder, store_options) {
     database.upkeep().run(() => serve(options.listen, settings))
   }
 }

@@ -4,6 +4,10 @@ part of catalog
 // Each representative's whole new territory, in the order that the office named them.
 pub type Redraw = Map<Name, List<Id>>
 
+// The most bytes in the ids that are leaving, counted once for everyone whom they're leaving.
+// Ending one cover may rewrite all of them in a single change.
+const max_leaving_size = 64 << 20
+
 pub spec fn Catalog.leaving(self, rep: Name) -> [Id] {
   if @departures.row(rep) is some(departures) { departures.customers } else { [] }
 }
@@ -36,7 +40,9 @@ pub fn Catalog.redraw(edit self, redraw: Redraw, known_reps: Set<Text>, arrived:
   claim succeeds
     == ((every rep, customers in redraw {
       (customers.is_empty() or known_reps.has(rep)) and (old self).are_customers(customers)
-    }) and every id: Id { not (old self).would_orphan(redraw, id) })
+    })
+      and (every id: Id { not (old self).would_orphan(redraw, id) })
+      and (old self).has_room_for(redraw, arrived, max_leaving_size))
 
   // It takes effect for everyone who's named, or for nobody.
   claim if fails { identical(self, old self) }
@@ -62,7 +68,37 @@ pub fn Catalog.redraw(edit self, redraw: Redraw, known_reps: Set<Text>, arrived:
   }
 
   if @orphans_of(redraw).min() is some(id) { fail Rejection.orphan(id) }
+  if not @has_room_for(redraw, arrived, max_leaving_size) { fail Rejection.too_much_leaving }
   @assign_all(redraw, arrived)
+}
+
+// An earlier build's data may be over the limit, so a redraw that adds nothing is always allowed.
+fn Catalog.has_room_for(self, redraw: Redraw, arrived: Set<Id>, limit: Size) -> Bool {
+  var growth = 0
+  for rep, customers in redraw {
+    growth += size_of(@leaving_after(rep, customers, arrived)) - @size_leaving(rep)
+  }
+
+  growth <= 0 or @reps_with_departures().sum(rep => @size_leaving(rep)) + growth <= limit
+}
+
+fn Catalog.size_leaving(self, rep: Name) -> Int {
+  @departures.read(rep, departures => size_of(departures.customers)) else 0
+}
+
+fn size_of(ids: [Id]) -> Int { ids.sum(id => id.size) }
+
+// Returns the customers that would be leaving this representative, if given just `customers`.
+fn Catalog.leaving_after(self, rep: Name, customers: [Id], arrived: Set<Id>) -> List<Id> {
+  claim every id: Id {
+    result.has(id)
+      == (not customers.has(id)
+        and (@leaving(rep).has(id) or (@territory(rep).has(id) and not arrived.has(id))))
+  }
+
+  staying = Set.of(customers)
+  awaited = @customers_of(rep).filter(id => not arrived.has(id))
+  (awaited + @customers_leaving(rep)).filter(id => not staying.has(id))
 }
 
 fn Catalog.assign_all(edit self, redraw: Redraw, arrived: Set<Id>) {
@@ -85,17 +121,7 @@ fn Catalog.assign_all(edit self, redraw: Redraw, arrived: Set<Id>) {
       }
     }
 
-    staying = Set.of(customers)
-    awaited = @customers_of(rep).filter(id => not arrived.has(id))
-    leaving = (awaited + @customers_leaving(rep)).filter(id => not staying.has(id))
-    prove every id: Id {
-      leaving.has(id)
-        == (not customers.has(id)
-          and ((old self).leaving(rep).has(id)
-            or ((old self).territory(rep).has(id) and not arrived.has(id))))
-    }
-
-    @assign(rep, customers, leaving.sorted())
+    @assign(rep, customers, @leaving_after(rep, customers, arrived).sorted())
     prove @was_redrawn(rep, customers, arrived, old self)
   }
 }

@@ -10,6 +10,7 @@ pub type Rejection =
   | in_use(Id)         // A record or a territory still requires it.
   | unknown_rep(Name)  // A redraw gives customers to someone who has no tablet token.
   | orphan(Id)         // A redraw would leave this customer in no territory.
+  | too_much_leaving   // A redraw would leave more covers than one change should have to end.
   | stale_session      // The tablet has signed in again since.
   | unknown_batch      // The batch is neither the confirmed one nor the one that was sent after it.
 
@@ -23,10 +24,14 @@ pub fn Rejection.reply(self) -> Text {
     :in_use(id) => "ERR in-use {id}"
     :unknown_rep(name) => "ERR unknown-rep {name}"
     :orphan(id) => "ERR orphan {id}"
+    :too_much_leaving => "ERR unavailable"
     :stale_session => "ERR stale-session"
     :unknown_batch => "ERR unknown-batch"
   }
 }
 
-// After these, there's no telling where the next request begins, or no request could succeed.
-pub fn Rejection.ends_connection(self) -> Bool { self is :malformed | :too_large | :stale_session }
+// After these, there's no telling where the next request begins, or no request could succeed. And
+// `ERR unavailable` always ends a connection.
+pub fn Rejection.ends_connection(self) -> Bool {
+  self is :malformed | :too_large | :stale_session | :too_much_leaving
+}
