@@ -41,22 +41,28 @@ pub fn Tablet.sign_in_again(edit self, port: net.Port) {
   @session = @client.sign_in(@rep)
 }
 
-// Applies batches until DONE, and returns the ids of their steps. Any other reply is a failure.
+// Applies the next batch and returns its steps' ids, or none for DONE. Any other reply is a failure.
+pub fn Tablet.take_batch(edit self) -> List<Text>? {
+  reply = @client.ask("SYNC {@session} {@applied}")
+  if reply == "DONE" { return none }
+
+  ["BATCH", number, count] = reply.words().list()[..] else panic("{@rep} got {reply}")
+  var ids = List<Text>()
+  for _ in 0..to_size(count) {
+    line = @client.read_line()
+    ids.push(line.words().get(1) else panic("not a step: {line}"))
+    if line.starts_with("PUT") { _ = @client.connection.read_line(max_size) }
+  }
+
+  @applied = to_size(number)
+  ids
+}
+
+// Applies batches until DONE, and returns the ids in them.
 pub fn Tablet.sync(edit self) -> Set<Text> {
   var ids = Set<Text>()
-  loop {
-    reply = @client.ask("SYNC {@session} {@applied}")
-    if reply == "DONE" { return ids }
-
-    ["BATCH", number, count] = reply.words().list()[..] else panic("{@rep} got {reply}")
-    for _ in 0..to_size(count) {
-      line = @client.read_line()
-      ids.add(line.words().get(1) else panic("not a step: {line}"))
-      if line.starts_with("PUT") { _ = @client.connection.read_line(max_size) }
-    }
-
-    @applied = to_size(number)
-  }
+  while @take_batch() is some(batch) { ids.extend(batch) }
+  ids
 }
 
 // Gives each representative just this customer, and fills their tablets.
