@@ -1,6 +1,6 @@
 import random { Rng }
 import ./catalog
-import ./records { Contents, Versions }
+import ./records { Contents }
 
 fn state_with_cafe() -> State {
   var saved = State {}
@@ -48,6 +48,11 @@ fn revise(edit saved: State, edit rng: Rng, id: Id) {
   _ = saved.catalog.put(id, Contents(links, List.filled(rng.below(2), u8(0))))
 }
 
+fn revise_body(edit saved: State, edit rng: Rng, id: Id) {
+  links = saved.catalog.version_of(id).links
+  _ = saved.catalog.put(id, Contents(links, List.filled(rng.below(3), u8(0))))
+}
+
 test "a plan that's kept has the same steps left, and the same next batch, as a fresh one" (
   seed: u32,
 ) {
@@ -77,14 +82,15 @@ test "a plan that's kept has the same steps left, and the same next batch, as a 
   }
 }
 
-// All that the rest of Ann's move depends on, apart from her orders and her confirmed batch.
-fn basis(saved: State) -> (List<Id>, Versions) {
+// Ann's customers, and the links of each record that they need.
+fn basis(saved: State) -> (List<Id>, List<(Id, List<Id>)>) {
   customers = saved.catalog.customers_of("ann")
-  (copy customers, working_set.of(saved.catalog, customers))
+  needed = working_set.of(saved.catalog, customers)
+  (copy customers, needed.map((id, version) => (copy id, copy version.links)))
 }
 
 // Planning takes as long as dozens of batches, so it mustn't be repeated without a reason.
-test "a plan is kept through any edits, until one changes the territory or what it needs" (
+test "a plan is kept through any edits, until one changes the territory or the links in it" (
   seed: u32,
 ) {
   var saved = State {}, rng = random.new(seed)
@@ -100,6 +106,7 @@ test "a plan is kept through any edits, until one changes the territory or what 
       1 => saved.catalog.set_territory("bo", customers)
       2 => _ = saved.catalog.put("customer/new", Contents(some_of(edit rng, ids[..6]), []))
       3 => saved.catalog.delete("customer/new") catch :missing(_) {}
+      4..=5 => revise_body(edit saved, edit rng, ids[rng.below(ids.size)])
       else => revise(edit saved, edit rng, ids[rng.below(ids.size)])
     }
 

@@ -41,7 +41,8 @@ pub fn Tablet.sign_in_again(edit self, port: net.Port) {
   @session = @client.sign_in(@rep)
 }
 
-// Applies the next batch and returns its steps' ids, or none for DONE. Any other reply is a failure.
+// Applies the next batch and returns its steps' ids, or none for DONE. Any other reply is a
+// failure.
 pub fn Tablet.take_batch(edit self) -> List<Text>? {
   reply = @client.ask("SYNC {@session} {@applied}")
   if reply == "DONE" { return none }
