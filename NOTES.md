@@ -26,7 +26,7 @@ A customer that I cover counts as part of my territory in all of these.
 - Customers are sent in the order that the territory lists them, each right after the records that it needs. Covered ones come after those, by id.
 - A batch has 1 MiB at most, unless it's a single record.
 - A batch that's sent again with the same steps keeps its number. A replanned one gets a new number.
-- A revision doesn't wait for a move to end, so a new customer never arrives with old prices. A move is slower while its records are being revised, and its removals and `DONE` wait until that pauses.
+- A revision doesn't wait for a move to end, so a new customer never arrives with old prices. Its removals and `DONE` come as soon as a tablet gets through one batch with none of its records being revised.
 - A move is replanned from the last confirmed batch, and an older number is refused. So a tablet that's restored from a backup has to start again from empty.
 - The server only learns of unsent orders from the records that the tablet names in every request. The orders themselves go to some other system.
 - A record that an order names still gets revisions while it's in the territory. One that's kept only for an order doesn't, so it stays as the order saw it.

@@ -191,7 +191,7 @@ The proofs know a tablet only by its *saved holdings*: the server's list of what
 
 - No link in the catalog dangles, and each leads to a lower kind. A territory has only customers that exist. Every record has the body that its version describes. So the two panics in src/catalog.stet can't be reached.
 - A customer that's leaving someone is in another's own territory, and not in theirs. So it can't be deleted, and there's someone whose `DONE` would end its cover, though they may have no token.
-- Any change to a record, a territory or the customers leaving it is noted as an edit, so a plan that rests on it is dropped.
+- Any change to a record, a territory or the customers leaving it is noted as an edit, so a plan that rests on it is revised or dropped. One that's noted as just a new body has left the record's links alone.
 - The catalog remembers its last 10,000 edits at most.
 - A batch's number stands for the same steps and the same holdings for ever (src/ledger.stet).
 
@@ -204,7 +204,7 @@ These hold from an empty store onward. Nothing checks them of data that an earli
 - **A customer that a redraw takes away** is leaving exactly when no new representative already has it, by the saved holdings and the conditions under Covering (src/arrivals.stet). A tablet that's sent a customer's removal doesn't count as having it until it next confirms a batch, even if it signs in again (src/tablets.stet).
 - **A tablet ends covers** only if, at that moment, it holds all of its representative's own customers and all that they require, up to date. Just those customers then stop leaving, for everyone (`finish` in src/moves.stet). `TERRITORY` ends just those that are listed under Covering, and `PUT` and `DELETE` end none.
 - **The working set** of a list of customers is those customers and all that they require, at the catalog's versions, and nothing else. Each record comes after those that it requires (src/working_set.stet).
-- **A plan** (src/plan.stet, in the terms of src/safety.stet):
+- **A new plan** (src/plan.stet, in the terms of src/safety.stet):
   - ends with exactly the working set, plus the held records outside it that the named orders need
   - never leaves a record without one that it requires, or an order without a held record that it names, at whichever step it stops
   - sends a customer only when all that it requires is there and up to date
@@ -213,7 +213,7 @@ These hold from an empty store onward. Nothing checks them of data that an earli
 - **A batch** is within its limit of records, isn't empty while steps remain, and doesn't mix removals with puts. One with several records is at most 1 MiB as `encoded_size` counts it, and that count is only tested. It's never offered if it removes a customer that's then in the representative's territory or leaving them, however old its plan is (`Move.offer`).
 - **Confirming a batch** makes the saved holdings the old ones plus exactly the steps that were offered under that number. It succeeds exactly when the session is the latest, and the batch is the confirmed one or the one on offer. Any other number from the latest session only marks the tablet as refused. Signing in doesn't clear that, and confirming a batch or starting over does. Only the latest session can plan a move, be offered a batch or start over. None of these changes another representative's rows (src/tablets.stet).
 - **A new batch's number** is one more than its representative's last, or their starting number if that's higher. Each starting number is from 2^51 up to 2^52, so it would take 2^52 batches to reach 2^53. That different names start far apart is only tested.
-- **A move** is planned from the saved holdings and territory. Its plan is reused for the next batch only while it's still right for them, so the whole move keeps a plan's promises (src/moves.stet).
+- **A move** is planned from the saved holdings and territory. Its plan is reused for the next batch only while it's still right for them, and a plan that has taken in new bodies is right for them again. So the whole move keeps a new plan's promises (src/moves.stet).
 - **A tablet is told** only of records that its territory needs, or that it holds. When its move is done, its saved holdings are the working set and the records that `DONE` lists (src/promises.stet). The list in a `DONE` that ends covers is only tested.
 - **The saved holdings stay whole:** each link leads to a held record of a lower kind. Only a new batch could break that, and a move's batches don't.
 - **Signing in.** The office's requests are only answered after one of its tokens was verified, and no other code calls the catalog's four edits. A tablet is signed in as its token's owner (src/talk.stet and src/main.stet).
@@ -231,13 +231,15 @@ These hold from an empty store onward. Nothing checks them of data that an earli
 - How a redraw's line is read, which refusal a request gets, and the replies to `PUT`, `STATUS`, `PREVIEW` and `COVERS`.
 - That a record whose links were only reordered or repeated counts as unchanged, and so isn't resent.
 - That a tablet which has changed hands is refused, and that tablets go on from an earlier build's data (src/handover.tests and src/main.tests).
-- That a plan is kept through edits that don't affect it, that it has the very same steps as a fresh one, and that customers come in the territory's order, with covered ones last.
+- That a plan is kept through new bodies and through edits that don't affect it, that it has the very same steps as a fresh one, and that customers come in the territory's order, with covered ones last.
 - That a tablet's replies, with their counts, numbers and order, don't depend on records outside its territory or on other tablets, beyond the end of a cover. A test compares them with and without such records. It doesn't compare how long they take.
 - The bytes on the wire, which errors close the connection, that signing in ends the older one, the checks of tokens at startup, that stopping doesn't wait for idle clients, the example above, and recovery from crashes and disk faults.
 
 ## Size
 
-Bodies and tablets' holdings are on disk, and the catalog's ids and links are in memory. With a catalog of 220,000 records, a move of 90,000 took about a second on loopback, in under 200 MB. Allow about 45 MB for each tablet that makes such a move at the same time. A move is planned again, which takes about 0.1 s at that size, when the tablet signs in or its orders change, when its territory or a record in it is edited, when a customer stops leaving it, and once in 10,000 other edits. test/run.stet moves a tablet across 110,000 records.
+Bodies and tablets' holdings are on disk, and the catalog's ids and links are in memory. With a catalog of 220,000 records, a move of 90,000 took about a second on loopback, in under 200 MB. Allow about 45 MB for each tablet that makes such a move at the same time. A move is planned again, which takes about 0.1 s at that size, when the tablet signs in, loses a batch or changes its orders, when its territory or the links of a record in it are edited, when a customer stops leaving it, and at most once in 10,000 other edits. test/run.stet moves a tablet across 110,000 records.
+
+A revision that keeps a record's links doesn't need a new plan, and costs a move a few milliseconds. With one every second, thirty up-to-date tablets of 90,000 records that called in together were all done in 3 s, and twenty empty ones filled in about the 11 s that they take on a quiet catalog (slow/revisions.stet). **A revision that changes links costs a new plan for every tablet that needs the record.** So a steady stream of those, such as new products on a shared price list, can keep a few dozen tablets from `DONE` until it pauses.
 
 A redraw of 56,000 customers with the longest ids, which fills a line, takes about 0.4 s, and its preview about 0.7 s. That includes looking for them on each new representative's tablet. Other changes wait meanwhile.
 

@@ -33,8 +33,9 @@ TerritoryIndexes is store.Indexes<Name, Territory> {
   }
 }
 
-// What an edit changed. A territory includes the customers that are leaving it.
-type Edit = record(Id) | territory(Name)
+// What an edit changed. It's `body` if a record kept its links, and a territory includes the
+// customers that are leaving it.
+type Edit = record(Id) | territory(Name) | body(Id)
 
 // A plan that's older than this many edits is made again, whatever they were.
 pub const max_recent_edits = 10_000
@@ -108,7 +109,8 @@ pub spec fn Catalog.follows(self, earlier: Catalog) -> Bool {
     })
     and (every id: Id {
       if @has_not_had(:record(id), earlier.edition) {
-        @versions.row(id) == earlier.versions.row(id)
+        @links_of(id) == earlier.links_of(id)
+          and (@was_revised(id, earlier.edition) or @versions.row(id) == earlier.versions.row(id))
       }
     })
     and (every rep: Name {
@@ -125,7 +127,14 @@ spec fn Catalog.has_not_had(self, change: Edit, since: Int) -> Bool {
   }
 }
 
-// No edit after the edition `since` was to this territory or these records.
+// Some edit after the edition `since` is forgotten, or gave this record a new body.
+pub spec fn Catalog.was_revised(self, id: Id, since: Int) -> Bool {
+  not @has_not_had(:body(id), since)
+}
+
+pub spec fn Catalog.links_of(self, id: Id) -> List<Id>? { @versions.row(id)?.links }
+
+// No edit after the edition `since` was to this territory or these records, but for their bodies.
 pub spec fn Catalog.has_left_alone(self, rep: Name, ids: Set<Id>, since: Int) -> Bool {
   @has_not_had(:territory(rep), since) and every id in ids { @has_not_had(:record(id), since) }
 }
@@ -168,7 +177,7 @@ pub fn Catalog.put(edit self, id: Id, contents: Contents) -> PutOutcome {
 
   @versions.put(id, version)
   @bodies.put(id, Body { bytes: body })
-  @note(:record(id))
+  @note(if previous is some(was) and was.links == version.links { :body(id) } else { :record(id) })
   if previous is none { :added } else { :revised }
 }
 
@@ -313,8 +322,8 @@ fn Catalog.note(edit self, change: Edit) {
   @recent_edits.remove(@edition - max_recent_edits)
 }
 
-// Returns whether this territory or one of these records was edited after the edition `since`, or
-// that's too long ago to tell.
+// Returns whether this territory or the links of one of these records were edited after the edition
+// `since`, or that's too long ago to tell.
 pub fn Catalog.may_have_changed(self, rep: Name, ids: Set<Id>, since: Int) -> Bool {
   claim result == not @has_left_alone(rep, ids, since)
 
@@ -323,10 +332,35 @@ pub fn Catalog.may_have_changed(self, rep: Name, ids: Set<Id>, since: Int) -> Bo
     match change {
       :record(id) => if ids.has(id) { return true }
       :territory(other) => if other == rep { return true }
+      :body(_) => {}
     }
   }
 
   false
+}
+
+// Returns those of these records that it remembers giving a new body after the edition `since`.
+pub fn Catalog.revised_among(self, ids: Set<Id>, since: Int) -> Set<Id> {
+  claim every id: Id {
+    result.has(id)
+      == (ids.has(id) and any edition: Int {
+        since < edition <= @edition and @recent_edits.row(edition) == some(:body(id))
+      })
+  }
+
+  var revised = Set<Id>()
+  for previous in since..@edition {
+    invariant every id: Id {
+      revised.has(id)
+        == (ids.has(id) and any edition: Int {
+          since < edition <= previous and @recent_edits.row(edition) == some(:body(id))
+        })
+    }
+
+    if @recent_edits.get(previous + 1) is some(:body(id)) and ids.has(id) { revised.add(id) }
+  }
+
+  revised
 }
 
 pub fn Catalog.customers_of(self, rep: Name) -> List<Id> {

@@ -31,6 +31,7 @@ test "a tablet that's given more just as it finishes isn't done, and ends no cov
     (request, steps) = each(
       ("REDRAW bob customer/inn cy customer/cafe customer/pub", "+product/ale +customer/pub"),
       ("PUT customer/cafe 0 product/ale\n", "+product/ale +customer/cafe"),
+      ("PUT product/tea 0\n", "+product/tea"),
     )
     expect confirm_cafe_during(request, edit reps) == steps
     expect office("COVERS").contains("\ncustomer/cafe ann cy")

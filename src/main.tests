@@ -61,14 +61,21 @@ fn random_record(edit rng: Rng, level: Size) -> Record {
 fn World.act_as_office(edit self) {
   level = @rng.below(layers.size)
   id = one_of(edit @rng, layers[level])
-  match @rng.below(5) {
+  match @rng.below(7) {
     0 => @office.put(id, random_record(edit @rng, level))
+    3..=4 => @revise_bodies()
     1 => @office.delete(id)
     2 => @redraw()
     else => {
       customers = some_of(edit @rng, layers[3]).filter(customer => @office.catalog.has(customer))
       @office.assign(@tablets[@rng.below(@tablets.size)].rep, customers)
     }
+  }
+}
+
+fn World.revise_bodies(edit self) {
+  for id in some_of(edit @rng, @office.catalog.keys()) {
+    @office.put(id, Record { ..@office.catalog[id], body: "v{@rng.below(3)}" })
   }
 }
 
@@ -309,6 +316,7 @@ test "two tablets move at once, while the office revises records and redraws the
         () => tasks.each(edit world.tablets, (_, tablet) => apply_batches(edit tablet)),
         () => {
           var office = copy before
+          office.put("picture/a", Record { links: [], body: "version 2" })
           office.put("product/b", Record { links: [], body: "version 2" })
           office.assign("bo", ["customer/a", "customer/b"])
           office

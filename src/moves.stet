@@ -4,7 +4,7 @@ part promises
 
 import ./batches { MaxSteps }
 import ./catalog { Catalog }
-import ./plan { Plan, Step }
+import ./plan { Plan, Revision, Revisions, Step }
 import ./records { Id, Name, Version, Versions }
 import ./safety { after }
 import ./state { State }
@@ -35,20 +35,28 @@ pub type Move {
 // The plan is for the territory and the catalog as they are, and the tablet has confirmed just the
 // steps that have been sent. So all that a Plan promises is true of the rest of this move.
 pub spec fn Move.is_up_to_date(self, saved: State) -> Bool {
-  @has_working_set(saved)
+  @plan.is_sound()
+    and @has_working_set(saved)
     and @last_batch == saved.tablets.confirmed(@session.rep)
     and every id: Id {
       saved.tablets.held(@session.rep, id) == @version_at(@sent, id)
     }
 }
 
-// The move is up to date, apart from what `can_go_on` would notice. Unlike being up to date, that
-// stays true whatever else is saved.
+// The move is up to date, apart from what `has_news` would notice.
+pub spec fn Move.only_lacks_bodies(self, saved: State) -> Bool {
+  @agrees_with(saved)
+    and @last_batch == saved.tablets.confirmed(@session.rep)
+    and saved.catalog.has_left_alone(@session.rep, @plan.wanted_ids, @edition)
+}
+
+// The same, apart from what `can_go_on` would notice too. Unlike being up to date, that stays true
+// whatever else is saved.
 pub spec fn Move.agrees_with(self, saved: State) -> Bool { @would_agree(saved, @last_batch, @sent) }
 
 spec fn Move.would_agree(self, saved: State, batch: BatchNumber, count: Int) -> Bool {
   rep = @session.rep
-  safety.links_lead_down(@plan.held)
+  @plan.is_sound()
     and safety.links_lead_down(@plan.wanted)
     and @edition <= saved.catalog.edition
     and (if saved.catalog.has_left_alone(rep, @plan.wanted_ids, @edition) {
@@ -70,13 +78,17 @@ spec fn Move.has_working_set(self, saved: State) -> Bool {
   working_set.is_for(saved.carried(@session.rep), @plan.wanted, saved.catalog)
 }
 
-// The same, by what the tablet held when the move began. The move neither sends nor removes a
-// leaving customer, so its own steps don't change which are covered.
+// The same, but for new bodies, and by what the tablet held when the plan began. The move neither
+// adds nor removes a leaving customer, so its own steps don't change which are covered.
 spec fn Move.began_with_working_set(self, catalog: Catalog) -> Bool {
   leaving = catalog.leaving(@session.rep)
   covered = leaving.filter(id => @plan.held.has(id))
-  working_set.is_for(catalog.territory(@session.rep) + covered, @plan.wanted, catalog)
-    and every id in leaving { @plan.wanted.has(id) == @plan.held.has(id) }
+  working_set.spans(catalog.territory(@session.rep) + covered, @plan.wanted)
+    and (every id in leaving { @plan.wanted.has(id) == @plan.held.has(id) })
+    and every id, version in @plan.wanted {
+      catalog.links_of(id) == some(version.links)
+        and (catalog.was_revised(id, @edition) or catalog.versions.row(id) == some(version))
+    }
 }
 
 // The version that the tablet has after the first `count` steps.
@@ -125,19 +137,145 @@ proof fn wants_only_covers(saved: State, rep: Name, wanted: Versions) {
   prove every id in saved.catalog.leaving(rep) { not working_set.is_linked_to(wanted, id) }
 }
 
-// Returns false if anything that the plan rests on has changed.
+// Returns false if anything that the plan rests on has changed, other than its records' bodies.
 pub fn Move.can_go_on(self, saved: State, ordered: [Id]) -> Bool {
   claim succeeds == saved.tablets.is_latest(@session)
   claim if succeeds and result and @agrees_with(saved) {
-    @plan.ordered == ordered and @is_up_to_date(saved)
+    @plan.ordered == ordered and @only_lacks_bodies(saved)
   }
 
-  proof safety.presence_is_kept(@plan.steps, @sent, @plan.held, @plan.wanted, @plan.ordered)
   saved.tablets.check_is_current(@session)
   @last_batch == saved.tablets.confirmed_by(@session.rep)
     and @ordered == ordered
     and not saved.catalog.may_have_changed(@session.rep, @plan.wanted_ids, @edition)
 }
+
+// ## New bodies
+
+// Returns whether any of the move's records has been given a new body.
+pub fn Move.has_news(self, saved: State) -> Bool {
+  claim if @only_lacks_bodies(saved) and not result { @is_up_to_date(saved) }
+
+  revised = saved.catalog.revised_among(@plan.wanted_ids, @edition)
+  proof if @only_lacks_bodies(saved) and revised.is_empty() { is_current_without_news(self, saved) }
+  not revised.is_empty()
+}
+
+proof fn is_current_without_news(move: Move, saved: State) {
+  require move.only_lacks_bodies(saved)
+  require every id in move.plan.wanted_ids { not saved.catalog.was_revised(id, move.edition) }
+  claim move.is_up_to_date(saved)
+
+  Plan { steps, held, wanted, ordered, .. } = move.plan
+  safety.presence_is_kept(steps, move.sent, held, wanted, ordered)
+}
+
+// The new bodies of a move's records, as of this edition of the catalog.
+pub type News { edition: Int, revisions: Revisions }
+
+spec fn Move.is_news(self, news: News, saved: State) -> Bool {
+  news.edition == saved.catalog.edition and every id: Id {
+    if news.revisions.get(id) is some(revision) {
+      @plan.wanted_ids.has(id)
+        and saved.catalog.versions.row(id) == some(revision.version)
+        and revision.is_held == (saved.tablets.held(@session.rep, id) == some(revision.version))
+    } else {
+      not @plan.wanted_ids.has(id) or not saved.catalog.was_revised(id, @edition)
+    }
+  }
+}
+
+// Call this only if the move can go on.
+pub fn Move.news(self, saved: State) -> News {
+  claim if @only_lacks_bodies(saved) { @is_news(result, saved) }
+
+  var revisions = Revisions()
+  revised = saved.catalog.revised_among(@plan.wanted_ids, @edition)
+  for id in revised {
+    invariant every other: Id {
+      if revisions.get(other) is some(revision) {
+        revised.has(other)
+          and saved.catalog.versions.row(other) == some(revision.version)
+          and revision.is_held
+            == (saved.tablets.held(@session.rep, other) == some(revision.version))
+      } else {
+        not revised.has(other) or _rest.has(other)
+      }
+    }
+
+    version = saved.catalog.versions.get(id) else panic("a move can't go on without its records")
+    is_held = saved.tablets.holds_version(@session.rep, id, version)
+    revisions[id] = Revision { version, is_held }
+  }
+
+  News { edition: saved.catalog.edition, revisions }
+}
+
+// Takes new bodies into the plan. Making a new plan for each would keep many tablets from ever
+// finishing, since the next revision would come before all of those were made.
+pub fn Move.catch_up(edit self, news: News) {
+  claim @session == old @session and @max_steps == old @max_steps and @ordered == old @ordered
+  claim every saved: State {
+    if (old self).only_lacks_bodies(saved) and (old self).is_news(news, saved) {
+      @is_up_to_date(saved) and @agrees_with(saved)
+    }
+  }
+
+  @forget_sent_steps()
+  spec before = self
+  @plan.revise(news.revisions)
+  @edition = news.edition
+  @batch_end = batches.next_size(@plan.steps, @max_steps)
+  prove every saved: State {
+    if before.only_lacks_bodies(saved) and before.is_news(news, saved) {
+      @is_up_to_date(saved) and @agrees_with(saved)
+    }
+  } by {
+    if before.only_lacks_bodies(saved) and before.is_news(news, saved) {
+      has_caught_up(self, before, news, saved)
+    }
+  }
+}
+
+proof fn has_caught_up(move: Move, before: Move, news: News, saved: State) {
+  require before.only_lacks_bodies(saved) and before.is_news(news, saved)
+  require move.session == before.session and move.last_batch == before.last_batch
+  require move.sent == 0 and before.sent == 0 and move.edition == news.edition
+  require move.plan.is_like(before.plan) and identical(move.plan.held, before.plan.held)
+  require plan.is_revised(move.plan.wanted, before.plan.wanted, news.revisions)
+  require if before.plan.can_take(news.revisions) { move.plan.is_sound() }
+  claim move.is_up_to_date(saved) and move.agrees_with(saved)
+
+  prove before.plan.can_take(news.revisions)
+  prove working_set.is_current(move.plan.wanted, saved.catalog)
+  prove every id: Id {
+    move.plan.wanted.get(id)?.links == before.plan.wanted.get(id)?.links
+  }
+
+  prove move.began_with_working_set(saved.catalog)
+  prove move.agrees_with(saved)
+
+  is_current_without_news(move, saved)
+}
+
+pub fn Move.forget_sent_steps(edit self) {
+  claim @session == old @session and @max_steps == old @max_steps and @ordered == old @ordered
+  claim @sent == 0 and @edition == old @edition and @last_batch == old @last_batch
+  claim @plan.is_like(old @plan)
+  claim every saved: State {
+    if (old self).agrees_with(saved) { @agrees_with(saved) }
+  }
+
+  proof if @plan.is_sound() {
+    safety.presence_is_kept(@plan.steps, @sent, @plan.held, @plan.wanted, @plan.ordered)
+  }
+
+  @plan.skip(@sent)
+  @batch_end -= @sent
+  @sent = 0
+}
+
+// ## Sending
 
 // Returns the steps to send next, which are none once the move is done.
 pub fn Move.batch(self) -> [Step] { @plan.steps[@sent..@batch_end] }
@@ -177,7 +315,10 @@ pub fn Move.offer(self, edit saved: State) -> BatchNumber? {
   }
 
   proof safety.steps_add_up(@plan.held, @plan.steps, @sent, @batch_end)
-  proof safety.can_stop_anywhere(@plan.steps, @batch_end, @plan.held, @plan.wanted, @plan.ordered)
+  proof if @plan.is_sound() {
+    safety.can_stop_anywhere(@plan.steps, @batch_end, @plan.held, @plan.wanted, @plan.ordered)
+  }
+
   number = saved.tablets.offer(@session, @batch())
   prove if (old saved).is_valid() and @agrees_with(old saved) and (old saved).tablets.are_whole() {
     saved.tablets.are_whole()

@@ -66,11 +66,13 @@ test "a plan that's kept has the same steps left, and the same next batch, as a 
       1..=2 => saved.catalog.set_territory("ann", some_of(edit rng, ids[6..]))
       3 => ordered = some_of(edit rng, some_of(edit rng, ids))
       4 => while not saved.tablets.start_over(ann) {}
+      5..=8 => for id in some_of(edit rng, ids) { revise_body(edit saved, edit rng, id) }
+      9 => move.forget_sent_steps()
       else => {}
     }
 
     fresh = Move(saved, ann, ordered, 2)
-    if not move.can_go_on(saved, ordered) { move = copy fresh }
+    if move.can_go_on(saved, ordered) { move.catch_up(move.news(saved)) } else { move = copy fresh }
     expect move.plan.steps[move.sent..] == fresh.plan.steps and move.batch() == fresh.batch()
     expect move.plan.kept.keys() == fresh.plan.kept.keys()
     if move.batch().is_empty() { continue }

@@ -1,9 +1,17 @@
 // Plans the steps that take a tablet from what it holds to what it should hold.
+part differences
+
 import ./records { Id, Version, Versions }
-import ./safety { after, is_safe }
+import ./safety { after, Held, is_safe }
 import ./working_set { links_come_first }
 
 pub type Step = put(id: Id, version: Version) | remove(id: Id)
+
+pub fn Step.id(self) -> read Id {
+  match self {
+    :put(id, _) | :remove(id) => id
+  }
+}
 
 pub fn Step.is_removal(self) -> Bool { self is :remove(_) }
 
@@ -19,41 +27,146 @@ pub fn Step.body_size(self) -> Int? {
 pub type Plan {
   pub readonly steps: List<Step>,
   pub readonly kept: Set<Id>,  // The records that stay only because an unsent order needs them.
-  pub readonly wanted_ids: Set<Id>,  // The records of the working set, held or not.
+  pub readonly wanted_ids: Set<Id>,  // The records of the working set, held or not, in order.
 
-  // What it was made from.
-  pub readonly held: ProofOnly<Versions>,
+  // What it starts from, and what it's for.
+  pub readonly held: ProofOnly<Held>,
   pub readonly wanted: ProofOnly<Versions>,
   pub readonly ordered: ProofOnly<List<Id>>,
 }
-  claim is_safe(@steps, @held, @wanted, @ordered)
 
-  // The tablet ends with exactly its working set, and what its orders need as it was.
-  claim every id: Id {
-    after(@held, @steps, id) == if @kept.has(id) { @held.get(id) } else { @wanted.get(id) }
-  }
-
-  claim is_kept_for(@ordered, @kept, @held, @wanted)
-  claim every id: Id { @wanted_ids.has(id) == @wanted.has(id) }
+// What a plan promises. A new one always keeps this, and a revised one does if it was told the
+// truth.
+pub spec fn Plan.is_sound(self) -> Bool {
+  is_safe(@steps, @held, @wanted, @ordered)
+    // The tablet ends with exactly its working set, and what its orders need as it was.
+    and (every id: Id {
+      after(@held, @steps, id) == if @kept.has(id) { @held.get(id) } else { @wanted.get(id) }
+    })
+    and is_difference(@steps, @held, @wanted, @kept, @ordered)
+    and @wanted_ids.size == @wanted.size
+    and every id: Id { @wanted_ids.position(id) == @wanted.position(id) }
+}
 
 // `wanted` is the working set, and `ordered` is the records that unsent orders refer to.
 pub fn make(held: Versions, wanted: Versions, ordered: [Id]) -> Plan {
   require is_whole(held)
   proved require links_come_first(wanted)
-  claim identical(result.held, held) and identical(result.wanted, wanted)
+  claim result.is_sound()
+  claim identical(result.held, Held.of(held)) and identical(result.wanted, wanted)
   claim result.ordered == ordered
 
   kept = kept_for_orders(held, wanted, ordered)
-  var steps = puts(held, wanted, proof_only(ordered))
-  add_removals(edit steps, held, wanted, kept, proof_only(ordered))
+  var steps = puts(held, wanted)
+  add_removals(edit steps, held, wanted, kept)
+  proof difference_is_safe(steps, Held.of(held), wanted, kept, ordered)
   Plan {
     steps,
     kept,
     wanted_ids: Set.of(wanted.keys()),
-    held: proof_only(held),
+    held: proof_only(Held.of(held)),
     wanted: proof_only(wanted),
     ordered: proof_only(ordered),
   }
+}
+
+// Drops the first steps, once the tablet has taken them.
+pub fn Plan.skip(edit self, count: Size) {
+  require count <= @steps.size
+  claim @is_like(old self) and identical(@wanted, old @wanted)
+  claim @steps == (old @steps)[count..]
+  claim every id: Id { @held.get(id) == after(old @held, (old @steps)[..count], id) }
+  claim if (old self).is_sound() and safety.links_lead_down(@wanted) { @is_sound() }
+
+  proof if @is_sound() and safety.links_lead_down(@wanted) {
+    rest_is_difference(@steps, count, @held, @wanted, @kept, @ordered)
+  }
+
+  @held = proof_only(safety.applied(@held, @steps[..count]))
+  @steps.remove_range(0, count)
+  if @steps.is_empty() { @steps.shrink_to_fit() }
+  proof if is_difference(@steps, @held, @wanted, @kept, @ordered) {
+    difference_is_safe(@steps, @held, @wanted, @kept, @ordered)
+  }
+}
+
+// A wanted record's new version, and whether the tablet holds it.
+pub data Revision { version: Version, is_held: Bool }
+
+pub type Revisions = Map<Id, Revision>
+
+// Gives the plan the steps that a new one would have, at a small part of the cost.
+pub fn Plan.revise(edit self, revisions: Revisions) {
+  claim @is_like(old self) and identical(@held, old @held)
+  claim is_revised(@wanted, old @wanted, revisions)
+  claim if (old self).is_sound() and (old self).can_take(revisions) { @is_sound() }
+
+  spec is_fair = @is_sound() and @can_take(revisions)
+  @steps.retain(step => not revisions.has(step.id()))
+  spec others = @steps
+  for id, revision in revisions {
+    invariant @is_like(old self) and identical(@held, old @held) and identical(@wanted, old @wanted)
+    invariant if is_fair { @steps.all_distinct(step => step.id()) }
+    invariant every step: Step {
+      @steps.has(step)
+        == if revisions.get(step.id()) is some(made) {
+          not _rest.has(step.id()) and not made.is_held and step == :put(step.id(), made.version)
+        } else {
+          others.has(step)
+        }
+    }
+
+    if not revision.is_held { @steps.push(:put(id, revision.version)) }
+  }
+
+  @steps.sort_by_int(step => turn_among(@wanted_ids, step.id()))
+  @wanted = proof_only(revised(@wanted, revisions))
+  proof if is_fair { difference_is_safe(@steps, @held, @wanted, @kept, @ordered) }
+}
+
+fn turn_among(wanted_ids: Set<Id>, id: Id) -> Int {
+  wanted_ids.position(id) else (wanted_ids.size + records.level_count - records.level_of(id))
+}
+
+// It's for the same records and the same orders.
+pub spec fn Plan.is_like(self, before: Plan) -> Bool {
+  identical(@wanted_ids, before.wanted_ids)
+    and identical(@kept, before.kept)
+    and @ordered == before.ordered
+}
+
+// Each revision keeps a wanted record's links, and is right about what the tablet holds.
+pub spec fn Plan.can_take(self, revisions: Revisions) -> Bool {
+  every id, revision in revisions {
+    @wanted.get(id) is some(was)
+      and was.links == revision.version.links
+      and revision.is_held == (@held.get(id) == some(revision.version))
+  }
+}
+
+pub spec fn is_revised(wanted: Versions, before: Versions, revisions: Revisions) -> Bool {
+  wanted.size == before.size and every id: Id {
+    wanted.position(id) == before.position(id)
+      and wanted.get(id)
+        == if before.has(id) and revisions.get(id) is some(revision) {
+          some(revision.version)
+        } else {
+          before.get(id)
+        }
+  }
+}
+
+// Only proofs call this, but a spec function can't edit a Map.
+fn revised(take wanted: Versions, revisions: Revisions) -> Versions {
+  claim is_revised(result, old wanted, revisions)
+  claim never panics
+  claim terminates
+
+  for id, edit version in wanted {
+    if revisions.get(id) is some(revision) { version = revision.version }
+  }
+
+  wanted
 }
 
 // Every link leads to a record that's present, and is of a lower kind.
@@ -63,25 +176,26 @@ pub fn is_whole(held: Versions) -> Bool {
   }
 }
 
-// ## Additions and revisions
+// ## The steps
 
-fn puts(held: Versions, wanted: Versions, ordered: ProofOnly<List<Id>>) -> List<Step> {
-  proved require is_whole(held) and links_come_first(wanted)
-  claim is_safe(result, held, wanted, ordered)
-  claim every id: Id {
-    after(held, result, id) == (wanted.get(id) else held.get(id))
+fn puts(held: Versions, wanted: Versions) -> List<Step> {
+  claim is_in_order(result, wanted)
+  claim every step: Step {
+    result.has(step)
+      == (step is :put(id, version)
+        and wanted.get(id) == some(version)
+        and held.get(id) != some(version))
   }
 
   var steps = List<Step>()
   for at in 0..wanted.size {
-    invariant is_safe(steps, held, wanted, ordered)
-    invariant every id: Id {
-      after(held, steps, id)
-        == if wanted.position(id) is some(done) and done < at {
-          wanted.get(id)
-        } else {
-          held.get(id)
-        }
+    invariant is_in_order(steps, wanted)
+    invariant every step: Step {
+      steps.has(step)
+        == (step is :put(id, version)
+          and wanted.get(id) == some(version)
+          and held.get(id) != some(version)
+          and turn_of(id, wanted) < at)
     }
 
     id = wanted.key_at(at)
@@ -92,88 +206,60 @@ fn puts(held: Versions, wanted: Versions, ordered: ProofOnly<List<Id>>) -> List<
   steps
 }
 
-// ## Removals
-
 // Higher kinds go first, so that each record is removed before those that it requires.
-fn add_removals(
-  edit steps: List<Step>,
-  held: Versions,
-  wanted: Versions,
-  kept: Set<Id>,
-  ordered: ProofOnly<List<Id>>,
-) {
-  proved require is_whole(held) and links_come_first(wanted)
-  proved require is_kept_for(ordered, kept, held, wanted)
-  proved require is_safe(steps, held, wanted, ordered)
-  proved require every id: Id { after(held, steps, id) == (wanted.get(id) else held.get(id)) }
-  claim is_safe(steps, held, wanted, ordered)
-  claim every id: Id {
-    after(held, steps, id) == if kept.has(id) { held.get(id) } else { wanted.get(id) }
+fn add_removals(edit steps: List<Step>, held: Versions, wanted: Versions, kept: Set<Id>) {
+  proved require is_in_order(steps, wanted) and every step in steps { wanted.has(step.id()) }
+  claim is_in_order(steps, wanted)
+  claim every step: Step {
+    steps.has(step)
+      == ((old steps).has(step)
+        or (step is :remove(id) and held.has(id) and not wanted.has(id) and not kept.has(id)))
   }
 
   for level in reverse 0..records.level_count {
-    invariant is_safe(steps, held, wanted, ordered)
-    invariant every id: Id {
-      after(held, steps, id) == version_left(id, held, wanted, kept, records.level_of(id) >= level)
+    invariant is_in_order(steps, wanted)
+    invariant every step: Step {
+      steps.has(step)
+        == ((old steps).has(step)
+          or (step is :remove(id)
+            and held.has(id)
+            and not wanted.has(id)
+            and not kept.has(id)
+            and records.level_of(id) >= level))
     }
 
     for id, _ in held {
-      invariant is_safe(steps, held, wanted, ordered)
-      invariant every other: Id {
-        after(held, steps, other) == version_left(
-          other,
-          held,
-          wanted,
-          kept,
-          records.level_of(other) > level
-            or (records.level_of(other) == level and not _rest.has(other)),
-        )
+      invariant is_in_order(steps, wanted)
+      invariant every step: Step {
+        steps.has(step)
+          == ((old steps).has(step)
+            or (step is :remove(other)
+              and held.has(other)
+              and not wanted.has(other)
+              and not kept.has(other)
+              and (records.level_of(other) > level
+                or (records.level_of(other) == level and not _rest.has(other)))))
       }
 
       if records.level_of(id) == level and not wanted.has(id) and not kept.has(id) {
-        prove every other: Id {
-          if after(held, steps, other) is some(version) { not version.links.has(id) }
+        prove every step in steps {
+          step.id() != id and turn_of(step.id(), wanted) <= turn_of(id, wanted)
         }
 
-        proof removal_is_safe(id, steps, held, wanted, ordered)
         steps.push(:remove(id))
       }
     }
   }
 }
 
-// The version on the tablet once the puts are done, by whether the removals have reached it.
-spec fn version_left(
-  id: Id,
-  held: Versions,
-  wanted: Versions,
-  kept: Set<Id>,
-  is_reached: Bool,
-) -> Version? {
-  if wanted.has(id) { return wanted.get(id) }
-  if is_reached and not kept.has(id) { none } else { held.get(id) }
-}
-
-proof fn removal_is_safe(id: Id, steps: [Step], held: Versions, wanted: Versions, ordered: [Id]) {
-  require is_whole(held) and is_safe(steps, held, wanted, ordered)
-  require safety.is_due(:remove(id), steps, held, wanted) and not ordered.has(id)
-  require every other: Id {
-    if after(held, steps, other) is some(version) { not version.links.has(id) }
-  }
-
-  claim is_safe(steps + [:remove(id)], held, wanted, ordered)
-
-  prove safety.no_link_dangles(steps, held) and safety.no_order_is_broken(steps, held, ordered)
-}
-
 // ## Unsent orders
 
 fn kept_for_orders(held: Versions, wanted: Versions, ordered: [Id]) -> Set<Id> {
-  claim is_kept_for(ordered, result, held, wanted)
+  claim is_kept_for(ordered, result, Held.of(held), wanted)
 
   var kept = Set<Id>()
   for done, id in ordered {
-    invariant is_kept_for(ordered[..done], kept, held, wanted)
+    invariant is_kept_for(ordered[..done], kept, Held.of(held), wanted)
 
     keep_with_links(edit kept, held, wanted, id)
   }
@@ -184,22 +270,24 @@ fn kept_for_orders(held: Versions, wanted: Versions, ordered: [Id]) -> Set<Id> {
 // This follows the links of the version on the tablet, since the catalog's may have changed or
 // gone. An order can't fetch a record that the tablet doesn't hold.
 fn keep_with_links(edit kept: Set<Id>, held: Versions, wanted: Versions, id: Id) {
-  proved require keeps_links(kept, held, wanted)
-  claim keeps_links(kept, held, wanted) and stays(id, kept, held, wanted)
+  proved require keeps_links(kept, Held.of(held), wanted)
+  claim keeps_links(kept, Held.of(held), wanted) and stays(id, kept, Held.of(held), wanted)
   claim every other in old kept { kept.has(other) }
   claim every other in kept {
-    (old kept).has(other) or other == id or is_required_by(kept, held, other)
+    (old kept).has(other) or other == id or is_required_by(kept, Held.of(held), other)
   }
 
   if wanted.has(id) or kept.has(id) { return }
 
   version = held.get(id) else return
   for done, link in version.links {
-    invariant keeps_links(kept, held, wanted)
-    invariant every earlier in version.links[..done] { stays(earlier, kept, held, wanted) }
+    invariant keeps_links(kept, Held.of(held), wanted)
+    invariant every earlier in version.links[..done] { stays(earlier, kept, Held.of(held), wanted) }
     invariant every other in old kept { kept.has(other) }
     invariant every other in kept {
-      (old kept).has(other) or version.links.has(other) or is_required_by(kept, held, other)
+      (old kept).has(other)
+        or version.links.has(other)
+        or is_required_by(kept, Held.of(held), other)
     }
 
     // allow(may-not-terminate): each link leads to a lower kind, and there are four kinds.
@@ -210,13 +298,13 @@ fn keep_with_links(edit kept: Set<Id>, held: Versions, wanted: Versions, id: Id)
 }
 
 // `kept` is all that the orders need from outside the working set, and nothing more.
-spec fn is_kept_for(ordered: [Id], kept: Set<Id>, held: Versions, wanted: Versions) -> Bool {
+spec fn is_kept_for(ordered: [Id], kept: Set<Id>, held: Held, wanted: Versions) -> Bool {
   keeps_links(kept, held, wanted)
     and (every id in ordered { stays(id, kept, held, wanted) })
     and (every id in kept { ordered.has(id) or is_required_by(kept, held, id) })
 }
 
-spec fn keeps_links(kept: Set<Id>, held: Versions, wanted: Versions) -> Bool {
+spec fn keeps_links(kept: Set<Id>, held: Held, wanted: Versions) -> Bool {
   every id in kept {
     not wanted.has(id)
       and held.get(id) is some(version)
@@ -224,10 +312,10 @@ spec fn keeps_links(kept: Set<Id>, held: Versions, wanted: Versions) -> Bool {
   }
 }
 
-spec fn stays(id: Id, kept: Set<Id>, held: Versions, wanted: Versions) -> Bool {
+spec fn stays(id: Id, kept: Set<Id>, held: Held, wanted: Versions) -> Bool {
   if held.has(id) { kept.has(id) or wanted.has(id) } else { true }
 }
 
-spec fn is_required_by(kept: Set<Id>, held: Versions, id: Id) -> Bool {
+spec fn is_required_by(kept: Set<Id>, held: Held, id: Id) -> Bool {
   any other in kept { held.get(other) is some(version) and version.links.has(id) }
 }

@@ -3,8 +3,11 @@ import ./plan { Step }
 import ./records { Id, Version, Versions }
 import ./working_set
 
+// The records on a tablet.
+pub type Held = SpecMap<Id, Version>
+
 // The version of a record that the tablet has after these steps, if it began with `held`.
-pub spec fn after(held: Versions, steps: [Step], id: Id) -> Version? {
+pub spec fn after(held: Held, steps: [Step], id: Id) -> Version? {
   version_after(held.get(id), steps, id)
 }
 
@@ -18,8 +21,27 @@ pub spec fn version_after(start: Version?, steps: [Step], id: Id) -> Version? {
   }
 }
 
+// All that the tablet holds after these steps.
+pub spec fn applied(held: Held, steps: [Step]) -> Held {
+  claim every id: Id { result.get(id) == after(held, steps, id) }
+
+  last = steps.last() else return held
+  earlier = applied(held, steps[..steps.size - 1])
+  match last {
+    :put(id, version) => earlier.with_entry(id, version)
+    :remove(id) => earlier.without(id)
+  }
+}
+
+// Every link leads to a record that's present, and is of a lower kind.
+pub spec fn is_whole(held: Held) -> Bool {
+  every id, version in held {
+    every link in version.links { held.has(link) and records.may_require(id, link) }
+  }
+}
+
 // Each step is due when it's taken, and the move could stop after any of them with no harm done.
-pub spec fn is_safe(steps: [Step], held: Versions, wanted: Versions, ordered: [Id]) -> Bool {
+pub spec fn is_safe(steps: [Step], held: Held, wanted: Versions, ordered: [Id]) -> Bool {
   last = steps.last() else return true
   earlier = steps[..steps.size - 1]
   is_safe(earlier, held, wanted, ordered)
@@ -28,7 +50,7 @@ pub spec fn is_safe(steps: [Step], held: Versions, wanted: Versions, ordered: [I
     and no_order_is_broken(steps, held, ordered)
 }
 
-pub spec fn is_due(step: Step, earlier: [Step], held: Versions, wanted: Versions) -> Bool {
+pub spec fn is_due(step: Step, earlier: [Step], held: Held, wanted: Versions) -> Bool {
   match step {
     // It's wanted, the tablet doesn't have it yet, and all that precedes it is up to date.
     :put(id, version) => wanted.get(id) == some(version)
@@ -46,7 +68,7 @@ pub spec fn is_due(step: Step, earlier: [Step], held: Versions, wanted: Versions
   }
 }
 
-pub spec fn no_link_dangles(steps: [Step], held: Versions) -> Bool {
+pub spec fn no_link_dangles(steps: [Step], held: Held) -> Bool {
   every id: Id {
     if after(held, steps, id) is some(version) {
       every link in version.links { after(held, steps, link) is not none }
@@ -54,7 +76,7 @@ pub spec fn no_link_dangles(steps: [Step], held: Versions) -> Bool {
   }
 }
 
-pub spec fn no_order_is_broken(steps: [Step], held: Versions, ordered: [Id]) -> Bool {
+pub spec fn no_order_is_broken(steps: [Step], held: Held, ordered: [Id]) -> Bool {
   every id in ordered {
     if held.has(id) { after(held, steps, id) is not none }
   }
@@ -63,7 +85,7 @@ pub spec fn no_order_is_broken(steps: [Step], held: Versions, ordered: [Id]) -> 
 // ## Part of a plan
 
 // Applying a batch to what the earlier steps left is the same as applying them all.
-pub proof fn steps_add_up(held: Versions, steps: [Step], start: Int, end: Int) {
+pub proof fn steps_add_up(held: Held, steps: [Step], start: Int, end: Int) {
   require 0 <= start <= end <= steps.size
   claim every id: Id {
     version_after(after(held, steps[..start], id), steps[start..end], id)
@@ -85,7 +107,7 @@ pub spec fn links_lead_down(versions: Versions) -> Bool {
 pub proof fn can_stop_anywhere(
   steps: [Step],
   count: Int,
-  held: Versions,
+  held: Held,
   wanted: Versions,
   ordered: [Id],
 ) {
@@ -108,7 +130,7 @@ pub proof fn nothing_is_undone(
   steps: [Step],
   start: Int,
   end: Int,
-  held: Versions,
+  held: Held,
   wanted: Versions,
   ordered: [Id],
 ) {
@@ -131,7 +153,7 @@ pub proof fn nothing_is_undone(
 pub proof fn presence_is_kept(
   steps: [Step],
   count: Int,
-  held: Versions,
+  held: Held,
   wanted: Versions,
   ordered: [Id],
 ) {

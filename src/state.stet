@@ -7,7 +7,6 @@ import ./catalog { Catalog }
 import ./plan { Plan }
 import ./records { Id, Name }
 import ./rejection { Rejection }
-import ./safety
 import ./tablets { Tablets }
 import ./working_set
 
@@ -82,7 +81,7 @@ pub fn State.plan_for(self, rep: Name, ordered: [Id]) -> Plan {
   claim every id: Id { result.held.get(id) == @tablets.held(rep, id) }
   claim working_set.is_for(@carried(rep), result.wanted, @catalog)
   claim result.ordered == ordered
-  claim safety.links_lead_down(result.held)
+  claim result.is_sound()
   claim before plan.make(start, _, _) {
     if @tablets.are_whole() { plan.is_whole(start) }
   }

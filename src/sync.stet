@@ -32,18 +32,13 @@ fn Syncer.try_to_reply(edit self, edit connection: listener.Connection, ordered:
   var move = @take_move(snapshot, ordered)
   steps = move.batch()
   if steps.is_empty() {
-    // A redraw may have been saved while the plan was made, so this doesn't ask the snapshot.
-    kept = if database.state().catalog.customers_arriving(@session.rep).is_empty() {
-      move.plan.kept
-    } else {
-      state.change(draft => moves.finish(edit draft, @session, ordered)) else return false
-    }
+    kept = @end_move(move, ordered)
+    if kept is some(ids) { connection.send(done_line(ids)) }
 
-    connection.send(done_line(kept))
-
-    // The tablet will ask for news. A plan that has steps is too large to hold while it's idle.
-    if move.plan.steps.is_empty() { @move = move }
-    return true
+    // The tablet will ask for news, but the steps are too large to hold while it's idle.
+    move.forget_sent_steps()
+    @move = move
+    return kept is not none
   }
 
   number = state.change(draft => move.offer(edit draft)) else return false
@@ -55,6 +50,18 @@ fn Syncer.try_to_reply(edit self, edit connection: listener.Connection, ordered:
   true
 }
 
+// Ends any covers that were waiting for this move, and returns the records that are kept for
+// orders. Returns none if the tablet has more to do after all.
+fn Syncer.end_move(self, move: Move, ordered: [Id]) -> Set<Id>? {
+  // A redraw may have been saved while the plan was made, so this doesn't ask the snapshot.
+  if database.state().catalog.customers_arriving(@session.rep).is_empty() { return move.plan.kept }
+
+  // `finish` makes a whole plan, which a revision would waste.
+  state.change(draft => {
+    if move.has_news(draft) { none } else { moves.finish(edit draft, @session, ordered) }
+  })
+}
+
 fn record_progress(session: Session, applied: BatchNumber) {
   if applied == 0 {
     while not state.change(draft => draft.tablets.start_over(session)) {}
@@ -63,9 +70,16 @@ fn record_progress(session: Session, applied: BatchNumber) {
   }
 }
 
-// Returns the move that's under way, or a new one if anything that it rested on has changed.
+// Returns the move that's under way with any new bodies, or a new one if anything else has changed.
 fn Syncer.take_move(edit self, snapshot: Frozen<State>, ordered: [Id]) -> Move {
-  if @move.take() is some(move) and move.can_go_on(snapshot, ordered) { return move }
+  if @move.take() is some(earlier) and earlier.can_go_on(snapshot, ordered) {
+    var move = earlier
+    if move.has_news(snapshot) {
+      move.catch_up(store.read_state(copy snapshot, saved => move.news(saved)))
+    }
+
+    return move
+  }
 
   store.read_state(copy snapshot, saved => Move(saved, @session, ordered, @max_steps))
 }

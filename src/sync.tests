@@ -194,7 +194,7 @@ test "a request that races with a new sign-in can't replace the batch that the n
   })
 }
 
-test "a plan that's under way is dropped when a record is revised or an order is taken" {
+test "a move that's under way takes in a record that's revised, or an order that's taken" {
   with_catalog(() => {
     set_territory("ann", "customer/cafe")
     expect connect_tablet("ann") == 1
@@ -205,6 +205,25 @@ test "a plan that's under way is dropped when a record is revised or an order is
     set_territory("ann", "")
     expect sync("1 2") == "BATCH 3: -customer/cafe -price_list/basic -product/tea"
     expect sync("1 3 picture/tea") == "DONE picture/tea"
+  })
+}
+
+test "a new body goes before the customer and the removals, unless the tablet holds it already" {
+  with_ann_at_cafe(() => {
+    expect put("picture/tea", body: "v2") == "OK revised"
+    expect put("product/tea", "picture/tea", body: "v2") == "OK revised"
+    set_territory("ann", "customer/inn")
+    expect sync("1 2") == "BATCH 3: +product/jam +picture/tea +product/tea"
+
+    expect put("customer/inn", "price_list/full", body: "v2") == "OK revised"
+    expect put("product/tea", "picture/tea", body: "v1") == "OK revised"
+    for body in ["v3", "v2"] { expect put("picture/tea", body: body) == "OK revised" }
+    expect sync("1 3") == "BATCH 4: +product/tea +price_list/full +customer/inn"
+
+    expect put("product/jam", body: "v2") == "OK revised"
+    expect sync("1 4") == "BATCH 5: +product/jam"
+    expect sync("1 5") == "BATCH 6: -customer/cafe -price_list/basic"
+    expect sync("1 6") == "DONE"
   })
 }
 

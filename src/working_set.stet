@@ -46,8 +46,12 @@ fn add_with_links(edit found: Versions, catalog: Catalog, id: Id) {
 }
 
 pub spec fn is_for(customers: [Id], found: Versions, catalog: Catalog) -> Bool {
+  is_current(found, catalog) and spans(customers, found)
+}
+
+// It has the customers and all that they require, by its own links.
+pub spec fn spans(customers: [Id], found: Versions) -> Bool {
   (every id in customers { found.has(id) })
-    and is_current(found, catalog)
     and links_come_first(found)
     // Nothing is here without a reason.
     and (every id, _ in found { customers.has(id) or is_linked_to(found, id) })
