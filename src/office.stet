@@ -1,12 +1,11 @@
 // Answers the office, which maintains the catalog and draws the territories.
 import server/listener
-import server/store
 import ./arrivals
 import ./catalog { Redraw }
 import ./protocol
 import ./records { BodySize, Contents, Name }
 import ./rejection { Rejection }
-import ./state { database, State }
+import ./state { State }
 
 // `known_reps` is those who have a tablet token.
 pub fn answer(edit connection: listener.Connection, line: [u8], known_reps: Set<Text>) {
@@ -28,12 +27,9 @@ pub fn answer(edit connection: listener.Connection, line: [u8], known_reps: Set<
       state.change(draft => arrivals.make_redraw(edit draft, redraw, known_reps))
       connection.send("OK\n")
     }
-    :preview(redraw) => {
-      reply = store.read_state(database.state(), saved => preview(saved, redraw, known_reps))
-      connection.send(reply)
-    }
-    :status(rep) => connection.send(store.read_state(database.state(), saved => status(saved, rep)))
-    :covers => connection.send(store.read_state(database.state(), saved => list_covers(saved)))
+    :preview(redraw) => connection.send(state.read(saved => preview(saved, redraw, known_reps)))
+    :status(rep) => connection.send(state.read(saved => status(saved, rep)))
+    :covers => connection.send(state.read(saved => list_covers(saved)))
   }
 }
 

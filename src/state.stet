@@ -1,4 +1,6 @@
 // The saved data, and the one way to change it.
+import backoff
+import error
 import server/marks
 import server/rules
 import server/saved_state
@@ -92,6 +94,23 @@ pub fn State.plan_for(self, rep: Name, ordered: [Id]) -> Plan {
   // Whole holdings pass the check in `plan.make`.
   proof if @tablets.are_whole() { tablets.can_be_planned_from(@tablets, rep, held) }
   plan.make(held, wanted, ordered)
+}
+
+// Calls `work` with the latest state. A busy store may drop that after a second, while `work` waits
+// its turn to read it. `work` is then called again with a newer one, so it has to be safe to
+// repeat.
+pub fn with_snapshot<T: Owned, E>(work: fn(Frozen<State>) -> T fails E | error.Error) -> T {
+  var retries = backoff.Backoff()
+  loop {
+    return work(database.state()) catch error.Error(failure) {
+      if failure.status == 503 and retries.wait() { continue }
+      fail failure
+    }
+  }
+}
+
+pub fn read<T: Copy + Owned>(report: pure fn(State) -> T fails Rejection allowing marks.Rows) -> T {
+  with_snapshot(snapshot => store.read_state(copy snapshot, report))
 }
 
 type Outcome<T: Copy + Owned> = saved(T) | refused(Rejection)

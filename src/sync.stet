@@ -21,14 +21,18 @@ pub fn Syncer.answer(edit self, edit connection: listener.Connection, line: [u8]
   if request.session != @session.number { fail Rejection.stale_session }
   record_progress(@session, request.applied)
 
-  while not @try_to_reply(edit connection, request.ordered) {}
+  while not state.with_snapshot(saved => @try_to_reply(edit connection, saved, request.ordered)) {}
 }
 
 // Returns false, and sends nothing, if an edit gave the tablet more to do just as it was done, or
 // gave back a customer just as it was to be removed.
-fn Syncer.try_to_reply(edit self, edit connection: listener.Connection, ordered: [Id]) -> Bool {
+fn Syncer.try_to_reply(
+  edit self,
+  edit connection: listener.Connection,
+  snapshot: Frozen<State>,
+  ordered: [Id],
+) -> Bool {
   // The plan and the bodies come from one snapshot, whatever the office does meanwhile.
-  snapshot = database.state()
   var move = @take_move(snapshot, ordered)
   steps = move.batch()
   if steps.is_empty() {
