@@ -117,7 +117,6 @@ fn on_tablet(saved: State, rep: Name, customers: [Id], edit last_gaps: LastGaps)
   in_doubt = saved.tablets.unanswered_removals(rep)
   var verdicts = Map<Id, Bool>(), found = List<Id>()
   for done, id in customers {
-    invariant are_right(verdicts, saved, rep)
     invariant if saved.catalog.is_valid() {
       every other: Id {
         found.has(other) == (customers[..done].has(other) and already_has(saved, rep, other))
@@ -161,7 +160,6 @@ fn holds_completely(
   count = version.links.size + 1
   first = (last_gaps.get(id) else 0) % count
   for end in first..first + count {
-    invariant are_right(verdicts, saved, rep)
     invariant if saved.catalog.is_valid() {
       every i, link in version.links {
         if first <= i < end or i + count < end {

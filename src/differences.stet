@@ -109,8 +109,6 @@ proof fn earlier_turns_are_over(
         and turn_of(id, wanted) >= turn_of(steps[at].id(), wanted))
   }
 
-  prove steps.has(steps[at])
-
   steps_reach_goals(steps, at, held, wanted, kept, ordered)
 }
 
@@ -132,7 +130,6 @@ proof fn start_is_safe(
     start_is_safe(steps, count - 1, held, wanted, kept, ordered)
     earlier_turns_are_over(steps, count - 1, held, wanted, kept, ordered)
     step_is_safe(steps[count - 1], steps[..count - 1], held, wanted, kept, ordered)
-    prove steps[..count] == steps[..count - 1] + [steps[count - 1]]
   }
 }
 

@@ -35,7 +35,6 @@ pub proof fn removes_only_what_is_held(move: Move, saved: State, at: Size) {
   Plan { steps, held, wanted, ordered, .. } = move.plan
   safety.can_stop_anywhere(steps, move.sent + at + 1, held, wanted, ordered)
   safety.nothing_is_undone(steps, move.sent, move.sent + at, held, wanted, ordered)
-  safety.can_stop_anywhere(steps, move.sent, held, wanted, ordered)
 }
 
 // When I'm told that I'm done, I hold my customers and all that they require, up to date. The
