@@ -131,9 +131,9 @@ A customer that a `REDRAW` takes from Ann's own list is *leaving* her, unless a 
 - As of their confirmed batch, their tablet holds it and all that it needs, up to date. It doesn't matter why, or what else the tablet is missing.
 - The reply to their latest `SYNC` wasn't a batch that removes it. The tablet may have applied that, and the customer would then be on no tablet.
 
-**The server can't know that a tablet was restored from a backup until it calls in.** Until then a redraw counts on what it last confirmed, so have a restored or wiped tablet send a `SYNC` before you redraw.
-
 This is judged once, when the redraw is made, for each customer on its own. One that a new representative has is removed from Ann's tablet by the ordinary rules, so an unsent order still keeps it. Covers from earlier redraws aren't judged again.
+
+**The server can't know that a tablet was restored from a backup until it calls in.** Until then a redraw counts on what it last confirmed, so have a restored or wiped tablet send a `SYNC` before you redraw.
 
 Ann *covers* a customer while it's leaving her and her tablet holds it, as of her confirmed batch. It then counts as part of her territory, so it stays and gets revisions, and `DONE` doesn't list it. A leaving customer that she doesn't hold is never sent to her. It stops leaving her only when:
 
@@ -141,9 +141,11 @@ Ann *covers* a customer while it's leaving her and her tablet holds it, as of he
 - a `REDRAW` gives it back to her
 - `TERRITORY` names her, or leaves the customer in nobody's territory.
 
+So once a cover has begun, if the new representative never calls in, it lasts until the office passes the customer on, or overrides it by `TERRITORY`.
+
 **The ids of leaving customers may total 64 MiB,** counted once for each representative whom they're leaving, whether or not that one holds them. That's about 919,000 of the longest ids. A redraw that would take the total over that gets `ERR unavailable` and changes nothing, and so does its `PREVIEW`. One that doesn't add to the total is never refused for it. Covers can be ended at any total, even one that an earlier build let grow further.
 
-So once a cover has begun, if the new representative never calls in, it lasts until the office passes the customer on, or overrides it by `TERRITORY`. A build from before `REDRAW` won't open the data while a customer is leaving anyone. Once any tablet has asked again without applying a batch of removals, a build that always waits for `DONE` may refuse the data too, even after that tablet has moved on. So may a build that doesn't save refusals, once any tablet has been refused.
+A build from before `REDRAW` won't open the data while a customer is leaving anyone. Once any tablet has asked again without applying a batch of removals, a build that always waits for `DONE` may refuse the data too, even after that tablet has moved on. So may a build that doesn't save refusals, once any tablet has been refused.
 
 ### A tablet
 
@@ -228,6 +230,7 @@ These hold from an empty store onward. Nothing checks them of data that an earli
 - That each request calls those functions with the right data, and that the saved holdings match the tablet's. Most of that is tested against a model tablet (src/model.tests), which checks the rules after each step.
 - That every `DONE` ends the covers that it should, and that no customer is ever off every tablet through races, crashes, unconfirmed batches and a ring of twenty territories (src/covers.tests, src/arrivals.tests, src/gaps.tests and src/main.tests).
 - That the covers of every accepted redraw can be ended (test/many_covers.stet and slow/many_covers.stet).
+- That tablets finish under steady revisions, and that a redraw doesn't look through every tablet that's behind (the other scripts in test/ and slow/).
 - How a redraw's line is read, which refusal a request gets, and the replies to `PUT`, `STATUS`, `PREVIEW` and `COVERS`.
 - That a record whose links were only reordered or repeated counts as unchanged, and so isn't resent.
 - That a tablet which has changed hands is refused, and that tablets go on from an earlier build's data (src/handover.tests and src/main.tests).
@@ -243,6 +246,8 @@ A revision that keeps a record's links doesn't need a new plan, and costs a move
 
 A redraw of 56,000 customers with the longest ids, which fills a line, takes about 0.4 s, and its preview about 0.7 s. That includes looking for them on each new representative's tablet. Other changes wait meanwhile.
 
-Tablets that are behind take about one look through a customer's records between them, as long as there's some revision that they've all missed. With 200 tablets of 90,000 records that share a customer, its redraw took up to 0.3 s and its preview 0.6 s after any one product was revised, and under a second after the price list was (slow/key_account.stet). If each is wrong in a different record, as when edits that only one of them saw were put back, each can still take 0.2 s.
+Tablets that are behind take about one look through a customer's records between them, as long as there's some revision that they've all missed. With 200 tablets of 90,000 records that share a customer, its redraw took up to 0.3 s and its preview 0.6 s after one product was revised (slow/key_account.stet), and each took under a second after the price list was. If each is wrong in a different record, as when edits that only one of them saw were put back, each can still take 0.2 s.
 
 A `DONE` that ends covers makes one more plan, and other changes wait for it. Ending a cover rewrites each list of leaving customers that has it. At the limit (see Covering) that takes about 1 s and 200 MB more with the longest ids, and ending them all takes 4 s.
+
+The scripts in slow/ take minutes, so `stet test --scripts` leaves them out. To run one, build it with `stet build slow/NAME.stet --dev -o tmp/NAME`, and start that in an empty folder, with the server's full path in `PROGRAM` and a free port in `PORT`.
