@@ -256,6 +256,7 @@ fn World.try_handover(edit self, from: Size, to: Size) {
   status = send("office", "STATUS {@tablets[to].rep}")
   expect @tablets[from].in_place_of(@tablets[to]).ask() == "ERR unknown-batch"
   expect send("office", "STATUS {@tablets[to].rep}") == status
+  @office.refused.add(@tablets[to].rep)
   @tablets[to].connect()
 }
 
