@@ -242,7 +242,7 @@ These hold from an empty store onward. Nothing checks them of data that an earli
 
 Bodies and tablets' holdings are on disk, and the catalog's ids and links are in memory. With a catalog of 220,000 records, a move of 90,000 took about a second on loopback, in under 200 MB. Allow about 45 MB for each tablet that makes such a move at the same time. A move is planned again, which takes about 0.1 s at that size, when the tablet signs in, loses a batch or changes its orders, when its territory or the links of a record in it are edited, when a customer stops leaving it, and at most once in 10,000 other edits. test/run.stet moves a tablet across 110,000 records.
 
-A revision that keeps a record's links doesn't need a new plan, and costs a move a few milliseconds. With one every second, thirty up-to-date tablets of 90,000 records that called in together were all done in 3 s, and twenty empty ones filled in about the 11 s that they take on a quiet catalog (slow/revisions.stet). **A revision that changes links costs a new plan for every tablet that needs the record.** So a steady stream of those, such as new products on a shared price list, can keep a few dozen tablets from `DONE` until it pauses.
+A revision that keeps a record's links doesn't need a new plan, and costs a move a few milliseconds. With one every second, thirty up-to-date tablets of 90,000 records that called in together were all done in 3 s, and twenty empty ones filled in 13 s, against 11 s on a quiet catalog (slow/revisions.stet). **A revision that changes links costs a new plan for every tablet that needs the record.** So a steady stream of those, such as new products on a shared price list, can keep a few dozen tablets from `DONE` until it pauses.
 
 A redraw of 56,000 customers with the longest ids, which fills a line, takes about 0.4 s, and its preview about 0.7 s. That includes looking for them on each new representative's tablet. Other changes wait meanwhile.
 
