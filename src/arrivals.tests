@@ -187,7 +187,7 @@ test "a tablet isn't waited for because of any other step that it hasn't confirm
 
 test "a customer is covered if the only other tablet that has it has no token" {
   with_inn_shared(reps => {
-    reps.restart(bob_has_token: false)
+    reps.restart_without_token_of("bob")
     expect office("REDRAW ann customer/cafe") == "OK"
     expect office("COVERS") == "OK 1\ncustomer/inn ann bob"
     expect office("STATUS ann") == "OK {reps.ann.applied} 0 0"
@@ -204,7 +204,7 @@ test "a preview doesn't count on a tablet that has no token, but does on another
   with_inn_shared(reps => {
     expect put("product/ale", body: "Bitter") == "OK revised"
     expect reps.bob.sync() == "+product/ale, DONE"
-    reps.restart(bob_has_token: false)
+    reps.restart_without_token_of("bob")
     expect office("PREVIEW ann customer/cafe") == "OK ann 1 6"
 
     set_territory("cy", "customer/inn")

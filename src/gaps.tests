@@ -120,9 +120,7 @@ test "whatever fails, a cover only ends once the new tablet has the customer, an
     expect office("REDRAW ann cy customer/cafe") == "OK"
     replies = simulate(() => reps.cy.sync())
 
-    power_loss()
-    start([])
-    reps.reconnect()
+    reps.restart_after_power_loss()
     _ = reps.ann.sync()
     expect has_every_customer([reps.ann, reps.bob, reps.cy])
     if replies.ends_with("DONE") { expect reps.ann.held.is_empty() }

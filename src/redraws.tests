@@ -78,9 +78,7 @@ test "whatever fails, a redraw is saved for everyone or nobody, and always if it
   with_three_reps(reps => {
     reply = simulate(() => send("office", "REDRAW ann customer/inn bob customer/cafe customer/pub"))
 
-    power_loss()
-    start([])
-    reps.reconnect()
+    reps.restart_after_power_loss()
     replies = (reps.ann.sync(), reps.bob.sync(), reps.ann.sync())
     if reply == "OK" or replies != ("DONE", "DONE", "DONE") {
       expect replies.0 == "+product/ale +customer/inn, DONE"

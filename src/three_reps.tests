@@ -1,13 +1,15 @@
 // The scene that the tests of redraws begin with.
-import server/scenarios { close, kill, start }
+import server/scenarios { close, kill, power_loss, start }
 import ./model { Tablet }
 import ./scenes { connect_office, put, send, set_territory, tokens_for, with_server }
+
+const everyone: List<Str> = ["ann", "bob", "cy"]
 
 pub data Reps { ann: Tablet, bob: Tablet, cy: Tablet }
 
 // Ann has the cafe, Bob has the inn and the pub, and Cy has nothing. Each has been told DONE.
 pub fn with_three_reps(scene: fn(edit Reps)) {
-  with_server(reps: ["ann", "bob", "cy"], batch_size: 500, () => {
+  with_server(reps: everyone, batch_size: 500, () => {
     for (id, links, body) in [
       ("product/tea", "", "Assam"),
       ("product/ale", "", "Mild"),
@@ -32,18 +34,29 @@ fn synced(rep: Str) -> Tablet {
   tablet
 }
 
-pub fn Reps.reconnect(edit self, bob_has_token: Bool = true) {
-  close("office")
-  connect_office()
-  @ann.connect()
-  if bob_has_token { @bob.connect() }
-  @cy.connect()
+pub fn Reps.restart(edit self) {
+  kill()
+  @start_with(everyone)
 }
 
-pub fn Reps.restart(edit self, bob_has_token: Bool = true) {
+pub fn Reps.restart_without_token_of(edit self, rep: Str) {
   kill()
-  start([if bob_has_token { tokens_for(["ann", "bob", "cy"]) } else { tokens_for(["ann", "cy"]) }])
-  @reconnect(bob_has_token)
+  @start_with(everyone.filter(other => other != rep))
+}
+
+pub fn Reps.restart_after_power_loss(edit self) {
+  power_loss()
+  @start_with(everyone)
+}
+
+// Starts the server with just these representatives' tokens, and signs them and the office in.
+fn Reps.start_with(edit self, reps: [Str]) {
+  start([tokens_for(reps)])
+  close("office")
+  connect_office()
+  if reps.has("ann") { @ann.connect() }
+  if reps.has("bob") { @bob.connect() }
+  if reps.has("cy") { @cy.connect() }
 }
 
 pub fn office(line: Str) -> Text { send("office", line) }
