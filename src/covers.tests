@@ -117,6 +117,43 @@ test "a wiped tablet isn't sent the customers that it covered" {
   })
 }
 
+test "a tablet that stands refused still covers its customers, and keeps its place" {
+  with_cafe_leaving(reps => {
+    expect Tablet { ..reps.ann, applied: 5 }.ask() == "ERR unknown-batch"
+    expect office("COVERS") == "OK 1\ncustomer/cafe ann cy"
+
+    expect reps.cy.sync() == gets_cafe
+    expect office("COVERS") == "OK 0"
+    expect reps.ann.sync() == drops_cafe
+  })
+}
+
+test "a representative with no token still covers a customer, but can't be given it back" {
+  with_cafe_leaving(reps => {
+    reps.restart_without_token_of("ann")
+    expect office("COVERS") == "OK 1\ncustomer/cafe ann cy"
+    expect office("REDRAW cy ann customer/cafe") == "ERR unknown-rep ann"
+    expect reps.cy.sync() == gets_cafe
+    expect office("COVERS") == "OK 0"
+
+    reps.restart()
+    expect reps.ann.sync() == drops_cafe
+  })
+}
+
+test "a cover for a mistyped name lasts until the office passes the customer on" {
+  with_three_reps(reps => {
+    set_territory("bbo", "customer/cafe")
+    expect office("REDRAW ann") == "OK"
+    expect office("COVERS") == "OK 1\ncustomer/cafe ann bbo"
+
+    expect office("REDRAW bbo bob customer/inn customer/pub customer/cafe") == "OK"
+    expect office("COVERS") == "OK 1\ncustomer/cafe ann bob"
+    expect reps.bob.sync() == gets_cafe
+    expect reps.ann.sync() == drops_cafe
+  })
+}
+
 test "a tablet that is only up to date after the redraw ends the cover by asking for news" {
   with_three_reps(reps => {
     set_territory("cy", "customer/cafe")
