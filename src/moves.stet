@@ -1,6 +1,11 @@
 // A tablet's move: a plan, and how much of it has been sent. It's kept between requests, since
 // planning each batch afresh would make a large move quadratic.
-part promises
+//
+// A request plans a move (`new`), or finds that the last one `can_go_on` and has it `catch_up` with
+// any new bodies. Then it will `offer` a batch and `advance` past it, or else `finish`.
+//
+// freshness.stet defines the terms that the claims use, and says which holds when.
+part freshness, promises
 
 import ./batches { MaxSteps }
 import ./catalog { Catalog }
@@ -8,14 +13,14 @@ import ./plan { Plan, Revision, Revisions, Step }
 import ./records { Id, Name, Version, Versions }
 import ./safety { after }
 import ./state { State }
-import ./tablets { BatchNumber, Session }
+import ./tablets { BatchNumber, Session, Tablets }
 import ./working_set
 
 pub type Move {
   session: Session,
   max_steps: MaxSteps,
   pub readonly plan: Plan,
-  edition: Int,  // The edition of the catalog that it was made from.
+  edition: Int,  // The edition of the catalog that it was planned from, or last caught up with.
   ordered: List<Id>,
   last_batch: BatchNumber,  // The batch that the unsent steps follow.
   sent: Size,               // How many steps have been sent.
@@ -32,74 +37,7 @@ pub type Move {
     @plan.steps[at].is_removal() == @plan.steps[@sent].is_removal()
   }
 
-// The plan is for the territory and the catalog as they are, and the tablet has confirmed just the
-// steps that have been sent. So all that a Plan promises is true of the rest of this move.
-pub spec fn Move.is_up_to_date(self, saved: State) -> Bool {
-  @plan.is_sound()
-    and @has_working_set(saved)
-    and @last_batch == saved.tablets.confirmed(@session.rep)
-    and every id: Id {
-      saved.tablets.held(@session.rep, id) == @version_at(@sent, id)
-    }
-}
-
-// The move is up to date, apart from what `has_news` would notice.
-pub spec fn Move.only_lacks_bodies(self, saved: State) -> Bool {
-  @agrees_with(saved)
-    and @last_batch == saved.tablets.confirmed(@session.rep)
-    and saved.catalog.has_left_alone(@session.rep, @plan.wanted_ids, @edition)
-}
-
-// The same, apart from what `can_go_on` would notice too. Unlike being up to date, that stays true
-// whatever else is saved.
-pub spec fn Move.agrees_with(self, saved: State) -> Bool { @would_agree(saved, @last_batch, @sent) }
-
-spec fn Move.would_agree(self, saved: State, batch: BatchNumber, count: Int) -> Bool {
-  rep = @session.rep
-  @plan.is_sound()
-    and safety.links_lead_down(@plan.wanted)
-    and @edition <= saved.catalog.edition
-    and (if saved.catalog.has_left_alone(rep, @plan.wanted_ids, @edition) {
-      @began_with_working_set(saved.catalog)
-    })
-    and 0 <= batch <= saved.tablets.last_offered(rep)
-    and every id: Id {
-      if batch == 0 {
-        @version_at(count, id) is none
-      } else if saved.tablets.knows(rep, batch) {
-        @version_at(count, id) == saved.tablets.held_at(rep, batch, id)
-      } else {
-        true
-      }
-    }
-}
-
-spec fn Move.has_working_set(self, saved: State) -> Bool {
-  working_set.is_for(saved.carried(@session.rep), @plan.wanted, saved.catalog)
-}
-
-// The same, but for new bodies, and by what the tablet held when the plan began. The move neither
-// adds nor removes a leaving customer, so its own steps don't change which are covered.
-spec fn Move.began_with_working_set(self, catalog: Catalog) -> Bool {
-  leaving = catalog.leaving(@session.rep)
-  covered = leaving.filter(id => @plan.held.has(id))
-  working_set.spans(catalog.territory(@session.rep) + covered, @plan.wanted)
-    and (every id in leaving { @plan.wanted.has(id) == @plan.held.has(id) })
-    and every id, version in @plan.wanted {
-      catalog.links_of(id) == some(version.links)
-        and (catalog.was_revised(id, @edition) or catalog.versions.row(id) == some(version))
-    }
-}
-
-// The version that the tablet has after the first `count` steps.
-spec fn Move.version_at(self, count: Int, id: Id) -> Version? {
-  after(@plan.held, @plan.steps[..count.clamp(0, @plan.steps.size)], id)
-}
-
-pub proof fn agreement_lasts(move: Move, saved: State, later: State) {
-  require move.agrees_with(saved) and later.is_valid() and later.follows(saved)
-  claim move.agrees_with(later)
-}
+// ## Planning
 
 // Plans a move from the tablet's confirmed batch.
 pub fn Move.new(saved: State, session: Session, ordered: [Id], max_steps: MaxSteps) -> Move {
@@ -127,16 +65,6 @@ pub fn Move.new(saved: State, session: Session, ordered: [Id], max_steps: MaxSte
   }
 }
 
-// Nothing links to a customer, so one that's leaving is wanted only if it's covered.
-proof fn wants_only_covers(saved: State, rep: Name, wanted: Versions) {
-  require saved.catalog.is_valid() and working_set.is_for(saved.carried(rep), wanted, saved.catalog)
-  claim safety.links_lead_down(wanted)
-  claim every id in saved.catalog.leaving(rep) { wanted.has(id) == saved.is_covering(rep, id) }
-
-  prove every id in saved.catalog.leaving(rep) { records.kind_of(id) is :customer }
-  prove every id in saved.catalog.leaving(rep) { not working_set.is_linked_to(wanted, id) }
-}
-
 // Returns false if anything that the plan rests on has changed, other than its records' bodies.
 pub fn Move.can_go_on(self, saved: State, ordered: [Id]) -> Bool {
   claim succeeds == saved.tablets.is_latest(@session)
@@ -161,31 +89,10 @@ pub fn Move.has_news(self, saved: State) -> Bool {
   not revised.is_empty()
 }
 
-proof fn is_current_without_news(move: Move, saved: State) {
-  require move.only_lacks_bodies(saved)
-  require every id in move.plan.wanted_ids { not saved.catalog.was_revised(id, move.edition) }
-  claim move.is_up_to_date(saved)
-
-  Plan { steps, held, wanted, ordered, .. } = move.plan
-  safety.presence_is_kept(steps, move.sent, held, wanted, ordered)
-}
-
 // The new bodies of a move's records, as of this edition of the catalog.
 pub type News { edition: Int, revisions: Revisions }
 
-spec fn Move.is_news(self, news: News, saved: State) -> Bool {
-  news.edition == saved.catalog.edition and every id: Id {
-    if news.revisions.get(id) is some(revision) {
-      @plan.wanted_ids.has(id)
-        and saved.catalog.versions.row(id) == some(revision.version)
-        and revision.is_held == (saved.tablets.held(@session.rep, id) == some(revision.version))
-    } else {
-      not @plan.wanted_ids.has(id) or not saved.catalog.was_revised(id, @edition)
-    }
-  }
-}
-
-// Call this only if the move can go on.
+// Looks up the new bodies of a move that can go on.
 pub fn Move.news(self, saved: State) -> News {
   claim if @only_lacks_bodies(saved) { @is_news(result, saved) }
 
@@ -231,33 +138,11 @@ pub fn Move.catch_up(edit self, news: News) {
       @is_up_to_date(saved) and @agrees_with(saved)
     }
   } by {
-    if before.only_lacks_bodies(saved) and before.is_news(news, saved) {
-      has_caught_up(self, before, news, saved)
-    }
+    has_caught_up(self, before, news, saved)
   }
 }
 
-proof fn has_caught_up(move: Move, before: Move, news: News, saved: State) {
-  require before.only_lacks_bodies(saved) and before.is_news(news, saved)
-  require move.session == before.session and move.last_batch == before.last_batch
-  require move.sent == 0 and before.sent == 0 and move.edition == news.edition
-  require move.plan.is_like(before.plan) and identical(move.plan.held, before.plan.held)
-  require plan.is_revised(move.plan.wanted, before.plan.wanted, news.revisions)
-  require if before.plan.can_take(news.revisions) { move.plan.is_sound() }
-  claim move.is_up_to_date(saved) and move.agrees_with(saved)
-
-  prove before.plan.can_take(news.revisions)
-  prove working_set.is_current(move.plan.wanted, saved.catalog)
-  prove every id: Id {
-    move.plan.wanted.get(id)?.links == before.plan.wanted.get(id)?.links
-  }
-
-  prove move.began_with_working_set(saved.catalog)
-  prove move.agrees_with(saved)
-
-  is_current_without_news(move, saved)
-}
-
+// Drops the steps that have been sent, so that the plan starts from the last batch.
 pub fn Move.forget_sent_steps(edit self) {
   claim @session == old @session and @max_steps == old @max_steps and @ordered == old @ordered
   claim @sent == 0 and @edition == old @edition and @last_batch == old @last_batch
@@ -300,7 +185,8 @@ pub fn Move.offer(self, edit saved: State) -> BatchNumber? {
       and result is some(number)
       and (old saved).is_valid()
       and @agrees_with(old saved) {
-    @would_agree(saved, number, @batch_end)
+    @agrees_with_catalog(saved.catalog)
+      and @agrees_with_batch(saved.tablets, number, @batch_end)
       and if (old saved).tablets.are_whole() { saved.tablets.are_whole() }
   }
 
@@ -338,7 +224,10 @@ pub fn Move.offer(self, edit saved: State) -> BatchNumber? {
 pub fn Move.advance(edit self, number: BatchNumber) {
   claim @session == old @session and @max_steps == old @max_steps and @sent == old @batch_end
   claim every saved: State {
-    if (old self).would_agree(saved, number, old @batch_end) { @agrees_with(saved) }
+    if (old self).agrees_with_catalog(saved.catalog)
+        and (old self).agrees_with_batch(saved.tablets, number, old @batch_end) {
+      @agrees_with(saved)
+    }
   }
 
   @last_batch = number

@@ -1,5 +1,6 @@
-// Plans the steps that take a tablet from what it holds to what it should hold.
-part differences
+// Plans the steps that take a tablet from what it holds to what it should hold. soundness.stet
+// defines the terms that the claims use, and differences.stet has the reasons why they hold.
+part differences, soundness
 
 import ./records { Id, Version, Versions }
 import ./safety { after, Held, is_safe }
@@ -29,42 +30,32 @@ pub type Plan {
   pub readonly kept: Set<Id>,  // The records that stay only because an unsent order needs them.
   pub readonly wanted_ids: Set<Id>,  // The records of the working set, held or not, in order.
 
-  // What it starts from, and what it's for.
+  // What it starts from, and what it's for. The running program doesn't keep these.
   pub readonly held: ProofOnly<Held>,
   pub readonly wanted: ProofOnly<Versions>,
   pub readonly ordered: ProofOnly<List<Id>>,
 }
 
-// What a plan promises. A new one always keeps this, and a revised one does if it was told the
-// truth.
-pub spec fn Plan.is_sound(self) -> Bool {
-  is_safe(@steps, @held, @wanted, @ordered)
-    // The tablet ends with exactly its working set, and what its orders need as it was.
-    and (every id: Id {
-      after(@held, @steps, id) == if @kept.has(id) { @held.get(id) } else { @wanted.get(id) }
-    })
-    and is_difference(@steps, @held, @wanted, @kept, @ordered)
-    and @wanted_ids.size == @wanted.size
-    and every id: Id { @wanted_ids.position(id) == @wanted.position(id) }
-}
-
 // `wanted` is the working set, and `ordered` is the records that unsent orders refer to.
 pub fn make(held: Versions, wanted: Versions, ordered: [Id]) -> Plan {
+  // The code reads holdings from a Map, and the proofs from a `Held`. safety.stet says why.
+  spec start = Held.of(held)
+
   require is_whole(held)
   proved require links_come_first(wanted)
   claim result.is_sound()
-  claim identical(result.held, Held.of(held)) and identical(result.wanted, wanted)
+  claim identical(result.held, start) and identical(result.wanted, wanted)
   claim result.ordered == ordered
 
   kept = kept_for_orders(held, wanted, ordered)
   var steps = puts(held, wanted)
   add_removals(edit steps, held, wanted, kept)
-  proof difference_is_safe(steps, Held.of(held), wanted, kept, ordered)
+  proof difference_is_safe(steps, start, wanted, kept, ordered)
   Plan {
     steps,
     kept,
     wanted_ids: Set.of(wanted.keys()),
-    held: proof_only(Held.of(held)),
+    held: proof_only(start),
     wanted: proof_only(wanted),
     ordered: proof_only(ordered),
   }
@@ -124,52 +115,14 @@ pub fn Plan.revise(edit self, revisions: Revisions) {
   proof if is_fair { difference_is_safe(@steps, @held, @wanted, @kept, @ordered) }
 }
 
+// Returns the key by which steps are sorted. Puts come first, in the working set's order, and then
+// removals, from the highest kind down. That's the order in which `make` builds them.
 fn turn_among(wanted_ids: Set<Id>, id: Id) -> Int {
   wanted_ids.position(id) else (wanted_ids.size + records.level_count - records.level_of(id))
 }
 
-// It's for the same records and the same orders.
-pub spec fn Plan.is_like(self, before: Plan) -> Bool {
-  identical(@wanted_ids, before.wanted_ids)
-    and identical(@kept, before.kept)
-    and @ordered == before.ordered
-}
-
-// Each revision keeps a wanted record's links, and is right about what the tablet holds.
-pub spec fn Plan.can_take(self, revisions: Revisions) -> Bool {
-  every id, revision in revisions {
-    @wanted.get(id) is some(was)
-      and was.links == revision.version.links
-      and revision.is_held == (@held.get(id) == some(revision.version))
-  }
-}
-
-pub spec fn is_revised(wanted: Versions, before: Versions, revisions: Revisions) -> Bool {
-  wanted.size == before.size and every id: Id {
-    wanted.position(id) == before.position(id)
-      and wanted.get(id)
-        == if before.has(id) and revisions.get(id) is some(revision) {
-          some(revision.version)
-        } else {
-          before.get(id)
-        }
-  }
-}
-
-// Only proofs call this, but a spec function can't edit a Map.
-fn revised(take wanted: Versions, revisions: Revisions) -> Versions {
-  claim is_revised(result, old wanted, revisions)
-  claim never panics
-  claim terminates
-
-  for id, edit version in wanted {
-    if revisions.get(id) is some(revision) { version = revision.version }
-  }
-
-  wanted
-}
-
-// Every link leads to a record that's present, and is of a lower kind.
+// Every link leads to a record that's present, and is of a lower kind. This is the check that runs,
+// and `safety.is_whole` is the rule.
 pub fn is_whole(held: Versions) -> Bool {
   every id, version in held {
     version.links.all(link => held.has(link) and records.may_require(id, link))
@@ -255,11 +208,13 @@ fn add_removals(edit steps: List<Step>, held: Versions, wanted: Versions, kept: 
 // ## Unsent orders
 
 fn kept_for_orders(held: Versions, wanted: Versions, ordered: [Id]) -> Set<Id> {
-  claim is_kept_for(ordered, result, Held.of(held), wanted)
+  spec start = Held.of(held)
+
+  claim is_kept_for(ordered, result, start, wanted)
 
   var kept = Set<Id>()
   for done, id in ordered {
-    invariant is_kept_for(ordered[..done], kept, Held.of(held), wanted)
+    invariant is_kept_for(ordered[..done], kept, start, wanted)
 
     keep_with_links(edit kept, held, wanted, id)
   }
@@ -270,24 +225,24 @@ fn kept_for_orders(held: Versions, wanted: Versions, ordered: [Id]) -> Set<Id> {
 // This follows the links of the version on the tablet, since the catalog's may have changed or
 // gone. An order can't fetch a record that the tablet doesn't hold.
 fn keep_with_links(edit kept: Set<Id>, held: Versions, wanted: Versions, id: Id) {
-  proved require keeps_links(kept, Held.of(held), wanted)
-  claim keeps_links(kept, Held.of(held), wanted) and stays(id, kept, Held.of(held), wanted)
+  spec start = Held.of(held)
+
+  proved require keeps_links(kept, start, wanted)
+  claim keeps_links(kept, start, wanted) and stays(id, kept, start, wanted)
   claim every other in old kept { kept.has(other) }
   claim every other in kept {
-    (old kept).has(other) or other == id or is_required_by(kept, Held.of(held), other)
+    (old kept).has(other) or other == id or is_required_by(kept, start, other)
   }
 
   if wanted.has(id) or kept.has(id) { return }
 
   version = held.get(id) else return
   for done, link in version.links {
-    invariant keeps_links(kept, Held.of(held), wanted)
-    invariant every earlier in version.links[..done] { stays(earlier, kept, Held.of(held), wanted) }
+    invariant keeps_links(kept, start, wanted)
+    invariant every earlier in version.links[..done] { stays(earlier, kept, start, wanted) }
     invariant every other in old kept { kept.has(other) }
     invariant every other in kept {
-      (old kept).has(other)
-        or version.links.has(other)
-        or is_required_by(kept, Held.of(held), other)
+      (old kept).has(other) or version.links.has(other) or is_required_by(kept, start, other)
     }
 
     // allow(may-not-terminate): each link leads to a lower kind, and there are four kinds.
@@ -295,27 +250,4 @@ fn keep_with_links(edit kept: Set<Id>, held: Versions, wanted: Versions, id: Id)
   }
 
   kept.add(id)
-}
-
-// `kept` is all that the orders need from outside the working set, and nothing more.
-spec fn is_kept_for(ordered: [Id], kept: Set<Id>, held: Held, wanted: Versions) -> Bool {
-  keeps_links(kept, held, wanted)
-    and (every id in ordered { stays(id, kept, held, wanted) })
-    and (every id in kept { ordered.has(id) or is_required_by(kept, held, id) })
-}
-
-spec fn keeps_links(kept: Set<Id>, held: Held, wanted: Versions) -> Bool {
-  every id in kept {
-    not wanted.has(id)
-      and held.get(id) is some(version)
-      and every link in version.links { stays(link, kept, held, wanted) }
-  }
-}
-
-spec fn stays(id: Id, kept: Set<Id>, held: Held, wanted: Versions) -> Bool {
-  if held.has(id) { kept.has(id) or wanted.has(id) } else { true }
-}
-
-spec fn is_required_by(kept: Set<Id>, held: Held, id: Id) -> Bool {
-  any other in kept { held.get(other) is some(version) and version.links.has(id) }
 }

@@ -3,7 +3,9 @@ import ./plan { Step }
 import ./records { Id, Version, Versions }
 import ./working_set
 
-// The records on a tablet.
+// The records on a tablet, as proofs see them. The code reads them into `Versions`, which is a Map,
+// and `Held.of` converts that. Proofs also need the holdings partway through a plan (`applied`),
+// which the code never builds, and a spec function can edit a SpecMap but not a Map.
 pub type Held = SpecMap<Id, Version>
 
 // The version of a record that the tablet has after these steps, if it began with `held`.
