@@ -13,7 +13,7 @@ A customer that I cover counts as part of my territory in all of these.
 5. I'm never sent a record that I already hold unchanged.
 6. Whenever a move is interrupted, or my territory changes again, it goes on from the last batch that I confirmed.
 7. I'm never sent a record from outside my territory, and only the office can change the catalog or a territory.
-8. My tablet is never told that it's done, or sent a batch, on the strength of a number that was sent to someone else. The exceptions are equal numbers from builds that counted from 1, and a chance match, which has to be rarer than one handover in a billion.
+8. My tablet is never told that it's done, or sent a batch, on the strength of a number that was sent to someone else. The exceptions are equal numbers from builds that counted from 1, and a chance match, which has to be rarer than one in a billion tablets that change hands.
 9. A refused number never costs the rightful tablet its place.
 10. A redraw never takes a customer off every tablet. However requests overlap, I'm not told to remove it until a new representative's tablet has it with all that it needs, unless the office overrides that by `TERRITORY`. A tablet that has no token, or stands refused, doesn't count.
 11. A redraw takes effect for everyone at once or for nobody, even through a crash.

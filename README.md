@@ -156,7 +156,7 @@ A build from before `REDRAW` won't open the data while a customer is leaving any
 
 A step is a `PUT`, written as the office writes it, or `REMOVE id`. `DONE` lists the records that are kept only for orders. The server doesn't push, so a tablet sends `SYNC` until it gets `DONE`, and again whenever it wants news.
 
-A batch number is good only for the representative to whom it was sent. From anyone else it gets `ERR unknown-batch`. The representative then stands refused (see Covering), but nothing else changes, so the rightful tablet can still go on. Each representative's numbers start from a hash of their name, and about one handover in 10^15 matches by chance. They have 16 digits and stay below 2^53, so a tablet needs a 64-bit integer or a double for them.
+A batch number is good only for the representative to whom it was sent. From anyone else it gets `ERR unknown-batch`. The representative then stands refused (see Covering), but nothing else changes, so the rightful tablet can still go on. Each representative's numbers start from a hash of their name, and a tablet that changes hands matches by chance about one time in 10^15. They have 16 digits and stay below 2^53, so a tablet needs a 64-bit integer or a double for them.
 
 **Numbers from earlier builds aren't protected from each other.** Those builds counted everyone's batches from 1, and equal numbers can't be told apart. A tablet goes on from such a number with no wipe, and an unconfirmed batch that's sent again keeps it. It's protected once it has applied a batch with a new number, so take care to wipe one that changes hands before then.
 
@@ -233,7 +233,7 @@ These hold from an empty store onward. Nothing checks them of data that an earli
 - That tablets finish under steady revisions, and that a redraw doesn't look through every tablet that's behind (the other scripts in test/ and slow/).
 - How a redraw's line is read, which refusal a request gets, and the replies to `PUT`, `STATUS`, `PREVIEW` and `COVERS`.
 - That a record whose links were only reordered or repeated counts as unchanged, and so isn't resent.
-- That a tablet which has changed hands is refused, and that tablets go on from an earlier build's data (src/handover.tests and src/main.tests).
+- That a tablet which has changed hands is refused, and that tablets go on from an earlier build's data (src/changed_hands.tests and src/main.tests).
 - That a plan is kept through new bodies and through edits that don't affect it, that it has the very same steps as a fresh one, and that customers come in the territory's order, with covered ones last.
 - That a tablet's replies, with their counts, numbers and order, don't depend on records outside its territory or on other tablets, beyond the end of a cover. A test compares them with and without such records. It doesn't compare how long they take.
 - The bytes on the wire, which errors close the connection, that signing in ends the older one, the checks of tokens at startup, that stopping doesn't wait for idle clients, the example above, and recovery from crashes and disk faults.

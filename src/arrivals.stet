@@ -9,21 +9,20 @@ spec fn already_has(saved: State, rep: Name, id: Id) -> Bool {
   is_complete(saved, rep, id, records.level_count) and not saved.tablets.may_have_removed(rep, id)
 }
 
-spec fn works(saved: State, known_reps: Set<Text>, rep: Name) -> Bool {
-  known_reps.has(rep) and not saved.tablets.stands_refused(rep)
+spec fn works(saved: State, reps_with_tokens: Set<Text>, rep: Name) -> Bool {
+  reps_with_tokens.has(rep) and not saved.tablets.stands_refused(rep)
 }
 
 // Someone who would list the customer after the redraw already has it, on a tablet that works.
-spec fn has_arrived(saved: State, redraw: Redraw, known_reps: Set<Text>, id: Id) -> Bool {
+spec fn has_arrived(saved: State, redraw: Redraw, reps_with_tokens: Set<Text>, id: Id) -> Bool {
   any owner: Name {
     saved.catalog.would_list(redraw, owner, id)
-      and works(saved, known_reps, owner)
+      and works(saved, reps_with_tokens, owner)
       and already_has(saved, owner, id)
   }
 }
 
-// `known_reps` is those who have a tablet token.
-pub fn make_redraw(edit saved: State, redraw: Redraw, known_reps: Set<Text>) {
+pub fn make_redraw(edit saved: State, redraw: Redraw, reps_with_tokens: Set<Text>) {
   spec before = old saved
 
   claim identical(saved.tablets, before.tablets)
@@ -35,7 +34,7 @@ pub fn make_redraw(edit saved: State, redraw: Redraw, known_reps: Set<Text>) {
       every id: Id {
         saved.catalog.leaving(rep).has(id)
           == if before.catalog.would_take(redraw, rep, id) {
-            not has_arrived(before, redraw, known_reps, id)
+            not has_arrived(before, redraw, reps_with_tokens, id)
           } else {
             before.catalog.leaving(rep).has(id) and not saved.catalog.territory(rep).has(id)
           }
@@ -50,7 +49,7 @@ pub fn make_redraw(edit saved: State, redraw: Redraw, known_reps: Set<Text>) {
         if before.catalog.entrusts(rep, id) and not saved.catalog.entrusts(rep, id) {
           any owner: Name {
             saved.catalog.territory(owner).has(id)
-              and known_reps.has(owner)
+              and reps_with_tokens.has(owner)
               and not before.tablets.stands_refused(owner)
               and already_has(before, owner, id)
           }
@@ -59,23 +58,23 @@ pub fn make_redraw(edit saved: State, redraw: Redraw, known_reps: Set<Text>) {
     }
   }
 
-  saved.catalog.redraw(redraw, known_reps, arrived_customers(saved, redraw, known_reps))
+  saved.catalog.redraw(redraw, reps_with_tokens, arrived_customers(saved, redraw, reps_with_tokens))
 }
 
 // Returns the customers that the redraw takes from someone, and that a new representative has.
-fn arrived_customers(saved: State, redraw: Redraw, known_reps: Set<Text>) -> Set<Id> {
+fn arrived_customers(saved: State, redraw: Redraw, reps_with_tokens: Set<Text>) -> Set<Id> {
   claim if saved.catalog.is_valid() {
     every id: Id {
       result.has(id)
         == ((any rep: Name { saved.catalog.would_take(redraw, rep, id) })
-          and has_arrived(saved, redraw, known_reps, id))
+          and has_arrived(saved, redraw, reps_with_tokens, id))
     }
   }
 
   taken = saved.catalog.taken_by(redraw)
   var arrived = Set<Id>(), last_gaps = LastGaps()
   owners = saved.catalog.possible_owners(taken, redraw)
-    .filter(rep => known_reps.has(rep) and not saved.tablets.is_refused(rep))
+    .filter(rep => reps_with_tokens.has(rep) and not saved.tablets.is_refused(rep))
   for rep in owners {
     invariant if saved.catalog.is_valid() {
       every id: Id {

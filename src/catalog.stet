@@ -46,8 +46,8 @@ pub type Catalog {
   bodies: store.Table<Id, Body, store.OnDisk> = store.Table(),  // Pictures would fill the memory.
   territories: store.Table<Name, Territory, store.InMemory, TerritoryIndexes> = store.Table(),
 
-  // The customers that redraws have taken from each representative, and that haven't been handed
-  // over yet. Each list is sorted.
+  // The customers that are leaving each representative: a redraw has taken them, and they haven't
+  // been handed over yet. Each list is sorted. The name is part of the saved data's form.
   departures: store.Table<Name, Territory, store.InMemory, TerritoryIndexes> = store.Table(),
 
   // These are by the edition that each one made. Only plans need them, and those aren't saved.
@@ -62,7 +62,7 @@ pub fn Catalog.new() -> Catalog { Catalog {} }
 pub spec fn Catalog.is_valid(self) -> Bool {
   @links_are_whole()
     and @territories_are_whole()
-    and @departures_can_end()
+    and @leaving_can_end()
     and @bodies_match()
     and @has_forgotten_old_edits()
 }
@@ -252,10 +252,10 @@ pub fn Catalog.set_territory(edit self, rep: Name, customers: [Id]) {
   }
 
   @check_customers(customers)
-  arriving = @customers_arriving(rep)
+  at_risk = @own_customers_leaving_others(rep)
   @assign(rep, customers, leaving: [])
-  orphans = Set.of(arriving.filter(id => not @is_assigned(id)))
-  prove every id: Id { orphans.has(id) == (arriving.has(id) and not @is_listed(id)) }
+  orphans = Set.of(at_risk.filter(id => not @is_assigned(id)))
+  prove every id: Id { orphans.has(id) == (at_risk.has(id) and not @is_listed(id)) }
   prove every id: Id {
     if (old self).is_listed(id) { @is_listed(id) or (old self).territory(rep).has(id) }
   }
@@ -290,6 +290,7 @@ fn Catalog.assign(edit self, rep: Name, customers: [Id], leaving: [Id]) {
   }
 
   @set_leaving(rep, leaving)
+  @note(:territory(rep))
 }
 
 fn Catalog.set_leaving(edit self, rep: Name, customers: [Id]) {
@@ -298,11 +299,9 @@ fn Catalog.set_leaving(edit self, rep: Name, customers: [Id]) {
   } else {
     @departures.put(rep, Territory { customers })
   }
-
-  @note(:territory(rep))
 }
 
-// Any changes to territories and departures were noted, and the records are as they were.
+// Any changes to territories and leaving customers were noted, and the records are as they were.
 spec fn Catalog.changes_only_reps(self, before: Catalog) -> Bool {
   @follows(before)
     and identical(@versions, before.versions)

@@ -250,7 +250,7 @@ test "no mix of redraws and unconfirmed batches takes a customer off every table
 }
 
 // One tablet is given the other's token, and then the rightful one signs in again.
-fn World.try_handover(edit self, from: Size, to: Size) {
+fn World.try_changing_hands(edit self, from: Size, to: Size) {
   if @tablets[from].applied == 0 { return }  // It's empty, so anyone may start over with it.
 
   status = send("office", "STATUS {@tablets[to].rep}")
@@ -268,7 +268,7 @@ test "whenever a tablet changes hands, it's refused and the rightful one keeps i
     for _ in 0..30 {
       if world.rng.below(3) == 0 { world.act_as_office() } else { world.act_as_tablet() }
       from = world.rng.below(2)
-      world.try_handover(from, 1 - from)
+      world.try_changing_hands(from, 1 - from)
     }
 
     world.settle()

@@ -156,9 +156,9 @@ pub fn Tablet.connect(edit self) {
 
 // Returns this tablet, unwiped, once it has signed in with the token of the one that it replaces.
 pub fn Tablet.in_place_of(self, replaced: Tablet) -> Tablet {
-  var handed_over = Tablet { ..self, rep: replaced.rep, session: replaced.session }
-  handed_over.connect()
-  handed_over
+  var unwiped = Tablet { ..self, rep: replaced.rep, session: replaced.session }
+  unwiped.connect()
+  unwiped
 }
 
 pub fn Tablet.ask(self) -> Text {

@@ -243,7 +243,7 @@ pub fn finish(edit saved: State, session: Session, ordered: [Id]) -> Set<Id>? {
   claim identical(saved.tablets, (old saved).tablets)
   claim if succeeds and result is not none {
     saved.catalog.was_handed_over(session.rep, (old saved).catalog)
-      and has_arrived(old saved, session.rep)
+      and holds_own_customers(old saved, session.rep)
   } else {
     identical(saved.catalog, (old saved).catalog)
   }

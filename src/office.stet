@@ -7,8 +7,7 @@ import ./records { BodySize, Contents, Name }
 import ./rejection { Rejection }
 import ./state { State }
 
-// `known_reps` is those who have a tablet token.
-pub fn answer(edit connection: listener.Connection, line: [u8], known_reps: Set<Text>) {
+pub fn answer(edit connection: listener.Connection, line: [u8], reps_with_tokens: Set<Text>) {
   match protocol.parse_office_request(line) {
     :put(id, body_size, links) => {
       contents = Contents(links, read_body(edit connection, body_size))
@@ -24,10 +23,11 @@ pub fn answer(edit connection: listener.Connection, line: [u8], known_reps: Set<
       connection.send("OK\n")
     }
     :redraw(redraw) => {
-      state.change(draft => arrivals.make_redraw(edit draft, redraw, known_reps))
+      state.change(draft => arrivals.make_redraw(edit draft, redraw, reps_with_tokens))
       connection.send("OK\n")
     }
-    :preview(redraw) => connection.send(state.read(saved => preview(saved, redraw, known_reps)))
+    :preview(redraw) =>
+      connection.send(state.read(saved => preview(saved, redraw, reps_with_tokens)))
     :status(rep) => connection.send(state.read(saved => status(saved, rep)))
     :covers => connection.send(state.read(saved => list_covers(saved)))
   }
@@ -40,11 +40,11 @@ fn status(saved: State, rep: Name) -> Text {
   "OK {saved.tablets.confirmed_by(rep)} {steps.size - removals} {removals}\n"
 }
 
-fn preview(saved: State, redraw: Redraw, known_reps: Set<Text>) -> Text {
+fn preview(saved: State, redraw: Redraw, reps_with_tokens: Set<Text>) -> Text {
   var redrawn = copy saved, reply = "OK"
 
   // allow(lost-edit): this is a dry run, on a copy that shares the saved rows.
-  arrivals.make_redraw(edit redrawn, redraw, known_reps)
+  arrivals.make_redraw(edit redrawn, redraw, reps_with_tokens)
   for rep, _ in redraw {
     sizes = redrawn.plan_for(rep, ordered: []).steps.filter_map(step => step.body_size())
     reply.add(" {rep} {sizes.size} {sizes.sum()}")

@@ -61,7 +61,7 @@ pub proof fn ends_with_the_territory(move: Move, saved: State, slice: Set<Id>, i
 }
 
 // The tablet has confirmed its own customers. Each is up to date, and so is all that it requires.
-spec fn has_arrived(saved: State, rep: Name) -> Bool {
+spec fn holds_own_customers(saved: State, rep: Name) -> Bool {
   every id in saved.catalog.territory(rep) { is_complete(saved, rep, id, records.level_count) }
 }
 

@@ -9,11 +9,11 @@ pub type Redraw = Map<Name, List<Id>>
 const max_leaving_size = 64 << 20
 
 pub spec fn Catalog.leaving(self, rep: Name) -> [Id] {
-  if @departures.row(rep) is some(departures) { departures.customers } else { [] }
+  if @departures.row(rep) is some(row) { row.customers } else { [] }
 }
 
 // A customer that's leaving someone is in another's territory, and that one's DONE will end it.
-spec fn Catalog.departures_can_end(self) -> Bool {
+spec fn Catalog.leaving_can_end(self) -> Bool {
   every rep: Name {
     every id in @leaving(rep) { not @territory(rep).has(id) and @is_listed(id) }
   }
@@ -32,14 +32,13 @@ pub fn Catalog.is_entrusted_to(self, rep: Name, id: Id) -> Bool {
 
 // ## Redrawing
 
-// `known_reps` is those who have a tablet token, and `arrived` is the customers that a new
-// representative already has.
-pub fn Catalog.redraw(edit self, redraw: Redraw, known_reps: Set<Text>, arrived: Set<Id>) {
+// `arrived` is the customers that a new representative already has.
+pub fn Catalog.redraw(edit self, redraw: Redraw, reps_with_tokens: Set<Text>, arrived: Set<Id>) {
   claim if (old self).is_valid() { @is_valid() }
   claim @changes_only_reps(old self)
   claim succeeds
     == ((every rep, customers in redraw {
-      (customers.is_empty() or known_reps.has(rep)) and (old self).are_customers(customers)
+      (customers.is_empty() or reps_with_tokens.has(rep)) and (old self).are_customers(customers)
     })
       and (every id: Id { not (old self).would_orphan(redraw, id) })
       and (old self).has_room_for(redraw, arrived, max_leaving_size))
@@ -63,7 +62,10 @@ pub fn Catalog.redraw(edit self, redraw: Redraw, known_reps: Set<Text>, arrived:
   }
 
   for rep, customers in redraw {
-    if not customers.is_empty() and not known_reps.has(rep) { fail Rejection.unknown_rep(rep) }
+    if not customers.is_empty() and not reps_with_tokens.has(rep) {
+      fail Rejection.unknown_rep(rep)
+    }
+
     @check_customers(customers)
   }
 
@@ -79,11 +81,11 @@ fn Catalog.has_room_for(self, redraw: Redraw, arrived: Set<Id>, limit: Size) -> 
     growth += size_of(@leaving_after(rep, customers, arrived)) - @size_leaving(rep)
   }
 
-  growth <= 0 or @reps_with_departures().sum(rep => @size_leaving(rep)) + growth <= limit
+  growth <= 0 or @reps_being_left().sum(rep => @size_leaving(rep)) + growth <= limit
 }
 
 fn Catalog.size_leaving(self, rep: Name) -> Int {
-  @departures.read(rep, departures => size_of(departures.customers)) else 0
+  @departures.read(rep, row => size_of(row.customers)) else 0
 }
 
 fn size_of(ids: [Id]) -> Int { ids.sum(id => id.size) }
@@ -247,14 +249,14 @@ pub fn Catalog.customers_leaving(self, rep: Name) -> List<Id> {
   @departures.get(rep)?.customers else []
 }
 
-pub fn Catalog.reps_with_departures(self) -> List<Name> {
+// Returns everyone whom some customer is leaving.
+pub fn Catalog.reps_being_left(self) -> List<Name> {
   claim every rep: Name { result.has(rep) or @leaving(rep).is_empty() }
 
   @departures.all().keys()
 }
 
-// Returns those of this representative's own customers that are still leaving someone else.
-pub fn Catalog.customers_arriving(self, rep: Name) -> List<Id> {
+pub fn Catalog.own_customers_leaving_others(self, rep: Name) -> List<Id> {
   claim every id: Id {
     result.has(id) == (@territory(rep).has(id) and any other: Name { @leaving(other).has(id) })
   }
@@ -262,10 +264,10 @@ pub fn Catalog.customers_arriving(self, rep: Name) -> List<Id> {
   // Each DONE and TERRITORY asks, so this has to be quick.
   if @departures.size() == 0 { return [] }
 
-  @customers_of(rep).filter(id => @is_departing(id))
+  @customers_of(rep).filter(id => @is_leaving_anyone(id))
 }
 
-fn Catalog.is_departing(self, id: Id) -> Bool {
+fn Catalog.is_leaving_anyone(self, id: Id) -> Bool {
   claim result == any rep: Name { @leaving(rep).has(id) }
 
   @departures.count_by(it => it.customer, id) > 0
@@ -276,7 +278,7 @@ pub fn Catalog.hand_over_to(edit self, rep: Name) {
   claim if (old self).is_valid() { @is_valid() }
   claim @changes_only_reps(old self) and @was_handed_over(rep, old self)
 
-  @stop_leaving(Set.of(@customers_arriving(rep)))
+  @stop_leaving(Set.of(@own_customers_leaving_others(rep)))
 }
 
 // Just this representative's own customers have stopped leaving, and no territory has changed.
@@ -298,7 +300,7 @@ fn Catalog.stop_leaving(edit self, customers: Set<Id>) {
 
   if customers.is_empty() { return }
 
-  reps = @reps_with_departures()
+  reps = @reps_being_left()
   for done, rep in reps {
     invariant @changes_only_reps(old self) and identical(@territories, old @territories)
     invariant every other: Name {
@@ -312,6 +314,7 @@ fn Catalog.stop_leaving(edit self, customers: Set<Id>) {
     leaving = @customers_leaving(rep)
     if leaving.any(id => customers.has(id)) {
       @set_leaving(rep, leaving.filter(id => not customers.has(id)))
+      @note(:territory(rep))
     }
   }
 }

@@ -65,7 +65,7 @@ pub fn State.covers(self) -> List<(Id, Name)> {
   claim every cover: (Id, Name) { result.has(cover) == @is_covering(cover.1, cover.0) }
 
   var covers = List<(Id, Name)>()
-  reps = @catalog.reps_with_departures()
+  reps = @catalog.reps_being_left()
   for done, rep in reps {
     invariant every cover: (Id, Name) {
       covers.has(cover) == (reps[..done].has(cover.1) and @is_covering(cover.1, cover.0))

@@ -58,7 +58,8 @@ fn Syncer.try_to_reply(
 // orders. Returns none if the tablet has more to do after all.
 fn Syncer.end_move(self, move: Move, ordered: [Id]) -> Set<Id>? {
   // A redraw may have been saved while the plan was made, so this doesn't ask the snapshot.
-  if database.state().catalog.customers_arriving(@session.rep).is_empty() { return move.plan.kept }
+  covers_to_end = database.state().catalog.own_customers_leaving_others(@session.rep)
+  if covers_to_end.is_empty() { return move.plan.kept }
 
   // `finish` makes a whole plan, which a revision would waste.
   state.change(draft => {

@@ -115,8 +115,8 @@ test "no batch can be offered while rows are left from before starting over" {
   }) fails tasks.StopReport { .. }
 }
 
-// These make 200 million pairs, and either of a pair may be up to 10,000 batches ahead. If one
-// handover in a billion matched, thousands of these would.
+// These make 200 million pairs, and either of a pair may be up to 10,000 batches ahead. If a tablet
+// that changed hands matched one time in a billion, thousands of these would.
 test "among 20,000 representatives, no two have numbers that are close" {
   var tablets = Tablets(), numbers = List<BatchNumber>()
   for i in 0..4_000 {

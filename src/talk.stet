@@ -59,8 +59,10 @@ fn converse(edit connection: listener.Connection, settings: Settings) {
     :office(token) => {
       _ = owner_of(token, settings.office_tokens, connection.socket)
       connection.send("OK\n")
-      reps = Set.of(settings.tablet_tokens.names())
-      answer_requests(edit connection, (client, line) => office.answer(edit client, line, reps))
+      reps_with_tokens = Set.of(settings.tablet_tokens.names())
+      answer_requests(edit connection, (client, line) => {
+        office.answer(edit client, line, reps_with_tokens)
+      })
     }
     :tablet(token) => {
       rep = Name.of(owner_of(token, settings.tablet_tokens, connection.socket))

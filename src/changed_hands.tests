@@ -36,11 +36,11 @@ test "a tablet that has changed hands is refused, and can start over on the same
     (ann, bob) = ann_and_bob()
     expect ann.ask() == "DONE" and bob.ask() == "DONE"
 
-    handed_over = ann.in_place_of(bob)
-    expect handed_over.ask() == "ERR unknown-batch"
+    unwiped = ann.in_place_of(bob)
+    expect unwiped.ask() == "ERR unknown-batch"
     expect send("office", "STATUS bob") == "OK {bob.applied} 0 0"
 
-    var wiped = Tablet { rep: "bob", session: handed_over.session }
+    var wiped = Tablet { rep: "bob", session: unwiped.session }
     expect wiped.apply(wiped.ask()).keys() == ["product/ale", "customer/inn"]
     expect wiped.applied > bob.applied and wiped.ask() == "DONE"
   })
