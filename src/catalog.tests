@@ -10,7 +10,7 @@ test "after 30,000 revisions, 10,000 edits at most are remembered, and only the 
   saved.catalog.set_territory("ann", ["customer/cafe"])
   ann = saved.tablets.sign_in("ann")
   first = Move(saved, ann, [], 3).offer(edit saved) else panic("the move is up to date")
-  expect saved.tablets.confirm(ann, first)
+  expect saved.tablets.confirm(ann, first) is :accepted
   finished = Move(saved, ann, [], 3)
 
   for i in 1..=30_000 {
@@ -24,7 +24,7 @@ test "after 30,000 revisions, 10,000 edits at most are remembered, and only the 
   expect batches.encode(saved.catalog, number, move.batch())
     == "BATCH {number} 1\nPUT product/tea 6\nv30000\n"
 
-  expect saved.tablets.confirm(ann, number)
+  expect saved.tablets.confirm(ann, number) is :accepted
   expect Move(saved, ann, [], 3).batch().is_empty()
 }
 

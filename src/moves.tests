@@ -18,7 +18,7 @@ test "a session that has been taken over can't plan a move, or go on with one" {
   // The first would otherwise be told that it's done, on the strength of the second's batch.
   second = saved.tablets.sign_in("ann")
   number = Move(saved, second, [], 3).offer(edit saved) else panic("the move is up to date")
-  expect saved.tablets.confirm(second, number)
+  expect saved.tablets.confirm(second, number) is :accepted
   expect Move(saved, first, [], 3) fails :stale_session
   expect move.can_go_on(saved, []) fails :stale_session
   expect move.offer(edit saved) fails :stale_session
@@ -65,7 +65,7 @@ test "a plan that's kept has the same steps left, and the same next batch, as a 
       0 => revise(edit saved, edit rng, ids[rng.below(ids.size)])
       1..=2 => saved.catalog.set_territory("ann", some_of(edit rng, ids[6..]))
       3 => ordered = some_of(edit rng, some_of(edit rng, ids))
-      4 => while not saved.tablets.start_over(ann) {}
+      4 => while saved.tablets.start_over(ann) is :unfinished {}
       5..=8 => for id in some_of(edit rng, ids) { revise_body(edit saved, edit rng, id) }
       9 => move.forget_sent_steps()
       else => {}
@@ -80,7 +80,7 @@ test "a plan that's kept has the same steps left, and the same next batch, as a 
     number = move.offer(edit saved) else panic("the move is up to date")
     move.advance(number)
     is_lost = rng.below(8) == 0
-    if not is_lost { expect saved.tablets.confirm(ann, number) }
+    if not is_lost { expect saved.tablets.confirm(ann, number) is :accepted }
   }
 }
 

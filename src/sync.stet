@@ -21,17 +21,24 @@ pub fn Syncer.answer(edit self, edit connection: listener.Connection, line: [u8]
   if request.session != @session.number { fail Rejection.stale_session }
   record_progress(@session, request.applied)
 
-  while not state.with_snapshot(saved => @try_to_reply(edit connection, saved, request.ordered)) {}
+  loop {
+    match state.with_snapshot(saved => @try_to_reply(edit connection, saved, request.ordered)) {
+      :replied => return
+      :overtaken => continue
+    }
+  }
 }
 
-// Returns false, and sends nothing, if an edit gave the tablet more to do just as it was done, or
-// gave back a customer just as it was to be removed.
+// An attempt is overtaken, and sends nothing, if an edit gave the tablet more to do just as it was
+// done, or gave back a customer just as it was to be removed. The next attempt sees that edit.
+type Attempt = replied | overtaken
+
 fn Syncer.try_to_reply(
   edit self,
   edit connection: listener.Connection,
   snapshot: Frozen<State>,
   ordered: [Id],
-) -> Bool {
+) -> Attempt {
   // The plan and the bodies come from one snapshot, whatever the office does meanwhile.
   var move = @take_move(snapshot, ordered)
   steps = move.batch()
@@ -42,16 +49,16 @@ fn Syncer.try_to_reply(
     // The tablet will ask for news, but the steps are too large to hold while it's idle.
     move.forget_sent_steps()
     @move = move
-    return kept is not none
+    return if kept is none { :overtaken } else { :replied }
   }
 
-  number = state.change(draft => move.offer(edit draft)) else return false
+  number = state.change(draft => move.offer(edit draft)) else return :overtaken
   connection.reserve_memory(2 * steps.sum(step => batches.encoded_size(step)))
   connection.send(store.read_state(snapshot, saved => batches.encode(saved.catalog, number, steps)))
 
   move.advance(number)
   @move = move
-  true
+  :replied
 }
 
 // Ends any covers that were waiting for this move, and returns the records that are kept for
@@ -69,8 +76,8 @@ fn Syncer.end_move(self, move: Move, ordered: [Id]) -> Set<Id>? {
 
 fn record_progress(session: Session, applied: BatchNumber) {
   if applied == 0 {
-    while not state.change(draft => draft.tablets.start_over(session)) {}
-  } else if not state.change(draft => draft.tablets.confirm(session, applied)) {
+    while state.change(draft => draft.tablets.start_over(session)) is :unfinished {}
+  } else if state.change(draft => draft.tablets.confirm(session, applied)) is :refused {
     fail Rejection.unknown_batch  // Failing inside the change would undo its note of the refusal.
   }
 }

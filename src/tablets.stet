@@ -155,15 +155,17 @@ pub fn Tablets.unanswered_removals(self, rep: Name) -> Set<Id> {
   Set.of(offer.steps.filter_map(step => step.removed_id()))
 }
 
+pub type Confirmation = accepted | refused
+
 // Records that `applied` is the last batch that the tablet has applied. It's safe to repeat. If the
-// server doesn't know that batch, this only records the refusal, and returns false.
-pub fn Tablets.confirm(edit self, session: Session, applied: BatchNumber) -> Bool {
+// server doesn't know that batch, this only records the refusal.
+pub fn Tablets.confirm(edit self, session: Session, applied: BatchNumber) -> Confirmation {
   claim succeeds == (old self).is_latest(session)
   claim if fails { identical(self, old self) }
   claim if succeeds {
-    result == (old self).knows(session.rep, applied)
-      and @stands_refused(session.rep) == not result
-      and if result {
+    (result is :accepted) == (old self).knows(session.rep, applied)
+      and @stands_refused(session.rep) == (result is :refused)
+      and if result is :accepted {
         @confirmed(session.rep) == applied
       } else {
         @keeps_place(session.rep, old self)
@@ -173,69 +175,79 @@ pub fn Tablets.confirm(edit self, session: Session, applied: BatchNumber) -> Boo
   claim @is_fair_change(session.rep, old self)
 
   // That answers any removals that it was sent.
-  claim if succeeds and result {
+  claim if succeeds and result is :accepted {
     every id: Id { not @may_have_removed(session.rep, id) }
   }
 
   // The holdings become the old ones, with just the steps that were offered under that number.
-  claim if succeeds and result and (old self).is_valid() {
+  claim if succeeds and result is :accepted and (old self).is_valid() {
     every id: Id {
       @held(session.rep, id) == (old self).held_at(session.rep, applied, id)
     }
   }
 
-  var progress = Progress { ..@progress_in(session), is_refused: false }
+  progress = @progress_in(session)
   if applied == progress.confirmed {
-    if not @unanswered_removals(session.rep).is_empty() { progress.has_discarded_removals = true }
-    @set_progress(session.rep, progress)
-    return true
-  }
-
-  offer = (if applied == progress.last_offered { @offers.get(session.rep) } else { none }) else {
+    @stay_at_confirmed(session.rep, progress)
+    :accepted
+  } else if applied == progress.last_offered and @offers.get(session.rep) is some(offer) {
+    @apply_steps(session.rep, offer.steps)
+    @offers.remove(session.rep)
+    @set_progress(session.rep, Progress { ..progress, confirmed: applied, is_refused: false })
+    :accepted
+  } else {
     @set_progress(session.rep, Progress { ..progress, is_refused: true })
-    return false
+    :refused
   }
+}
 
-  for done, step in offer.steps {
-    invariant every rep: Name {
+// The tablet has asked again from its confirmed batch, so it has discarded any removals on offer.
+fn Tablets.stay_at_confirmed(edit self, rep: Name, progress: Progress) {
+  has_discarded_removals =
+    progress.has_discarded_removals or not @unanswered_removals(rep).is_empty()
+  @set_progress(rep, Progress { ..progress, has_discarded_removals, is_refused: false })
+}
+
+fn Tablets.apply_steps(edit self, rep: Name, steps: [Step]) {
+  for done, step in steps {
+    invariant every other: Name {
       every id: Id {
         identical(
-          @holdings.row((rep, id)),
-          if rep == session.rep {
-            version_after((old @holdings).row((rep, id)), offer.steps[..done], id)
+          @holdings.row((other, id)),
+          if other == rep {
+            version_after((old @holdings).row((other, id)), steps[..done], id)
           } else {
-            (old @holdings).row((rep, id))
+            (old @holdings).row((other, id))
           },
         )
       }
     }
 
     match step {
-      :put(id, version) => @holdings.put((session.rep, id), version)
-      :remove(id) => @holdings.remove((session.rep, id))
+      :put(id, version) => @holdings.put((rep, id), version)
+      :remove(id) => @holdings.remove((rep, id))
     }
   }
-
-  @offers.remove(session.rep)
-  @progress.put(session.rep, Progress { ..progress, confirmed: applied })
-  true
 }
 
+pub type Wipe = finished | unfinished
+
 // Records that the tablet is empty, as it is when it's new or has been wiped. This forgets
-// `max_rows` of its records at most, so call it until it returns true, before making an offer.
-pub fn Tablets.start_over(edit self, session: Session, max_rows: Size = 5_000) -> Bool {
+// `max_rows` of its records at most, so call it until it's `finished`, before making an offer.
+pub fn Tablets.start_over(edit self, session: Session, max_rows: Size = 5_000) -> Wipe {
   claim succeeds == (old self).is_latest(session)
   claim if succeeds {
     @confirmed(session.rep) == 0 and not @stands_refused(session.rep)
   }
 
-  claim if succeeds and result { not @has_leftovers(session.rep) }
+  claim if succeeds and result is :finished { not @has_leftovers(session.rep) }
   claim @is_fair_change(session.rep, old self)
 
   progress = @progress_in(session)
   if progress.confirmed != 0 { @offers.remove(session.rep) }
   @set_progress(session.rep, Progress { ..progress, confirmed: 0, is_refused: false })
-  @holdings.remove_range(:under(session.rep), max_rows).size < max_rows
+  forgotten = @holdings.remove_range(:under(session.rep), max_rows)
+  if forgotten.size < max_rows { :finished } else { :unfinished }
 }
 
 // Makes these steps the batch that follows the confirmed one, and returns its number. A batch

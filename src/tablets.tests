@@ -13,12 +13,12 @@ test "a batch counts as held once it's confirmed, however often that is" {
   expect tablets.offer(ann, adding(tea)) == anns_batch(1)
   expect tablets.held_by("ann").is_empty()
 
-  for _ in 0..2 { expect tablets.confirm(ann, anns_batch(1)) }
+  for _ in 0..2 { expect tablets.confirm(ann, anns_batch(1)) is :accepted }
   expect tablets.held_by("ann").keys() == [tea]
   expect tablets.held_by("an").is_empty()
 
   expect tablets.offer(ann, [:remove(tea)]) == anns_batch(2)
-  expect tablets.confirm(ann, anns_batch(2))
+  expect tablets.confirm(ann, anns_batch(2)) is :accepted
   expect tablets.held_by("ann").is_empty()
 }
 
@@ -28,10 +28,10 @@ test "a repeated batch keeps its number, and a replaced one can't be confirmed" 
   expect tablets.offer(ann, adding(tea)) == anns_batch(1)
   expect tablets.offer(ann, adding(tea)) == anns_batch(1)
   expect tablets.offer(ann, adding(jam)) == anns_batch(2)
-  expect not tablets.confirm(ann, anns_batch(1))
-  expect not tablets.confirm(ann, anns_batch(3))
+  expect tablets.confirm(ann, anns_batch(1)) is :refused
+  expect tablets.confirm(ann, anns_batch(3)) is :refused
 
-  expect tablets.confirm(ann, anns_batch(2))
+  expect tablets.confirm(ann, anns_batch(2)) is :accepted
   expect tablets.held_by("ann").keys() == [jam]
 }
 
@@ -39,35 +39,40 @@ test "a removal is unanswered from each time that it's sent until the tablet's n
   var tablets = Tablets(), ann = tablets.sign_in("ann")
   expect tablets.offer(ann, adding(tea) + adding(jam)) == anns_batch(1)
   expect tablets.unanswered_removals("ann").is_empty()
-  expect tablets.confirm(ann, anns_batch(1))
+  expect tablets.confirm(ann, anns_batch(1)) is :accepted
 
   for _ in 0..2 {
     expect tablets.offer(ann, [:remove(tea)]) == anns_batch(2)
     ann = tablets.sign_in("ann")
     expect tablets.unanswered_removals("ann").keys() == [tea]
 
-    expect tablets.confirm(ann, anns_batch(1))
+    expect tablets.confirm(ann, anns_batch(1)) is :accepted
     expect tablets.unanswered_removals("ann").is_empty()
   }
 
   expect tablets.offer(ann, [:remove(jam)]) == anns_batch(3)
   expect tablets.unanswered_removals("ann").keys() == [jam]
-  expect tablets.confirm(ann, anns_batch(3))
+  expect tablets.confirm(ann, anns_batch(3)) is :accepted
   expect tablets.unanswered_removals("ann").is_empty()
 }
 
 test "a refusal stands through sign-ins, until a number is accepted or the tablet starts over" {
   var tablets = Tablets(), ann = tablets.sign_in("ann")
-  expect tablets.confirm(ann, tablets.offer(ann, adding(tea)))
+  expect tablets.confirm(ann, tablets.offer(ann, adding(tea))) is :accepted
   expect tablets.offer(ann, [:remove(tea)]) == anns_batch(2)
-  expect not tablets.is_refused("ann") and not tablets.confirm(ann, 5)
+  expect not tablets.is_refused("ann") and tablets.confirm(ann, 5) is :refused
 
   ann = tablets.sign_in("ann")
   expect tablets.is_refused("ann") and not tablets.is_refused("bo")
   expect tablets.held_by("ann").keys() == [tea] and tablets.unanswered_removals("ann").has(tea)
 
   nth = each(0, 1, 2)
-  expect if nth == 0 { tablets.start_over(ann) } else { tablets.confirm(ann, anns_batch(nth)) }
+  if nth == 0 {
+    expect tablets.start_over(ann) is :finished
+  } else {
+    expect tablets.confirm(ann, anns_batch(nth)) is :accepted
+  }
+
   expect not tablets.is_refused("ann")
 }
 
@@ -79,7 +84,7 @@ test "a new sign-in takes over from the old one, and can confirm its batch" {
   second = tablets.sign_in("ann")
   expect tablets.offer(first, adding(jam)) fails :stale_session
   expect tablets.confirm(first, anns_batch(1)) fails :stale_session
-  expect tablets.confirm(second, anns_batch(1))
+  expect tablets.confirm(second, anns_batch(1)) is :accepted
   expect tablets.held_by("ann").keys() == [tea]
 }
 
@@ -87,17 +92,17 @@ test "a tablet is empty from the first step of starting over, and its old batche
   var tablets = Tablets()
   (ann, bo) = (tablets.sign_in("ann"), tablets.sign_in("bo"))
   for session in [copy ann, bo] {
-    expect tablets.confirm(session, tablets.offer(session, adding(tea) + adding(jam)))
+    expect tablets.confirm(session, tablets.offer(session, adding(tea) + adding(jam))) is :accepted
   }
 
   expect tablets.offer(ann, [:remove(tea)]) == anns_batch(2)
 
-  expect not tablets.start_over(ann, max_rows: 1)
+  expect tablets.start_over(ann, max_rows: 1) is :unfinished
   expect tablets.held_by("ann").is_empty()
-  expect not tablets.confirm(ann, anns_batch(each(1, 2)))
+  expect tablets.confirm(ann, anns_batch(each(1, 2))) is :refused
 
-  while not tablets.start_over(ann, max_rows: 1) {}
-  expect tablets.confirm(ann, tablets.offer(ann, adding(jam)))
+  while tablets.start_over(ann, max_rows: 1) is :unfinished {}
+  expect tablets.confirm(ann, tablets.offer(ann, adding(jam))) is :accepted
   expect tablets.held_by("ann").keys() == [jam]
   expect tablets.held_by("bo").size == 2
 }
@@ -105,9 +110,9 @@ test "a tablet is empty from the first step of starting over, and its old batche
 test "no batch can be offered while rows are left from before starting over" {
   var tablets = Tablets()
   ann = tablets.sign_in("ann")
-  expect tablets.confirm(ann, tablets.offer(ann, adding(tea) + adding(jam)))
+  expect tablets.confirm(ann, tablets.offer(ann, adding(tea) + adding(jam))) is :accepted
 
-  expect not tablets.start_over(ann, max_rows: 1)
+  expect tablets.start_over(ann, max_rows: 1) is :unfinished
   sim.allow_panics(1)
   expect tasks.isolated(() => {
     var draft = copy tablets
