@@ -4,7 +4,8 @@ import net
 import settings
 import tasks
 import /test/clients { Client, connect_office, time_of }
-import /test/fleet { picture, product, Tablet }
+import /test/fleet { picture, product }
+import /test/tablets { Tablet }
 
 const product_count = 45_000
 const revised = 100

@@ -5,7 +5,8 @@ import net
 import settings
 import tasks
 import ./clients { Client, connect_office }
-import ./fleet { Tablet }
+import ./fleet
+import ./tablets { Tablet }
 
 // Returns false if the redraw was refused, and then connects again.
 fn try_redraw(port: net.Port, edit office: Client, words: Str) -> Bool {

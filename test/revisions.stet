@@ -3,7 +3,8 @@
 import settings
 import server/listener
 import ./clients { Client, connect_office, median, time_of }
-import ./fleet { picture, product, Tablet }
+import ./fleet { picture, product }
+import ./tablets { Tablet }
 
 const product_count = 30_000
 

@@ -6,7 +6,8 @@ import exec
 import net
 import settings
 import tasks
-import ./clients { Client, connect_office, max_size, median, time_of, to_size }
+import ./clients { Client, connect_office, max_size, median, time_of }
+import ./tablets { Step, Tablet }
 
 // Each region has 2,000 products with a picture each, a price list and 400 customers. Its price
 // list has the next region's products too, so neighboring territories share records.
@@ -55,40 +56,35 @@ fn assign_regions(edit office: Client, first: Int, end: Int) {
   office.expect_ok("TERRITORY ann {customers.join(" ")}")
 }
 
-type Tablet {
-  rep: Text = "ann",
-  applied: Int = 0,
-  held: Set<Text> = Set(),
-  largest_batch: Size = 0,
-}
+// A tablet, and the records that it holds.
+type Holder { tablet: Tablet, held: Set<Text> = Set(), largest_batch: Size = 0 }
 
-// Signs in, and applies batches until the move is done or `max_batches` have come.
-fn Tablet.sync(edit self, port: net.Port, max_batches: Int = Int.max_value()) {
-  var client = Client.connect(port)
-  session = client.sign_in(@rep)
+fn Holder.new(port: net.Port, rep: Str) -> Holder { Holder { tablet: Tablet.sign_in(port, rep) } }
+
+// Signs in again, and applies batches until the move is done or `max_batches` have come.
+fn Holder.sync(edit self, port: net.Port, max_batches: Int = Int.max_value()) {
+  @tablet.sign_in_again(port)
   for _ in 0..max_batches {
-    reply = client.ask("SYNC {session} {@applied}")
-    if reply == "DONE" { return }
-
-    @apply_batch(edit client, reply)
+    steps = @tablet.take_batch() else return
+    @apply(steps)
   }
 }
 
 // Moves and then asks for news, while the office revises a record that the tablet doesn't need.
 // Most replies have to come much sooner than a plan could be made.
-fn Tablet.sync_beside_edits(edit self, port: net.Port, edit office: Client) {
+fn Holder.sync_beside_edits(edit self, port: net.Port, edit office: Client) {
   plan_time = time_of(() => office.expect_ok("STATUS ann"))
-  var client = Client.connect(port), batch_waits = List<Duration>(), done_waits = List<Duration>()
-  session = client.sign_in(@rep)
+  var batch_waits = List<Duration>(), done_waits = List<Duration>()
+  @tablet.sign_in_again(port)
   while done_waits.size < 20 {
     save_time = time_of(() => office.put("picture/unused", [], batch_waits.size + done_waits.size))
-    var reply = ""
-    wait = time_of(() => reply = client.ask("SYNC {session} {@applied}"))
-    if reply == "DONE" {
-      done_waits.push(wait)
-    } else {
+    var batch: List<Step>? = none
+    wait = time_of(() => batch = @tablet.take_batch())
+    if batch is some(steps) {
       batch_waits.push(wait - save_time * 2)  // A batch takes two saves, and the disk may be slow.
-      @apply_batch(edit client, reply)
+      @apply(steps)
+    } else {
+      done_waits.push(wait)
     }
   }
 
@@ -98,28 +94,20 @@ fn Tablet.sync_beside_edits(edit self, port: net.Port, edit office: Client) {
   }
 }
 
-fn Tablet.apply_batch(edit self, edit client: Client, header: Str) {
-  ["BATCH", number, count] = header.words().list()[..] else panic("not a batch: {header}")
-  for _ in 0..to_size(count) { @apply_step(edit client) }
-  @applied = to_size(number)
-  @largest_batch = max(@largest_batch, to_size(count))
-}
-
-fn Tablet.apply_step(edit self, edit client: Client) {
-  line = client.read_line()
-  words = line.words().list()
-  match words[..] {
-    ["PUT", id, size, ..] => {
-      if client.connection.read_line(max_size).size != to_size(size) { panic("{id} is cut short") }
-      if not words[3..].all(link => @held.has(link)) { panic("{id} came before its links") }
-      if not @held.add(id) { panic("{id} was sent again") }
+fn Holder.apply(edit self, steps: [Step]) {
+  @largest_batch = max(@largest_batch, steps.size)
+  for step in steps {
+    match step {
+      :put(id, links) => {
+        if not links.all(link => @held.has(link)) { panic("{id} came before its links") }
+        if not @held.add(id) { panic("{id} was sent again") }
+      }
+      :remove(id) => if not @held.swap_remove(id) { panic("{id} wasn't held") }
     }
-    ["REMOVE", id] => if not @held.swap_remove(id) { panic("{id} wasn't held") }
-    else => panic("not a step: {line}")
   }
 }
 
-fn Tablet.expect_size(self, expected: Int) {
+fn Holder.expect_size(self, expected: Int) {
   if @held.size != expected {
     panic("the tablet holds {@held.size} records, not {expected}")
   }
@@ -142,7 +130,7 @@ fn check_abandoned_connections(port: net.Port) {
 
 // Passes as many of the longest ids as fit in a line from Ann to Bob. Then they share them, and Bob
 // gives them up, which needs no cover.
-fn check_largest_redraw(port: net.Port, edit office: Client, edit ann: Tablet) {
+fn check_largest_redraw(port: net.Port, edit office: Client, edit ann: Holder) {
   count = 56_650
   customers = List.filled_by(count, i => "customer/{i.zero_pad(64)}")
   _ = tasks.map_index(25, first => {
@@ -161,7 +149,7 @@ fn check_largest_redraw(port: net.Port, edit office: Client, edit ann: Tablet) {
     if office.read_line() != "{id} ann bob" { panic("COVERS has the wrong line for {id}") }
   }
 
-  var bob = Tablet { rep: "bob" }
+  var bob = Holder(port, "bob")
   bob.sync(port, max_batches: 100)
   ann.sync(port)
   ann.expect_size(count)
@@ -183,38 +171,37 @@ fn check_largest_redraw(port: net.Port, edit office: Client, edit ann: Tablet) {
 fn main() {
   port = settings.port("PORT") else panic("PORT isn't set")
   ten_regions = 10 * (customers_per_region + 1) + 11 * 2 * products_per_region
-  var tablet = Tablet {}
 
   first_run = start_server(port)
   check_abandoned_connections(port)
   _ = tasks.map_index(regions, region => add_products(port, region))
-  var office = connect_office(port)
+  var office = connect_office(port), ann = Holder(port, "ann")
   add_customers(edit office)
   assign_regions(edit office, 0, 10)
-  tablet.sync(port)
-  tablet.expect_size(ten_regions)
-  if tablet.largest_batch != 500 { panic("a full batch had {tablet.largest_batch} records") }
+  ann.sync(port)
+  ann.expect_size(ten_regions)
+  if ann.largest_batch != 500 { panic("a full batch had {ann.largest_batch} records") }
 
   assign_regions(edit office, 5, 15)
-  tablet.sync(port, max_batches: 20)
+  ann.sync(port, max_batches: 20)
   _ = exec.stop(first_run, :kill, 10s)
 
   second_run = start_server(port)
   office = connect_office(port)
   assign_regions(edit office, 8, 18)
-  tablet.sync(port)
-  tablet.expect_size(ten_regions)
+  ann.sync(port)
+  ann.expect_size(ten_regions)
 
   office.expect_ok("TERRITORY ann customer/chain")
-  tablet.sync_beside_edits(port, edit office)
-  tablet.expect_size(3 + regions * 2 * products_per_region)
+  ann.sync_beside_edits(port, edit office)
+  ann.expect_size(3 + regions * 2 * products_per_region)
 
-  tablet = Tablet {}
+  ann = Holder(port, "ann")  // It's wiped.
   assign_regions(edit office, 0, 10)
-  tablet.sync(port)
-  tablet.expect_size(ten_regions)
+  ann.sync(port)
+  ann.expect_size(ten_regions)
 
-  check_largest_redraw(port, edit office, edit tablet)
+  check_largest_redraw(port, edit office, edit ann)
 
   clients.stop_server(second_run)
 }
