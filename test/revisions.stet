@@ -2,8 +2,9 @@
 // replies have to come much sooner than its move could be planned.
 import settings
 import server/listener
-import ./clients { Client, connect_office, median, time_of }
+import ./clients { Client, connect_office, time_of }
 import ./fleet { picture, product }
+import ./speed { SpeedCheck }
 import ./tablets { Tablet }
 
 const product_count = 30_000
@@ -22,22 +23,20 @@ fn revise_any(edit office: Client, body_size: Size) -> Text {
 }
 
 // Times `request` after each of twenty revisions, whose sizes start at `first_size`.
-fn check_speed(
+fn check_under_revisions(
   edit office: Client,
   doing: Str,
   first_size: Size,
   request: fn(Str) fails listener.EndReason,
 ) {
-  plan_time = median(List.filled_by(3, _ => time_of(() => office.expect_ok("STATUS ann"))))
-  var waits = List<Duration>()
+  var check = SpeedCheck(edit office, doing, saves: 2)
   for body_size in first_size..first_size + 20 {
     var id = ""
-    save_time = time_of(() => id = revise_any(edit office, body_size))
-    waits.push(time_of(() => request(id)) - save_time * 2)  // The disk may be slow.
+    edit_time = time_of(() => id = revise_any(edit office, body_size))
+    check.add(edit_time, time_of(() => request(id)))
   }
 
-  Console.print("a plan takes {plan_time}, and {doing} {median(waits)}")
-  if median(waits) > plan_time / 3 { panic("that was too slow") }
+  check.expect_quick()
 }
 
 fn main() {
@@ -47,10 +46,10 @@ fn main() {
   var office = connect_office(port), ann = Tablet.sign_in(port, "ann")
 
   office.expect_ok("TERRITORY ann customer/key")
-  check_speed(edit office, "a batch of a move", 2, _ => _ = ann.take_batch())
+  check_under_revisions(edit office, "a batch of a move", 2, _ => _ = ann.take_batch())
 
   _ = ann.sync()
-  check_speed(edit office, "asking for news", 100, id => {
+  check_under_revisions(edit office, "asking for news", 100, id => {
     if ann.sync().keys() != [copy id] { panic("the news wasn't just {id}") }
   })
 

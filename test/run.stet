@@ -6,7 +6,8 @@ import exec
 import net
 import settings
 import tasks
-import ./clients { Client, connect_office, max_size, median, time_of }
+import ./clients { Client, connect_office, max_size, time_of }
+import ./speed { SpeedCheck }
 import ./tablets { Step, Tablet }
 
 // Each region has 2,000 products with a picture each, a price list and 400 customers. Its price
@@ -71,27 +72,24 @@ fn Holder.sync(edit self, port: net.Port, max_batches: Int = Int.max_value()) {
 }
 
 // Moves and then asks for news, while the office revises a record that the tablet doesn't need.
-// Most replies have to come much sooner than a plan could be made.
 fn Holder.sync_beside_edits(edit self, port: net.Port, edit office: Client) {
-  plan_time = time_of(() => office.expect_ok("STATUS ann"))
-  var batch_waits = List<Duration>(), done_waits = List<Duration>()
+  var moving = SpeedCheck(edit office, "a batch", saves: 2)
+  var idle = SpeedCheck(edit office, "DONE", saves: 0)
   @tablet.sign_in_again(port)
-  while done_waits.size < 20 {
-    save_time = time_of(() => office.put("picture/unused", [], batch_waits.size + done_waits.size))
+  while idle.waits.size < 20 {
+    edit_time = time_of(() => office.put("picture/unused", [], moving.waits.size + idle.waits.size))
     var batch: List<Step>? = none
-    wait = time_of(() => batch = @tablet.take_batch())
+    request_time = time_of(() => batch = @tablet.take_batch())
     if batch is some(steps) {
-      batch_waits.push(wait - save_time * 2)  // A batch takes two saves, and the disk may be slow.
+      moving.add(edit_time, request_time)
       @apply(steps)
     } else {
-      done_waits.push(wait)
+      idle.add(edit_time, request_time)
     }
   }
 
-  (batch_wait, done_wait) = (median(batch_waits), median(done_waits))
-  if max(batch_wait, done_wait) > plan_time / 3 {
-    panic("a plan takes {plan_time}, a batch {batch_wait} and DONE {done_wait}")
-  }
+  moving.expect_quick()
+  idle.expect_quick()
 }
 
 fn Holder.apply(edit self, steps: [Step]) {
