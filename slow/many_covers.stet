@@ -3,7 +3,7 @@
 import io
 import settings
 import /test/clients
-import /test/many_covers
+import /test/ending_covers
 
 fn main() {
   port = settings.port("PORT") else panic("PORT isn't set")
@@ -12,8 +12,8 @@ fn main() {
     group_size = 1 + Random.below(8)
     Console.print("{count} names of {name_size} characters, redrawn {group_size} lists at a time")
 
-    server = many_covers.start_server(port)
-    many_covers.check_covers_end(port, name_size, count, group_size)
+    server = ending_covers.start_server(port)
+    ending_covers.check(port, name_size, count, group_size)
     clients.stop_server(server)
     io.remove_tree("data")
   }

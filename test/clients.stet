@@ -2,6 +2,7 @@
 import exec
 import net
 import system { Setting }
+import tasks
 import server/listener { Connection }
 
 pub const max_size = 4 << 20
@@ -45,6 +46,32 @@ pub fn connect_office(port: net.Port) -> Client {
   var office = Client.connect(port)
   office.expect_ok("OFFICE {office_token}")
   office
+}
+
+// Calls `put_nth` for each number below `count`. It uses many connections, since the server saves
+// their edits together.
+pub fn load(
+  port: net.Port,
+  count: Size,
+  put_nth: concurrent fn(edit Client, Int) fails listener.EndReason,
+) {
+  connections = 25
+  _ = tasks.map_index(connections, first => {
+    var office = connect_office(port)
+    for nth in first..count by connections { put_nth(edit office, nth) }
+  })
+}
+
+// Adds customers with no links, whose names have `name_size` characters, and returns their ids.
+pub fn add_bare_customers(
+  port: net.Port,
+  count: Size,
+  name_size: Size,
+  body_size: Size,
+) -> List<Text> {
+  customers = List.filled_by(count, i => "customer/{i.zero_pad(name_size)}")
+  load(port, count, (office, nth) => office.put(customers[nth], [], body_size))
+  customers
 }
 
 // Each of `reps` gets a token. `memory` is the server's limit, as in "1G".

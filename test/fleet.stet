@@ -14,12 +14,9 @@ pub fn rep_names(count: Size) -> List<Text> { List.filled_by(count, i => "r{i}")
 
 // Every body has one byte.
 pub fn fill_catalog(port: net.Port, product_count: Size, customers: [Text]) {
-  _ = tasks.map_index(25, first => {
-    var branch = connect_office(port)
-    for i in first..product_count by 25 {
-      branch.put(picture(i), [], 1)
-      branch.put(product(i), [picture(i)], 1)
-    }
+  clients.load(port, product_count, (office, nth) => {
+    office.put(picture(nth), [], 1)
+    office.put(product(nth), [picture(nth)], 1)
   })
 
   var office = connect_office(port)

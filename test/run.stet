@@ -17,24 +17,22 @@ const products_per_region = 2_000
 const customers_per_region = 400
 
 // The names are as long as they may be.
+fn product(nth: Int) -> Text { "product/{nth.zero_pad(64)}" }
+
 fn products_in(region: Int) -> List<Text> {
-  List.filled_by(
-    products_per_region,
-    i => "product/{(region * products_per_region + i).zero_pad(64)}",
-  )
+  List.filled_by(products_per_region, i => product(region * products_per_region + i))
 }
 
 fn customers_in(region: Int) -> List<Text> {
   List.filled_by(customers_per_region, i => "customer/{region}-{i}")
 }
 
-fn add_products(port: net.Port, region: Int) {
-  var office = connect_office(port)
-  for product in products_in(region) {
-    picture = product.replace("product", "picture")
+fn add_products(port: net.Port) {
+  clients.load(port, regions * products_per_region, (office, nth) => {
+    picture = product(nth).replace("product", "picture")
     office.put(picture, [], 500)
-    office.put(product, [picture], 50)
-  }
+    office.put(product(nth), [picture], 50)
+  })
 }
 
 fn add_customers(edit office: Client) {
@@ -130,12 +128,7 @@ fn check_abandoned_connections(port: net.Port) {
 // gives them up, which needs no cover.
 fn check_largest_redraw(port: net.Port, edit office: Client, edit ann: Holder) {
   count = 56_650
-  customers = List.filled_by(count, i => "customer/{i.zero_pad(64)}")
-  _ = tasks.map_index(25, first => {
-    var branch = connect_office(port)
-    for i in first..count by 25 { branch.put(customers[i], [], 2) }
-  })
-
+  customers = clients.add_bare_customers(port, count, name_size: 64, body_size: 2)
   office.expect_ok("TERRITORY ann {customers.join(" ")}")
   ann.sync(port)
 
@@ -172,7 +165,7 @@ fn main() {
 
   first_run = start_server(port)
   check_abandoned_connections(port)
-  _ = tasks.map_index(regions, region => add_products(port, region))
+  add_products(port)
   var office = connect_office(port), ann = Holder(port, "ann")
   add_customers(edit office)
   assign_regions(edit office, 0, 10)
