@@ -34,6 +34,11 @@ pub fn Client.expect_reply(edit self, line: Str, expected: Str) {
   if reply != expected { panic("{line.first_bytes(40)} got {reply}, not {expected}") }
 }
 
+pub fn Client.expect_closed(edit self) {
+  line = @read_line() catch :closed { return }
+  panic("the connection is still open, and sent {line}")
+}
+
 pub fn Client.sign_in(edit self, rep: Str) -> Text {
   @ask("TABLET {token_of(rep)}").trim_prefix("OK ")
 }

@@ -2,7 +2,6 @@
 // accepts, it has to be able to end their covers. The scripts named many_covers choose the sizes.
 import exec
 import net
-import tasks
 import ./clients { Client, connect_office }
 import ./fleet
 import ./tablets { Tablet }

@@ -1,7 +1,6 @@
 // Forty tablets share one customer. However they've fallen behind, a redraw of that customer has to
 // cost a few times what looking through one tablet does, and not forty.
 import settings
-import tasks
 import ./clients { Client, connect_office, median, time_of }
 import ./fleet { picture, price_list, product }
 

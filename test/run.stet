@@ -5,7 +5,6 @@
 import exec
 import net
 import settings
-import tasks
 import ./clients { Client, connect_office, max_size, time_of }
 import ./speed { SpeedCheck }
 import ./tablets { Step, Tablet }
