@@ -33,7 +33,7 @@ test "there's room for a redraw just when it leaves the limit's worth leaving at
 ) {
   var catalog = Catalog(), rng = random.new(seed)
   customers: List<Id> = ["customer/a", "customer/bb", "customer/ccc", "customer/dddd"]
-  reps: List<Name> = ["ann", "bo", "cy"]
+  reps: List<Name> = ["ann", "bob", "cy"]
   for id in customers { _ = catalog.put(id, Contents([], [])) }
   catalog.set_territory("hq", customers)
 
@@ -45,7 +45,7 @@ test "there's room for a redraw just when it leaves the limit's worth leaving at
 
     arrived = Set.of(customers.filter(_ => rng.below(4) == 0))
     before = copy catalog
-    catalog.redraw(redraw, Set.of(["ann", "bo", "cy"]), arrived)
+    catalog.redraw(redraw, Set.of(["ann", "bob", "cy"]), arrived)
 
     size_before = reps.sum(rep => before.customers_leaving(rep).join("").size)
     size = reps.sum(rep => catalog.customers_leaving(rep).join("").size)

@@ -32,7 +32,7 @@ fn tablet_with(rep: Str, customer: Str) -> Tablet {
 }
 
 test "a tablet that has changed hands is refused, and can start over on the same connection" {
-  with_server(reps: ["ann", "bob"], () => {
+  with_server(() => {
     (ann, bob) = ann_and_bob()
     expect ann.ask() == "DONE" and bob.ask() == "DONE"
 
@@ -47,7 +47,7 @@ test "a tablet that has changed hands is refused, and can start over on the same
 }
 
 test "someone else's number doesn't confirm the batch on offer, or cost its tablet that batch" {
-  with_server(reps: ["ann", "bob"], () => {
+  with_server(() => {
     var (ann, bob) = ann_and_bob()
     expect ann.ask() == "DONE"
 
@@ -60,7 +60,7 @@ test "someone else's number doesn't confirm the batch on offer, or cost its tabl
 }
 
 test "after a restart, a number is still good only for its own representative" {
-  with_server(reps: ["ann", "bob"], () => {
+  with_server(() => {
     var (ann, bob) = ann_and_bob()
     expect ann.ask() == "DONE" and bob.ask() == "DONE"
 
@@ -111,7 +111,7 @@ fn with_old_data(scene: fn()) {
   paths = old_files.map(file => "data/{file.0}")
   var files = List<(Str, [u8])>()
   for i, path in paths { files.push((path, old_files[i].1)) }
-  with_server(reps: ["ann", "bob"], files: files, () => {
+  with_server(files: files, () => {
     expect connect_tablet("ann") == 2 and connect_tablet("bob") == 2
     scene()
   })

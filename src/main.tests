@@ -11,9 +11,9 @@ with scenarios
 
 test "the server doesn't start if a token is shared, or a tablet's name is invalid" {
   (tablet_tokens, reason) = each(
-    ("ann:tablet-token-of-ann,bo:{scenes.office_token}", "one of the office's tokens"),
-    ("ann:tablet-token-of-ann,bo:tablet-token-of-ann", "no token can be repeated"),
-    ("ann:tablet-token-of-ann,b/o:tablet-token-of-bo", "a name in TABLET_TOKENS"),
+    ("ann:tablet-token-of-ann,bob:{scenes.office_token}", "one of the office's tokens"),
+    ("ann:tablet-token-of-ann,bob:tablet-token-of-ann", "no token can be repeated"),
+    ("ann:tablet-token-of-ann,b/o:tablet-token-of-bob", "a name in TABLET_TOKENS"),
     ("{"a".repeat(65)}:tablet-token-of-ann", "a name in TABLET_TOKENS"),
   )
   scenarios.run(main, autostart: false, () => {
@@ -38,7 +38,7 @@ const layers: List<List<Text>> = [
 type World { office: Office = Office {}, tablets: List<Tablet>, rng: Rng }
 
 // Fills the catalog, and signs the tablets in.
-fn World.new(seed: u32, reps: [Str] = ["ann", "bo"]) -> World {
+fn World.new(seed: u32, reps: [Str] = ["ann", "bob"]) -> World {
   var world = World { tablets: reps.map(rep => Tablet { rep }), rng: random.new(seed) }
 
   for level, ids in layers {
@@ -145,7 +145,7 @@ test "the rules hold through any mix of edits, redraws, orders, lost batches and
 }
 
 test "among three representatives, covers begin and end just when they should" (seed: u32) {
-  reps: List<Str> = ["ann", "bo", "cy"]
+  reps: List<Str> = ["ann", "bob", "cy"]
   with_server(reps: reps, () => {
     var world = World(seed, reps)
     for _ in 0..60 {
@@ -189,7 +189,7 @@ fn World.restart(edit self) {
 }
 
 test "whichever tablets are out of action, a redraw counts on just those that work" (seed: u32) {
-  reps: List<Str> = ["ann", "bo", "cy"]
+  reps: List<Str> = ["ann", "bob", "cy"]
   with_server(reps: reps, () => {
     var world = World(seed, reps)
     for _ in 0..3 {
@@ -222,7 +222,7 @@ fn take_turns(edit tablets: [Tablet], loses_batch: [Bool]) {
 // This looks only at what's on the tablets, and not at the model's rule for covers. The disk is
 // slow, so each redraw is made in the middle of the tablets' requests, or just before or after.
 test "no mix of redraws and unconfirmed batches takes a customer off every tablet" (seed: u32) {
-  reps: List<Str> = ["ann", "bo", "cy"]
+  reps: List<Str> = ["ann", "bob", "cy"]
   with_server(reps: reps, () => {
     var world = World(seed, reps)
     world.office.assign("ann", layers[3])
@@ -275,10 +275,10 @@ test "whenever a tablet changes hands, it's refused and the rightful one keeps i
   })
 }
 
-// Ann holds customer/a and has an order for its product, and Bo holds customer/b. Both customers
+// Ann holds customer/a and has an order for its product, and Bob holds customer/b. Both customers
 // need picture/a.
 fn two_reps() -> World {
-  var world = World { tablets: [Tablet { rep: "ann" }, Tablet { rep: "bo" }], rng: random.new(0) }
+  var world = World { tablets: [Tablet { rep: "ann" }, Tablet { rep: "bob" }], rng: random.new(0) }
   world.office.put("picture/a", Record { links: [], body: "v1" })
   for i, name in ["a", "b"] {
     world.office.put("product/{name}", Record { links: ["picture/a"], body: "v1" })
@@ -294,7 +294,7 @@ fn two_reps() -> World {
 
 fn swap_territories(edit office: Office) {
   office.assign("ann", ["customer/b"])
-  office.assign("bo", ["customer/a"])
+  office.assign("bob", ["customer/a"])
 }
 
 // Applies batches until the move ends, or a request gets no batch.
@@ -319,7 +319,7 @@ test "two tablets move at once, while the office revises records and redraws the
           var office = copy before
           office.put("picture/a", Record { links: [], body: "version 2" })
           office.put("product/b", Record { links: [], body: "version 2" })
-          office.assign("bo", ["customer/a", "customer/b"])
+          office.assign("bob", ["customer/a", "customer/b"])
           office
         },
       ),
@@ -346,7 +346,7 @@ test "whatever fails during a move, it goes on from the last batch that the tabl
 // Ann's side of this is the same with secrets and without. Returns each reply that she got.
 fn replies_to_ann(seed: u32, has_secrets: Bool) -> List<Text> {
   var replies = List<Text>()
-  with_server(reps: ["ann", "bo", "cy"], () => {
+  with_server(reps: ["ann", "bob", "cy"], () => {
     var world = World(seed), secrets_rng = random.new(seed +% 1)
     for _ in 0..20 {
       world.change_what_ann_needs()
@@ -380,17 +380,17 @@ fn World.change_what_ann_needs(edit self) {
   @office.confirmed["ann"] = @tablets[0].held  // Her next request will confirm this.
 }
 
-// Bo first gives up the customers that Ann is to lose, since she may learn when a cover ends.
+// Bob first gives up the customers that Ann is to lose, since she may learn when a cover ends.
 fn World.redraw_ann(edit self, customers: List<Text>) {
   lost = @office.own("ann").filter(id => not customers.has(id))
-  if @office.own("bo").any(id => lost.has(id)) {
-    @office.assign("bo", @office.own("bo").filter(id => not lost.has(id)))
+  if @office.own("bob").any(id => lost.has(id)) {
+    @office.assign("bob", @office.own("bob").filter(id => not lost.has(id)))
   }
 
   @office.redraw(Map.of_pairs([("ann", customers), ("cy", layers[3])]))
 }
 
-// Revises records outside Ann's territory, even those that she still holds. Bo has a customer of
+// Revises records outside Ann's territory, even those that she still holds. Bob has a customer of
 // his own, which may share her records. He has none that's leaving her, since she may learn when a
 // cover ends.
 fn World.make_secrets(edit self, edit rng: Rng) {
@@ -405,7 +405,7 @@ fn World.make_secrets(edit self, edit rng: Rng) {
 
   @office.put("customer/secret", random_record(edit rng, 3))
   customers = some_of(edit rng, layers[3]).filter(id => not @office.leaving.has((id, "ann")))
-  @office.assign("bo", customers + ["customer/secret"])
+  @office.assign("bob", customers + ["customer/secret"])
   @tablets[1].connect()
   @tablets[1].finish_move(edit @office)
 }

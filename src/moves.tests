@@ -105,7 +105,7 @@ test "a plan is kept through any edits, until one changes the territory or the l
     customers = some_of(edit rng, ids[6..])
     match rng.below(8) {
       0 => if customers != before.0 { saved.catalog.set_territory("ann", customers) }
-      1 => saved.catalog.set_territory("bo", customers)
+      1 => saved.catalog.set_territory("bob", customers)
       2 => _ = saved.catalog.put("customer/new", Contents(some_of(edit rng, ids[..6]), []))
       3 => saved.catalog.delete("customer/new") catch :missing(_) {}
       4..=5 => revise_body(edit saved, edit rng, ids[rng.below(ids.size)])
@@ -123,6 +123,6 @@ test "an edit still makes a plan void after the catalog has forgotten it" {
   ann = saved.tablets.sign_in("ann")
   move = Move(saved, ann, [], 3)
   _ = saved.catalog.put("customer/cafe", Contents([], [1]))
-  for _ in 0..catalog.max_recent_edits { saved.catalog.set_territory("bo", []) }
+  for _ in 0..catalog.max_recent_edits { saved.catalog.set_territory("bob", []) }
   expect not move.can_go_on(saved, [])
 }

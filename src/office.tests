@@ -95,7 +95,7 @@ test "a record can't be deleted while a record or a territory requires it" {
     expect put("product/tea") == "OK added"
     expect put("customer/cafe", "product/tea") == "OK added"
     expect send("office", "TERRITORY ann customer/cafe customer/cafe") == "OK"
-    expect send("office", "TERRITORY bo customer/cafe") == "OK"
+    expect send("office", "TERRITORY bob customer/cafe") == "OK"
     expect send("office", "DELETE product/tea") == "ERR in-use product/tea"
 
     expect put("customer/cafe") == "OK revised"
@@ -104,7 +104,7 @@ test "a record can't be deleted while a record or a territory requires it" {
 
     expect send("office", "TERRITORY ann") == "OK"
     expect send("office", "DELETE customer/cafe") == "ERR in-use customer/cafe"
-    expect send("office", "TERRITORY bo") == "OK"
+    expect send("office", "TERRITORY bob") == "OK"
     expect send("office", "DELETE customer/cafe") == "OK"
   })
 }

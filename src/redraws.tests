@@ -13,7 +13,7 @@ test "a redraw replaces the territories that it names, and reads each list as TE
   })
 }
 
-test "a refused redraw changes nothing, and only a malformed one closes the connection" {
+test "a bad name or id, or an orphan, changes nothing, and a malformed line closes the connection" {
   with_three_reps(reps => {
     command = each("REDRAW", "PREVIEW")
     for (words, reply) in [

@@ -7,7 +7,7 @@ pub const office_token = "office-token-0123456789"
 
 // Starts the server, and signs in on the connection named "office".
 pub fn with_server(
-  reps: [Str] = ["ann", "bo"],
+  reps: [Str] = ["ann", "bob"],
   batch_size: Int = 3,
   files: [(Str, [u8])] = [],
   scene: fn(),

@@ -164,7 +164,7 @@ test "a tablet that's restored from a backup is refused, and one that's empty st
 
 test "the office can see the last confirmed batch, and what's left to send and to remove" {
   with_ann_at_cafe(() => {
-    expect send("office", "STATUS bo") == "OK 0 0 0"
+    expect send("office", "STATUS bob") == "OK 0 0 0"
     expect send("office", "STATUS ann") == "OK {anns_batch(2)} 0 0"
 
     set_territory("ann", "customer/inn")

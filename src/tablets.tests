@@ -63,7 +63,7 @@ test "a refusal stands through sign-ins, until a number is accepted or the table
   expect not tablets.is_refused("ann") and tablets.confirm(ann, 5) is :refused
 
   ann = tablets.sign_in("ann")
-  expect tablets.is_refused("ann") and not tablets.is_refused("bo")
+  expect tablets.is_refused("ann") and not tablets.is_refused("bob")
   expect tablets.held_by("ann").keys() == [tea] and tablets.unanswered_removals("ann").has(tea)
 
   nth = each(0, 1, 2)
@@ -90,8 +90,8 @@ test "a new sign-in takes over from the old one, and can confirm its batch" {
 
 test "a tablet is empty from the first step of starting over, and its old batches are void" {
   var tablets = Tablets()
-  (ann, bo) = (tablets.sign_in("ann"), tablets.sign_in("bo"))
-  for session in [copy ann, bo] {
+  (ann, bob) = (tablets.sign_in("ann"), tablets.sign_in("bob"))
+  for session in [copy ann, bob] {
     expect tablets.confirm(session, tablets.offer(session, adding(tea) + adding(jam))) is :accepted
   }
 
@@ -104,7 +104,7 @@ test "a tablet is empty from the first step of starting over, and its old batche
   while tablets.start_over(ann, max_rows: 1) is :unfinished {}
   expect tablets.confirm(ann, tablets.offer(ann, adding(jam))) is :accepted
   expect tablets.held_by("ann").keys() == [jam]
-  expect tablets.held_by("bo").size == 2
+  expect tablets.held_by("bob").size == 2
 }
 
 test "no batch can be offered while rows are left from before starting over" {

@@ -43,7 +43,7 @@ test "signing in ends the tablet's older connection, whatever that's doing, and 
     expect put("picture/large", body: picture) == "OK added"
     expect put("customer/cafe", "picture/large") == "OK added"
     set_territory("ann", "customer/cafe")
-    expect connect_tablet("ann") == 1 and connect_tablet("bo") == 1
+    expect connect_tablet("ann") == 1 and connect_tablet("bob") == 1
 
     // It's silent, partway through a request, not reading a batch, or not reading its errors.
     last_words = each("", "SYNC 1", "SYNC 1 0\n", "SYNC 1 9\n".repeat(4_000))
@@ -57,7 +57,7 @@ test "signing in ends the tablet's older connection, whatever that's doing, and 
     if not last_words.ends_with("\n") { expect unread.bytes() == "ERR stale-session\n" }
 
     expect send("new", "SYNC 2 0").starts_with("BATCH {anns_batch(1)} 2\n")
-    expect send("bo", "SYNC 1 0") == "DONE"
+    expect send("bob", "SYNC 1 0") == "DONE"
     expect put("product/tea") == "OK added"
   })
 }
@@ -65,7 +65,7 @@ test "signing in ends the tablet's older connection, whatever that's doing, and 
 test "a server that's told to stop doesn't wait for clients that are between requests" {
   with_server(() => {
     expect put("customer/cafe") == "OK added"
-    for rep in ["ann", "bo"] {
+    for rep in ["ann", "bob"] {
       set_territory(rep, "customer/cafe")
       var tablet = Tablet { rep }
       tablet.connect()
@@ -79,7 +79,7 @@ test "a server that's told to stop doesn't wait for clients that are between req
     expect before.exit_codes() == [0]
     expect Duration.from_ms(checkpoint().at - before.at) < 1s
 
-    for client in ["office", "ann", "bo", "stranger"] {
+    for client in ["office", "ann", "bob", "stranger"] {
       last_words = write_bytes(client, "", 1s)
       expect last_words.is_closed() and last_words.bytes().is_empty()
     }
