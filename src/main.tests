@@ -35,12 +35,16 @@ const layers: List<List<Text>> = [
   ["customer/a", "customer/b", "customer/c"],
 ]
 
-type World { office: Office = Office {}, tablets: List<Tablet>, rng: Rng }
+type World { office: Office, tablets: List<Tablet>, rng: Rng }
+
+// The catalog is empty, and no tablet has signed in.
+fn World.empty(seed: u32, reps: [Str] = ["ann", "bob"]) -> World {
+  World { office: Office(reps), tablets: reps.map(rep => Tablet { rep }), rng: random.new(seed) }
+}
 
 // Fills the catalog, and signs the tablets in.
 fn World.new(seed: u32, reps: [Str] = ["ann", "bob"]) -> World {
-  var world = World { tablets: reps.map(rep => Tablet { rep }), rng: random.new(seed) }
-
+  var world = World.empty(seed, reps)
   for level, ids in layers {
     for id in ids { world.office.put(id, random_record(edit world.rng, level)) }
   }
@@ -172,19 +176,16 @@ fn World.shrink_territory(edit self) {
 // Restarts the server without one tablet's token for a redraw, and then gives the token back.
 fn World.redraw_without_one_token(edit self) {
   locked_out = @tablets.remove(@rng.below(@tablets.size))
-  @office.without_token.add(locked_out.rep)
   @restart()
   @shrink_territory()
 
-  @office.without_token.clear()
   @tablets.push(locked_out)
   @restart()
 }
 
 // Only the representatives in `tablets` get a token.
 fn World.restart(edit self) {
-  power_loss()
-  start([scenes.tokens_for(@tablets.map(tablet => tablet.rep[..]))])
+  @office.restart_server(@tablets.map(tablet => tablet.rep[..]))
   @reconnect()
 }
 
@@ -253,10 +254,7 @@ test "no mix of redraws and unconfirmed batches takes a customer off every table
 fn World.try_changing_hands(edit self, from: Size, to: Size) {
   if @tablets[from].applied == 0 { return }  // It's empty, so anyone may start over with it.
 
-  status = send("office", "STATUS {@tablets[to].rep}")
-  expect @tablets[from].in_place_of(@tablets[to]).ask() == "ERR unknown-batch"
-  expect send("office", "STATUS {@tablets[to].rep}") == status
-  @office.refused.add(@tablets[to].rep)
+  @office.refuse_in_place_of(@tablets[from], @tablets[to])
   @tablets[to].connect()
 }
 
@@ -278,7 +276,7 @@ test "whenever a tablet changes hands, it's refused and the rightful one keeps i
 // Ann holds customer/a and has an order for its product, and Bob holds customer/b. Both customers
 // need picture/a.
 fn two_reps() -> World {
-  var world = World { tablets: [Tablet { rep: "ann" }, Tablet { rep: "bob" }], rng: random.new(0) }
+  var world = World.empty(seed: 0)
   world.office.put("picture/a", Record { links: [], body: "v1" })
   for i, name in ["a", "b"] {
     world.office.put("product/{name}", Record { links: ["picture/a"], body: "v1" })
@@ -376,8 +374,6 @@ fn World.change_what_ann_needs(edit self) {
     4 => @redraw_ann(some_of(edit @rng, layers[3]))
     else => {}
   }
-
-  @office.confirmed["ann"] = @tablets[0].held  // Her next request will confirm this.
 }
 
 // Bob first gives up the customers that Ann is to lose, since she may learn when a cover ends.
@@ -394,7 +390,7 @@ fn World.redraw_ann(edit self, customers: List<Text>) {
 // his own, which may share her records. He has none that's leaving her, since she may learn when a
 // cover ends.
 fn World.make_secrets(edit self, edit rng: Rng) {
-  visible = @office.working_set("ann")
+  visible = @office.next_working_set(@tablets[0])
   for level, ids in layers {
     for id in some_of(edit rng, ids) {
       if not visible.has(id) {
@@ -404,7 +400,7 @@ fn World.make_secrets(edit self, edit rng: Rng) {
   }
 
   @office.put("customer/secret", random_record(edit rng, 3))
-  customers = some_of(edit rng, layers[3]).filter(id => not @office.leaving.has((id, "ann")))
+  customers = some_of(edit rng, layers[3]).filter(id => not @office.is_leaving(id, "ann"))
   @office.assign("bob", customers + ["customer/secret"])
   @tablets[1].connect()
   @tablets[1].finish_move(edit @office)
@@ -414,7 +410,7 @@ fn World.make_secrets(edit self, edit rng: Rng) {
 fn World.probe_as_ann(edit self) -> Text {
   edit ann = @tablets[0]
   guesses = layers.flat_map(ids => some_of(edit @rng, ids)).filter(id => not ann.held.has(id))
-  reply = Tablet { ..ann, ordered: ann.ordered + guesses + ["customer/secret"] }.ask()
+  reply = @office.serve(Tablet { ..ann, ordered: ann.ordered + guesses + ["customer/secret"] })
   if reply.starts_with("BATCH ") and @rng.below(5) > 0 { _ = ann.apply(reply) }
   reply
 }

@@ -1,7 +1,7 @@
 // A tablet and an office, written from the spec and README.md. They only speak the protocol, and
 // share no code with the server.
-import server/scenarios { close }
-import ./scenes { connect_tablet, put, send, set_territory }
+import server/scenarios { close, power_loss, start }
+import ./scenes { connect_tablet, put, send, set_territory, tokens_for }
 
 pub data Record { links: List<Text>, body: Text }
 pub type Records = Map<Text, Record>
@@ -10,14 +10,23 @@ pub type Records = Map<Text, Record>
 
 pub type Territories = Map<Text, List<Text>>
 
-pub data Office {
-  catalog: Records = Map(),
+pub type Office {
+  pub readonly catalog: Records = Map(),
   territories: Territories = Map(),
   leaving: Set<(Text, Text)> = Set(),     // A customer, and whom it's leaving.
   confirmed: Map<Text, Records> = Map(),  // What each tablet held at its last request.
   last_replies: Map<Text, Text> = Map(),  // What each was told then.
-  without_token: Set<Text> = Set(),
-  refused: Set<Text> = Set(),  // Those whose last request had the wrong batch number.
+  refused: Set<Text> = Set(),             // Those whose last request had the wrong batch number.
+  reps_with_tokens: List<Text>,
+}
+
+pub fn Office.new(reps: [Str]) -> Office { Office { reps_with_tokens: reps.map(rep => copy rep) } }
+
+// Cuts the power, and starts the server with just these representatives' tokens.
+pub fn Office.restart_server(edit self, reps: [Str]) {
+  power_loss()
+  start([tokens_for(reps)])
+  @reps_with_tokens = reps.map(rep => copy rep)
 }
 
 pub fn Office.put(edit self, id: Str, record: Record) {
@@ -83,7 +92,7 @@ pub fn Office.redraw(edit self, territories: Territories) {
 fn Office.already_has(self, rep: Str, customer: Str) -> Bool {
   held = @confirmed.get(rep) else return false
   reply = @last_replies.get(rep) else ""
-  if @without_token.has(rep) or @refused.has(rep) { return false }
+  if not @reps_with_tokens.has(rep) or @refused.has(rep) { return false }
 
   reachable(@catalog, [copy customer]).all((id, record) => {
     held.get(id) == some(record) and not reply.lines().has("REMOVE {id}")
@@ -101,6 +110,8 @@ pub fn Office.owners(self, id: Str) -> List<Text> {
   @territories.keys().filter(rep => @own(rep).has(id)).sorted()
 }
 
+pub fn Office.is_leaving(self, id: Text, rep: Text) -> Bool { @leaving.has((id, rep)) }
+
 fn Office.covers(self) -> List<(Text, Text)> {
   @leaving.keys().filter(((id, rep)) => @confirmed.get(rep) is some(held) and held.has(id)).sorted()
 }
@@ -108,6 +119,13 @@ fn Office.covers(self) -> List<(Text, Text)> {
 pub fn Office.working_set(self, rep: Str) -> Records {
   covered = @covers().filter(cover => cover.1 == rep).map(cover => copy cover.0)
   reachable(@catalog, @own(rep) + covered)
+}
+
+// The working set that the tablet will have once its next request has confirmed what it holds.
+pub fn Office.next_working_set(self, tablet: Tablet) -> Records {
+  var next = copy self
+  next.confirmed[tablet.rep] = tablet.held
+  next.working_set(tablet.rep)
 }
 
 // Sends the tablet's request, and notes what that and its reply mean for covers.
@@ -123,10 +141,19 @@ pub fn Office.serve(edit self, tablet: Tablet) -> Text {
 
 // Sends a request with a number that the tablet was never sent.
 pub fn Office.refuse(edit self, tablet: Tablet) {
-  status = send("office", "STATUS {tablet.rep}")
-  expect Tablet { ..tablet, applied: 5 }.ask() == "ERR unknown-batch"
-  expect send("office", "STATUS {tablet.rep}") == status
-  @refused.add(tablet.rep)
+  @expect_refusal(tablet.rep, () => Tablet { ..tablet, applied: 5 }.ask())
+}
+
+// Sends a request from a tablet that has been given the token of the one that it replaces.
+pub fn Office.refuse_in_place_of(edit self, tablet: Tablet, replaced: Tablet) {
+  @expect_refusal(replaced.rep, () => tablet.in_place_of(replaced).ask())
+}
+
+fn Office.expect_refusal(edit self, rep: Str, ask: fn() -> Text) {
+  status = send("office", "STATUS {rep}")
+  expect ask() == "ERR unknown-batch"
+  expect send("office", "STATUS {rep}") == status
+  @refused.add(rep)
 }
 
 fn reachable(records: Records, roots: [Text]) -> Records {
