@@ -2,6 +2,7 @@
 import server/scenarios { kill, start }
 import ./model { Tablet }
 import ./scenes { connect_tablet, put, send, set_territory, with_server }
+import ./world { World }
 
 with scenarios
 
@@ -98,6 +99,29 @@ test "representatives with similar names and the same territory can't use each o
     }
 
     for tablet in tablets { expect tablet.ask() == "DONE" }
+  })
+}
+
+// One tablet is given the other's token, and then the rightful one signs in again.
+fn World.try_changing_hands(edit self, from: Size, to: Size) {
+  if @tablets[from].applied == 0 { return }  // It's empty, so anyone may start over with it.
+
+  @office.refuse_in_place_of(@tablets[from], @tablets[to])
+  @tablets[to].connect()
+}
+
+test "whenever a tablet changes hands, it's refused and the rightful one keeps its place" (
+  seed: u32,
+) {
+  with_server(() => {
+    var world = World(seed)
+    for _ in 0..30 {
+      if world.rng.below(3) == 0 { world.act_as_office() } else { world.act_as_tablet() }
+      from = world.rng.below(2)
+      world.try_changing_hands(from, 1 - from)
+    }
+
+    world.settle()
   })
 }
 

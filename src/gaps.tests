@@ -5,6 +5,7 @@ import server/scenarios { power_loss, set_disk_fault, start, wait, write_bytes, 
 import ./model { Tablet }
 import ./scenes { connect_office, put, send, set_territory, with_server }
 import ./three_reps { office, Reps, with_three_reps }
+import ./world { layers, World }
 
 with scenarios
 
@@ -124,6 +125,43 @@ test "whatever fails, a cover only ends once the new tablet has the customer, an
     _ = reps.ann.sync()
     expect has_every_customer([reps.ann, reps.bob, reps.cy])
     if replies.ends_with("DONE") { expect reps.ann.held.is_empty() }
+  })
+}
+
+// Each tablet confirms its last batch, and applies the next or loses it.
+fn take_turns(edit tablets: [Tablet], loses_batch: [Bool]) {
+  tasks.each(edit tablets, (i, tablet) => {
+    _ = if loses_batch[i] { tablet.ask() } else { tablet.take_batch() }
+  })
+}
+
+// This looks only at what's on the tablets, and not at the model's rule for covers. The disk is
+// slow, so each redraw is made in the middle of the tablets' requests, or just before or after.
+test "no mix of redraws and unconfirmed batches takes a customer off every tablet" (seed: u32) {
+  reps: List<Str> = ["ann", "bob", "cy"]
+  with_server(reps: reps, () => {
+    var world = World(seed, reps)
+    world.office.assign("ann", layers[3])
+    world.settle()
+
+    var tablets = copy world.tablets
+    set_disk_fault(:slow(100ms))
+    for _ in 0..40 {
+      words = world.random_redraw().map((rep, customers) => "{rep} {customers.join(" ")}")
+      loses_batch = reps.map(_ => world.rng.below(5) == 0)
+      delay = Duration.from_ms(world.rng.below(300))
+      (_, reply) = tasks.all(
+        () => take_turns(edit tablets, loses_batch),
+        () => {
+          wait(delay)
+          send("office", "REDRAW {words.join(" ")}")
+        },
+      )
+      expect reply == "OK" or reply.starts_with("ERR orphan")
+      expect layers[3].all(id => tablets.any(tablet => tablet.held.has(id)))
+    }
+
+    set_disk_fault(:ok)
   })
 }
 
