@@ -1,26 +1,15 @@
 // A tablet that's given another representative's token without being wiped.
 import server/scenarios { kill, start }
 import ./model { Tablet }
+import ./samples { put_cafe_inn_and_pub }
 import ./scenes { connect_tablet, put, send, set_territory, with_server }
 import ./world { World }
 
 with scenarios
 
-fn fill_catalog() {
-  for (id, links) in [
-    ("product/tea", ""),
-    ("product/ale", ""),
-    ("customer/cafe", "product/tea"),
-    ("customer/inn", "product/ale"),
-    ("customer/pub", "product/ale"),
-  ] {
-    expect put(id, links) == "OK added"
-  }
-}
-
 // Ann has the cafe and Bob the inn. Each tablet has applied its one batch, and not confirmed it.
 fn ann_and_bob() -> (Tablet, Tablet) {
-  fill_catalog()
+  put_cafe_inn_and_pub()
   (tablet_with("ann", "customer/cafe"), tablet_with("bob", "customer/inn"))
 }
 
@@ -77,7 +66,7 @@ test "after a restart, a number is still good only for its own representative" {
 test "representatives with similar names and the same territory can't use each other's numbers" {
   reps: List<Str> = ["ann", "Ann", "ann1", "rep12", "rep21"]
   with_server(reps: reps, batch_size: 1, () => {
-    fill_catalog()
+    put_cafe_inn_and_pub()
     var tablets = reps.map(rep => Tablet { rep }), sent = List<(Text, Int)>()
     for edit tablet in tablets {
       set_territory(tablet.rep, "customer/cafe customer/inn")
@@ -128,6 +117,7 @@ test "whenever a tablet changes hands, it's refused and the rightful one keeps i
 // ## Numbers from earlier builds
 
 // A build that counted from 1 saved these, after the steps of `ann_and_bob` and Ann's confirming.
+// Every body in them is "v1".
 const old_files = embed "counted_from_1/"
 
 // Both tablets are in session 2. Ann has confirmed batch 1, and Bob's batch 1 is still on offer.

@@ -256,20 +256,25 @@ pub fn Tablet.finish_move(edit self, edit office: Office) {
   panic("the move doesn't end")
 }
 
-// Applies the next batch and returns its steps, as in "+product/a -product/b". Any other reply is
-// returned as it is.
+// Applies the next batch and returns its summary. Any other reply is returned as it is.
 pub fn Tablet.take_batch(edit self) -> Text {
   reply = @ask()
   if not reply.starts_with("BATCH ") { return reply }
 
   _ = @apply(reply)
-  steps = reply.lines().filter_map(line => match line.words().list() {
+  summarize(reply)
+}
+
+// Puts a reply on one line, as in "+product/a -product/b", without a batch's number or its bodies.
+pub fn summarize(reply: Str) -> Text {
+  parts = reply.lines().filter_map(line => match line.words().list() {
     ["PUT", id, ..] => some("+{id}")
     ["REMOVE", id] => some("-{id}")
+    ["DONE", ..] | ["ERR", ..] => some(copy line)
     else => none
   })
 
-  steps.join(" ")
+  parts.join(" ")
 }
 
 // Takes batches until there are no more, and returns the replies with commas between them.

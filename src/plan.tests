@@ -1,6 +1,4 @@
-fn ids(line: Str) -> List<Id> {
-  line.words().map(word => Id.of(word) else panic("not an id"))
-}
+import ./samples { ids }
 
 // Each line is a record's id and then its links.
 fn versions(lines: [Str]) -> Versions {

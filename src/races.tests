@@ -29,15 +29,6 @@ fn swap_territories(edit office: Office) {
   office.assign("bob", ["customer/a"])
 }
 
-// Applies batches until the move ends, or a request gets no batch.
-fn apply_batches(edit tablet: Tablet) {
-  loop {
-    reply = tablet.ask()
-    if not reply.starts_with("BATCH ") { return }
-    _ = tablet.apply(reply)
-  }
-}
-
 test "two tablets move at once, while the office revises records and redraws them again" {
   with_server(() => {
     var world = two_reps()
@@ -46,7 +37,7 @@ test "two tablets move at once, while the office revises records and redraws the
     (_, after) = simulate(
       only: [],
       () => tasks.all(
-        () => tasks.each(edit world.tablets, (_, tablet) => apply_batches(edit tablet)),
+        () => tasks.each(edit world.tablets, (_, tablet) => _ = tablet.sync()),
         () => {
           var office = copy before
           office.put("picture/a", Record { links: [], body: "version 2" })
@@ -66,7 +57,7 @@ test "whatever fails during a move, it goes on from the last batch that the tabl
   with_server(() => {
     var world = two_reps()
     swap_territories(edit world.office)
-    simulate(() => apply_batches(edit world.tablets[0]))
+    simulate(() => _ = world.tablets[0].sync())
 
     world.reconnect()
     world.settle()

@@ -1,6 +1,6 @@
 import tasks
 import server/scenarios { write_bytes }
-import ./model { Tablet, to_number }
+import ./model { summarize, Tablet, to_number }
 import ./scenes { anns_batch, connect_tablet, put, send, set_territory, with_server }
 
 with scenarios
@@ -38,20 +38,12 @@ fn with_ann_at_cafe(scene: fn()) {
 
 // Sends Ann's request, and puts the reply on one line. In both, her batches are counted from 1.
 fn sync(arguments: Str) -> Text {
-  var words: List<Text> = arguments.words().map(word => copy word), summary = ""
+  var words: List<Text> = arguments.words().map(word => copy word)
   if words[1] != "0" { words[1] = "{anns_batch(to_number(words[1]))}" }
 
-  for line in send("ann", "SYNC {words.join(" ")}").lines() {
-    match line.words().list() {
-      ["BATCH", number, _] => summary.add("BATCH {to_number(number) - anns_batch(1) + 1}:")
-      ["PUT", id, ..] => summary.add(" +{id}")
-      ["REMOVE", id] => summary.add(" -{id}")
-      ["DONE", ..] | ["ERR", ..] => summary.add(line)
-      else => {}  // This is a body.
-    }
-  }
-
-  summary
+  reply = send("ann", "SYNC {words.join(" ")}")
+  ["BATCH", number, ..] = reply.words().list()[..] else return reply
+  "BATCH {to_number(number) - anns_batch(1) + 1}: {summarize(reply)}"
 }
 
 test "a batch has each record's links and exact bytes" {

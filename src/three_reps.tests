@@ -1,6 +1,7 @@
 // The scene that the tests of redraws begin with.
 import server/scenarios { close, kill, power_loss, start }
 import ./model { Tablet }
+import ./samples { put_cafe_inn_and_pub }
 import ./scenes { connect_office, put, send, set_territory, tokens_for, with_server }
 
 const everyone: List<Str> = ["ann", "bob", "cy"]
@@ -10,16 +11,7 @@ pub data Reps { ann: Tablet, bob: Tablet, cy: Tablet }
 // Ann has the cafe, Bob has the inn and the pub, and Cy has nothing. Each has been told DONE.
 pub fn with_three_reps(scene: fn(edit Reps)) {
   with_server(reps: everyone, batch_size: 500, () => {
-    for (id, links, body) in [
-      ("product/tea", "", "Assam"),
-      ("product/ale", "", "Mild"),
-      ("customer/cafe", "product/tea", "Corner Cafe"),
-      ("customer/inn", "product/ale", "Old Inn"),
-      ("customer/pub", "product/ale", "Red Lion"),
-    ] {
-      expect put(id, links, body) == "OK added"
-    }
-
+    put_cafe_inn_and_pub()
     set_territory("ann", "customer/cafe")
     set_territory("bob", "customer/inn customer/pub")
     var reps = Reps { ann: synced("ann"), bob: synced("bob"), cy: synced("cy") }

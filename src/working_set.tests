@@ -1,4 +1,5 @@
 import ./records { Contents }
+import ./samples { ids }
 
 fn sample_catalog() -> Catalog {
   var sample = Catalog()
@@ -17,10 +18,6 @@ fn sample_catalog() -> Catalog {
   }
 
   sample
-}
-
-fn ids(line: Str) -> List<Id> {
-  line.words().map(word => Id.of(word) else panic("not an id"))
 }
 
 fn working_set_of(customers: Str) -> Text { of(sample_catalog(), ids(customers)).keys().join(" ") }
