@@ -8,10 +8,10 @@ const readme: [u8] = embed "../README.md"
 
 type Exchange { client: Text = "", request: List<Text> = [], reply: List<Text> = [] }
 
-// Reads the indented lines of the example, in which `>` marks a request, and `bob>` one of Bob's.
+// Reads the indented lines of the example, in which a name and `>` mark that client's request.
 fn example() -> List<Exchange> {
   text = readme.utf8_lossy()
-  rest = text.cut_text("To try it").1 else panic("README.md has no example")
+  rest = text.cut_text("## Try it").1 else panic("README.md has no example")
   var exchanges = List<Exchange>(), current = Exchange {}
   for line in rest.cut_text("\n## ").0.lines() {
     if line.starts_with("    ") and line.trim().cut_text("> ") is (client, some(sent)) {
@@ -35,10 +35,7 @@ test "README.md's example gets the replies that it shows" {
   scenarios.run(main.main, settings: settings, () => {
     expect not example().is_empty()
     for exchange in example() {
-      request = exchange.request.join("\n")
-      usual = if request.cut(' ').0 is "TABLET" | "SYNC" { "ann" } else { "office" }
-      client = if exchange.client.is_empty() { usual } else { exchange.client[..] }
-      expect send(client, request) == exchange.reply.join("\n")
+      expect send(exchange.client, exchange.request.join("\n")) == exchange.reply.join("\n")
     }
   })
 }
