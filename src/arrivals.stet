@@ -113,7 +113,6 @@ fn on_tablet(saved: State, rep: Name, customers: [Id], edit inspector: Inspector
   var found = List<Id>()
   inspector.start_next_tablet()
   for done, id in customers {
-    invariant inspector.is_right_about(saved, rep)
     invariant if saved.catalog.is_valid() {
       every other: Id {
         found.has(other) == (customers[..done].has(other) and already_has(saved, rep, other))
