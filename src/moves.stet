@@ -2,7 +2,8 @@
 // planning each batch afresh would make a large move quadratic.
 //
 // A request plans a move (`new`), or finds that the last one `can_go_on` and has it `catch_up` with
-// any new bodies. Then it will `offer` a batch and `advance` past it, or else `finish`.
+// any new bodies. Then it calls `offer` for a batch, and `advance` once that's sent. When no steps
+// are left, `finish` ends any covers that were waiting for the move.
 //
 // freshness.stet defines the terms that the claims use, and says which holds when.
 part freshness, promises
